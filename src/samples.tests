@@ -1,0 +1,16 @@
+// The sample pattern that the tests share.
+import json
+import ./design { Design }
+import ./pattern { Pattern }
+
+const blouse_file: [u8] = embed "../examples/blouse.json"
+
+pub fn blouse_json() -> Text { blouse_file.utf8_lossy() }
+
+pub fn blouse() -> Pattern { Pattern(json.decode_strict<Design>(blouse_json())) }
+
+// The blouse, with one piece of its JSON replaced.
+pub fn blouse_with(from: Str, to: Str) -> Pattern {
+  expect blouse_json().count(from) == 1
+  Pattern(json.decode_strict<Design>(blouse_json().replace(from, to)))
+}

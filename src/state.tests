@@ -1,0 +1,36 @@
+// These tests break each rule in `State.rules` on purpose, which the routes never do.
+import ./samples
+
+// Returns whether the rules let `user_id` make this edit to a State that has Ann's rows.
+fn is_allowed<E>(user_id: Str, make_edit: fn(edit State) fails E) -> Bool {
+  var before = State {}
+  add_patterns(edit before, "ann", 1)
+  var after = copy before, tx = saved_state.fake_tx(user_id, Moment.epoch())
+  make_edit(edit after)
+  saved_state.run_rules(before, after, edit tx)
+  tx.broken_rule is none
+}
+
+fn add_patterns(edit state: State, publisher: Str, count: Int) {
+  pattern = Frozen.of(samples.blouse())
+  listing = Listing { publisher_id: publisher, publisher_name: publisher, pattern }
+  for number in 0..count { state.catalog.put("{publisher}-{number}", listing) }
+}
+
+test "a member can publish and withdraw only their own patterns" {
+  expect is_allowed("ann", state => state.catalog.remove("ann-0"))
+  expect not is_allowed("bo", state => state.catalog.remove("ann-0"))
+  expect not is_allowed("bo", state => add_patterns(edit state, "ann", 2))
+}
+
+test "a member has at most 500 patterns" {
+  expect is_allowed("ann", state => add_patterns(edit state, "ann", 500))
+  expect not is_allowed("ann", state => add_patterns(edit state, "ann", 501))
+}
+
+test "a removed member's rows are deleted, and nobody else's are" {
+  var state = State {}, tx = saved_state.fake_tx("ann", Moment.epoch())
+  for member in ["ann", "bo"] { add_patterns(edit state, member, 1) }
+  state.remove_member(edit tx, "ann")
+  expect state.catalog.all().keys() == ["bo-0"]
+}
