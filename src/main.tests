@@ -23,6 +23,22 @@ test "a member publishes a pattern, and is told where a bad one is wrong" with s
   })
 }
 
+test "every member can browse the catalog, but only a publisher withdraws a pattern"
+    with scenarios {
+  with_server(() => {
+    (pat, ann) = (sign_up("pat"), sign_up("ann"))
+    (first, second) = (publish_blouse(pat), publish_blouse(pat))
+    page = ann.get("/patterns?limit=1")
+    expect page.text_at("patterns.0.id") == first
+    expect ann.get("/patterns?from={page.text_at("next")}").text_at("patterns.0.id") == second
+    expect ann.get("/patterns/{first}").int_at("pattern.measurements.bust.body_mm.1") == 870
+
+    expect ann.delete("/patterns/{first}").status() == 403
+    expect pat.delete("/patterns/{first}").status() == 204
+    expect ann.get("/patterns/{first}").status() == 404
+  })
+}
+
 // The tests that use this find each route by themselves, and copy the requests that it sends.
 fn set_up_customer(name: Str) -> Customer {
   (owner, spare) = (sign_up(name), log_in(name))
@@ -32,7 +48,10 @@ fn set_up_customer(name: Str) -> Customer {
 
 test "each route keeps customers apart" with scenarios {
   set_time_limit(5m)
-  access_test.run(with_server, set_up_customer)
+  access_test.run(with_server, set_up_customer, [
+    :shared_reply("GET /patterns"),
+    :shared("GET /patterns/:id"),
+  ])
 }
 
 test "no sequence of requests breaks a rule" (seed: request_search.Seed) with scenarios {
