@@ -5,5 +5,33 @@
     "bust": {"body_mm": [830, 870, 920, 970], "weight": 3},
     "waist": {"body_mm": [640, 670, 710, 760]},
     "hip": {"body_mm": [880, 920, 970, 1020]}
-  }
+  },
+  "pieces": {
+    "front": {"cut": 2, "width_mm": [270, 280, 292, 305], "length_mm": [620, 626, 632, 638]},
+    "back": {"on_fold": true, "width_mm": [240, 250, 262, 275], "length_mm": [610, 616, 622, 628]},
+    "sleeve": {"cut": 2, "width_mm": [340, 352, 366, 380], "length_mm": [240, 245, 250, 255]},
+    "cuff": {"cut": 2, "width_mm": [300, 312, 326, 340], "length_mm": [60, 60, 60, 60]},
+    "cuff facing": {"cut": 2, "width_mm": [298, 310, 324, 338], "length_mm": [60, 60, 60, 60]}
+  },
+  "edges": {
+    "front shoulder": {"piece": "front", "runs": "across", "length_mm": [120, 123, 126, 129]},
+    "front armhole": {"piece": "front", "runs": "down", "length_mm": [200, 206, 213, 220]},
+    "front side": {"piece": "front", "runs": "down", "length_mm": [380, 382, 384, 386]},
+    "back shoulder": {"piece": "back", "runs": "across", "length_mm": [126, 129, 132, 135]},
+    "back armhole": {"piece": "back", "runs": "down", "length_mm": [210, 216, 223, 230]},
+    "back side": {"piece": "back", "runs": "down", "length_mm": [380, 382, 384, 386]},
+    "front cap": {"piece": "sleeve", "runs": "across", "length_mm": [212, 218, 226, 234]},
+    "back cap": {"piece": "sleeve", "runs": "across", "length_mm": [225, 231, 239, 247]},
+    "sleeve hem": {"piece": "sleeve", "runs": "across", "length_mm": [300, 312, 326, 340]},
+    "cuff edge": {"piece": "cuff", "runs": "across", "length_mm": [270, 282, 296, 310]},
+    "facing edge": {"piece": "cuff facing", "runs": "across", "length_mm": [268, 280, 294, 308]}
+  },
+  "seams": [
+    {"edge": "back shoulder", "joins": "front shoulder", "ease_mm": [6, 6, 6, 6]},
+    {"edge": "front side", "joins": "back side", "ease_mm": [0, 0, 0, 0]},
+    {"edge": "front cap", "joins": "front armhole", "ease_mm": [12, 12, 13, 14]},
+    {"edge": "back cap", "joins": "back armhole", "ease_mm": [15, 15, 16, 17]},
+    {"edge": "facing edge", "joins": "cuff edge", "ease_mm": [-2, -2, -2, -2]},
+    {"edge": "sleeve hem", "joins": "cuff edge", "ease_mm": [30, 30, 30, 30]}
+  ]
 }

@@ -1,20 +1,54 @@
 // A pattern as its publisher enters it. Every length is in whole millimeters.
 import error
 import json { Json }
+import server/store
 
 pub type Name = Text where 1 <= it.size <= 100
 pub type Length = Int where 1 <= it <= 10_000
+pub type Change = Int where -10_000 <= it <= 10_000
+pub type Copies = Int where 1 <= it <= 20
 pub type Weight = Int where 0 <= it <= 100
 
 pub type Sizes = List<Name> where 1 <= it.size <= 40
 pub type Measurements = Map<Name, Measurement> where it.size <= 40
+pub type Pieces = Map<Name, Piece> where 1 <= it.size <= 100
+pub type Edges = Map<Name, Edge> where it.size <= 500
+pub type Seams = List<Seam> where it.size <= 500
 
 // A list of millimeters in any of its parts has a value for each of `sizes`, in the same order.
-pub data Design { name: Name, sizes: Sizes, measurements: Measurements }
+pub data Design {
+  name: Name,
+  sizes: Sizes,
+  measurements: Measurements,
+  pieces: Pieces,
+  edges: Edges,
+  seams: Seams,
+}
+
 pub Design is Json
+
+// The store knows a field by a short hash of its name, and those of `name` and `pieces` collide.
+pub Design is store.Row { name as "title" }
 
 // A row of the size chart. Its weight is how much it counts in picking a starting size.
 pub data Measurement { body_mm: List<Length>, weight: Weight = 1 }
+
+// Its width and length are those of the rectangle around the paper, with seam allowances. The
+// length lies along the grain.
+pub data Piece {
+  width_mm: List<Length>,
+  length_mm: List<Length>,
+  cut: Copies = 1,
+  on_fold: Bool = false,
+}
+
+// A stretch of a piece's stitching line, between two corners or notches.
+pub data Edge { piece: Name, runs: Axis, length_mm: List<Length> }
+
+pub type Axis = across | down
+
+// `edge` is meant to be longer than the one that it joins by `ease_mm`.
+pub data Seam { edge: Name, joins: Name, ease_mm: List<Change> }
 
 // The 400 for a mistake at this path in a request's body.
 pub fn mistake(path: Str, take reason: error.Sentence) -> error.Error {
@@ -23,8 +57,14 @@ pub fn mistake(path: Str, take reason: error.Sentence) -> error.Error {
 
 // Fails with the first place where the design's parts don't agree with each other.
 pub fn Design.check(self) {
+  claim if succeeds {
+    every seam in @seams { @is_drawn_true(seam) }
+  }
+
   if Set.of(@sizes).size != @sizes.size { fail mistake("sizes", "must not repeat a name") }
   @check_size_chart()
+  @check_pieces()
+  for at, seam in @seams { @check_seam("seams[{at}]", seam) }
 }
 
 fn Design.check_size_chart(self) {
@@ -35,6 +75,41 @@ fn Design.check_size_chart(self) {
   if @measurements.all((_, measurement) => measurement.weight == 0) {
     fail mistake("measurements", "must have one with a weight, to pick a size by")
   }
+}
+
+fn Design.check_pieces(self) {
+  for name, piece in @pieces {
+    @check_one_per_size("pieces.{name}.width_mm", piece.width_mm.size)
+    @check_one_per_size("pieces.{name}.length_mm", piece.length_mm.size)
+  }
+
+  for name, edge in @edges {
+    if not @pieces.has(edge.piece) { fail mistake("edges.{name}.piece", "must name a piece") }
+    @check_one_per_size("edges.{name}.length_mm", edge.length_mm.size)
+  }
+}
+
+fn Design.check_seam(self, path: Str, seam: Seam) {
+  claim if succeeds { @is_drawn_true(seam) }
+
+  edge = @edges.get(seam.edge) else fail mistake("{path}.edge", "must name an edge")
+  joined = @edges.get(seam.joins) else fail mistake("{path}.joins", "must name an edge")
+  @check_one_per_size("{path}.ease_mm", seam.ease_mm.size)
+  for size, ease in seam.ease_mm {
+    drawn = edge.length_mm[size] - joined.length_mm[size]
+    if drawn != ease {
+      fail mistake("{path}.ease_mm[{size}]", "must match the edges, which differ by {drawn} mm")
+    }
+  }
+}
+
+// As printed, the seam's edges differ by its ease in every size.
+pub spec fn Design.is_drawn_true(self, seam: Seam) -> Bool {
+  @edges.get(seam.edge) is some(edge)
+    and @edges.get(seam.joins) is some(joined)
+    and seam.ease_mm.size == @sizes.size
+    and @sizes.size <= min(edge.length_mm.size, joined.length_mm.size)
+    and every size, ease in seam.ease_mm { edge.length_mm[size] - joined.length_mm[size] == ease }
 }
 
 fn Design.check_one_per_size(self, path: Str, count: Int) {
