@@ -33,5 +33,32 @@
     {"edge": "back cap", "joins": "back armhole", "ease_mm": [15, 15, 16, 17]},
     {"edge": "facing edge", "joins": "cuff edge", "ease_mm": [-2, -2, -2, -2]},
     {"edge": "sleeve hem", "joins": "cuff edge", "ease_mm": [30, 30, 30, 30]}
-  ]
+  ],
+  "alterations": {
+    "shoulder width": {
+      "instructions": "Move the shoulder point out by the amount, and redraw the armhole.",
+      "min_mm": -15, "max_mm": 15, "graded_mm": [0, 3, 6, 9],
+      "edge_percent": {"back shoulder": 100}
+    },
+    "back width": {
+      "instructions": "Slash the back beside the armhole, and spread it by the amount.",
+      "min_mm": -15, "max_mm": 20, "graded_mm": [0, 5, 11, 17],
+      "edge_percent": {"back armhole": 35}
+    },
+    "bust fullness": {
+      "instructions": "Slash the front through the bust point, and spread it by the amount.",
+      "min_mm": -15, "max_mm": 30, "graded_mm": [0, 10, 22, 35],
+      "edge_percent": {"front armhole": 15}
+    },
+    "sleeve width": {
+      "instructions": "Slash the sleeve from the hem to the cap, and spread it by the amount.",
+      "min_mm": -20, "max_mm": 40, "graded_mm": [0, 12, 26, 40],
+      "edge_percent": {"sleeve hem": 100, "front cap": 25, "back cap": 25}
+    },
+    "body length": {
+      "instructions": "Cut along the lengthen line, and spread it by the amount.",
+      "min_mm": -80, "max_mm": 100, "graded_mm": [0, 2, 4, 6],
+      "edge_percent": {"front side": 100}
+    }
+  }
 }

@@ -4,8 +4,10 @@ import json { Json }
 import server/store
 
 pub type Name = Text where 1 <= it.size <= 100
+pub type Prose = Text where 1 <= it.size <= 2_000
 pub type Length = Int where 1 <= it <= 10_000
 pub type Change = Int where -10_000 <= it <= 10_000
+pub type Percent = Int where -1_000 <= it <= 1_000
 pub type Copies = Int where 1 <= it <= 20
 pub type Weight = Int where 0 <= it <= 100
 
@@ -14,6 +16,8 @@ pub type Measurements = Map<Name, Measurement> where it.size <= 40
 pub type Pieces = Map<Name, Piece> where 1 <= it.size <= 100
 pub type Edges = Map<Name, Edge> where it.size <= 500
 pub type Seams = List<Seam> where it.size <= 500
+pub type Alterations = Map<Name, Alteration> where it.size <= 100
+pub type Percents = Map<Name, Percent> where it.size <= 50
 
 // A list of millimeters in any of its parts has a value for each of `sizes`, in the same order.
 pub data Design {
@@ -23,6 +27,7 @@ pub data Design {
   pieces: Pieces,
   edges: Edges,
   seams: Seams,
+  alterations: Alterations,
 }
 
 pub Design is Json
@@ -50,6 +55,15 @@ pub type Axis = across | down
 // `edge` is meant to be longer than the one that it joins by `ease_mm`.
 pub data Seam { edge: Name, joins: Name, ease_mm: List<Change> }
 
+// One way to change the pattern, by an amount that's positive to add and negative to take away.
+pub data Alteration {
+  instructions: Prose,
+  min_mm: Change,
+  max_mm: Change,
+  graded_mm: List<Change>,  // How much of it each size already has. Only the differences matter.
+  edge_percent: Percents = Map(),  // How much of the amount each of these edges gains.
+}
+
 // The 400 for a mistake at this path in a request's body.
 pub fn mistake(path: Str, take reason: error.Sentence) -> error.Error {
   error.with_field(error.bad_request(reason), path)
@@ -65,6 +79,7 @@ pub fn Design.check(self) {
   @check_size_chart()
   @check_pieces()
   for at, seam in @seams { @check_seam("seams[{at}]", seam) }
+  for name, alteration in @alterations { @check_alteration("alterations.{name}", alteration) }
 }
 
 fn Design.check_size_chart(self) {
@@ -110,6 +125,17 @@ pub spec fn Design.is_drawn_true(self, seam: Seam) -> Bool {
     and seam.ease_mm.size == @sizes.size
     and @sizes.size <= min(edge.length_mm.size, joined.length_mm.size)
     and every size, ease in seam.ease_mm { edge.length_mm[size] - joined.length_mm[size] == ease }
+}
+
+fn Design.check_alteration(self, path: Str, alteration: Alteration) {
+  if alteration.min_mm > 0 { fail mistake("{path}.min_mm", "must be 0 or less") }
+  if alteration.max_mm < 0 { fail mistake("{path}.max_mm", "must be 0 or more") }
+  @check_one_per_size("{path}.graded_mm", alteration.graded_mm.size)
+  for edge, _ in alteration.edge_percent {
+    if not @edges.has(edge) {
+      fail mistake("{path}.edge_percent.{edge}", "must name an edge")
+    }
+  }
 }
 
 fn Design.check_one_per_size(self, path: Str, count: Int) {

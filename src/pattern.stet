@@ -1,7 +1,7 @@
-// A design that has been checked, and so can be published and fitted.
+// A design that has been checked, and what its alterations do to each edge.
 import graph
 import server/store
-import ./design { Design, Seam }
+import ./design { Alteration, Change, Design, Length, Name, Percent, Seam, mistake }
 
 // Edges that are joined by a seam, or by a chain of seams, form a group. A length only ever changes
 // for a whole group at once, which is why seams keep their ease. `groups` is in the edges' order.
@@ -17,7 +17,10 @@ pub Pattern is Equal
 pub fn Pattern.new(take design: Design) -> Pattern {
   design.check()
   groups = group_edges(design)
-  Pattern { design, groups }
+  pattern = Pattern { design, groups }
+  pattern.check_joined_edges_agree()
+  pattern.check_nothing_vanishes()
+  pattern
 }
 
 spec fn is_in_one_group(design: Design, groups: [Size], seam: Seam) -> Bool {
@@ -49,3 +52,91 @@ fn edge_number(design: Design, edge: Str) -> Size {
 }
 
 fn Pattern.group(self, edge: Str) -> Size { @groups[edge_number(@design, edge)] }
+
+// How much of an alteration's amount each group gains. This is what carries it across seams, since
+// naming one edge changes its whole group.
+fn Pattern.group_percents(self, alteration: Alteration) -> List<Percent> {
+  var percents = List<Percent>.filled(@groups.size, 0)
+  for edge, percent in alteration.edge_percent { percents[@group(edge)] = percent }
+  percents
+}
+
+// A percentage of an amount, to the nearest millimeter.
+fn share(amount_mm: Change, percent: Percent) -> Int {
+  amount_mm.mul_div(percent, 100, :half_up) else panic("a share of a Change fits in an Int")
+}
+
+// The running total of each alteration that has been made.
+pub type Amounts = Map<Name, Change>
+
+fn Pattern.group_changes(self, amounts: Amounts) -> List<Int> {
+  var changes = List.filled(@groups.size, 0)
+  for name, amount in amounts {
+    for group, percent in @group_percents(@design.alterations[name]) {
+      changes[group] += share(amount, percent)
+    }
+  }
+
+  changes
+}
+
+// The length of every edge in this size, after these alterations.
+pub fn Pattern.edge_lengths(self, size: Size, amounts: Amounts) -> Map<Name, Int> {
+  require size < @design.sizes.size
+  claim every seam in @design.seams {
+    result.get(seam.edge) is some(edge)
+      and result.get(seam.joins) is some(joined)
+      and edge - joined == seam.ease_mm[size]
+  }
+
+  changes = @group_changes(amounts)
+  var lengths = Map<Name, Int>()
+  for name, edge in @design.edges {
+    invariant every done, length in lengths {
+      @design.edges.position(done) is some(number)
+        and @design.edges[done].length_mm.get(size) is some(printed)
+        and changes.get(@groups[number]) is some(change)
+        and length == printed + change
+    }
+
+    lengths[name] = edge.length_mm[size] + changes[@group(name)]
+  }
+
+  lengths
+}
+
+fn Pattern.check_joined_edges_agree(self) {
+  for name, alteration in @design.alterations {
+    percents = @group_percents(alteration)
+    for edge, percent in alteration.edge_percent {
+      if percent != percents[@group(edge)] {
+        path = "alterations.{name}.edge_percent.{edge}"
+        fail mistake(path, "must be the same for edges that join")
+      }
+    }
+  }
+}
+
+// Whatever a sewist does within the limits, there has to be something left to sew.
+fn Pattern.check_nothing_vanishes(self) {
+  var losses = List.filled(@groups.size, 0)
+  for _, alteration in @design.alterations {
+    for group, percent in @group_percents(alteration) {
+      losses[group] += greatest_loss(alteration, percent)
+    }
+  }
+
+  for name, edge in @design.edges {
+    check_outlasts("edges.{name}.length_mm", edge.length_mm, losses[@group(name)])
+  }
+}
+
+fn greatest_loss(alteration: Alteration, percent: Percent) -> Int {
+  -min(share(alteration.min_mm, percent), share(alteration.max_mm, percent))
+}
+
+fn check_outlasts(path: Str, lengths: [Length], loss: Int) {
+  if lengths.any(length => length <= loss) {
+    fail mistake(path, "must be more than the {loss} mm that alterations can take away")
+  }
+}

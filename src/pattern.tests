@@ -39,3 +39,54 @@ test "a chain of seams makes one group" {
   expect blouse.group("sleeve hem") == blouse.group("facing edge")
   expect blouse.group("front cap") != blouse.group("back cap")
 }
+
+test "an alteration names real edges, and its limits allow the pattern as printed" {
+  expect blamed(`"min_mm": -80`, `"min_mm": 1`) == "alterations.body length.min_mm"
+  expect blamed(`"max_mm": 100`, `"max_mm": -1`) == "alterations.body length.max_mm"
+  expect blamed("[0, 2, 4, 6]", "[0]") == "alterations.body length.graded_mm"
+  expect blamed(`"front side": 100`, `"side": 100`) == "alterations.body length.edge_percent.side"
+}
+
+test "an alteration can't change joined edges by different amounts" {
+  expect blamed(`"sleeve hem": 100`, `"sleeve hem": 100, "facing edge": 100`) is none
+  expect blamed(`"sleeve hem": 100`, `"sleeve hem": 100, "facing edge": ` + each("0", "99"))
+    == "alterations.sleeve width.edge_percent.sleeve hem"
+}
+
+test "the limits can't let an edge shrink to nothing" {
+  expect blamed(`"min_mm": -80`, `"min_mm": -379`) is none
+  expect blamed(`"min_mm": -80`, `"min_mm": -380`) == "edges.front side.length_mm"
+}
+
+// The edges of a size 12 blouse that these alterations change, and by how much.
+fn changed_edges(take amounts: List<(Name, Change)>) -> List<(Text, Int)> {
+  blouse = samples.blouse()
+  lengths = blouse.edge_lengths(1, Map.of_pairs(amounts))
+  blouse.design.edges
+    .map((name, edge) => ("{name}", lengths[name] - edge.length_mm[1]))
+    .filter(((_, change)) => change != 0)
+}
+
+test "an alteration is carried along a chain of seams, and no further" {
+  expect changed_edges([("sleeve width", 20)]) == [
+    ("front armhole", 5),
+    ("back armhole", 5),
+    ("front cap", 5),
+    ("back cap", 5),
+    ("sleeve hem", 20),
+    ("cuff edge", 20),
+    ("facing edge", 20),
+  ]
+}
+
+test "alterations from both sides of a seam add up" {
+  changes = changed_edges([("back width", 10), ("sleeve width", 20)])
+  expect changes.has(("back armhole", 9)) and changes.has(("back cap", 9))
+}
+
+test "half a millimeter is rounded away from zero, on both sides of the seam" {
+  expect changed_edges([("back width", 10)]) == [("back armhole", 4), ("back cap", 4)]
+  expect changed_edges([("back width", -10)]) == [("back armhole", -4), ("back cap", -4)]
+  expect changed_edges([("back width", 1)]) == []
+  expect share(10, 25) == 3 and share(-10, 25) == -3
+}
