@@ -60,5 +60,41 @@
       "min_mm": -80, "max_mm": 100, "graded_mm": [0, 2, 4, 6],
       "edge_percent": {"front side": 100}
     }
-  }
+  },
+  "symptoms": [
+    {
+      "name": "wide shoulders", "zone": "shoulders",
+      "question": "Does the shoulder seam end past the tip of your shoulder?",
+      "remedy": "shoulder width", "usual_mm": -10
+    },
+    {
+      "name": "narrow shoulders", "zone": "shoulders",
+      "question": "Is the top of the sleeve pulled up onto your shoulder?",
+      "remedy": "shoulder width", "usual_mm": 10
+    },
+    {
+      "name": "tight back", "zone": "back",
+      "question": "Do wrinkles pull across your shoulder blades?",
+      "remedy": "back width", "usual_mm": 10,
+      "also_cured_by": {"shoulder width": "adding"}
+    },
+    {
+      "name": "tight bust", "zone": "bust",
+      "question": "Do wrinkles point at your bust, or does the front gape?",
+      "remedy": "bust fullness", "usual_mm": 15,
+      "also_cured_by": {"back width": "adding"}
+    },
+    {
+      "name": "tight sleeve", "zone": "arms",
+      "question": "Does the sleeve bind around your upper arm?",
+      "remedy": "sleeve width", "usual_mm": 20,
+      "also_cured_by": {"shoulder width": "either", "back width": "adding"}
+    },
+    {
+      "name": "short hem", "zone": "hem",
+      "question": "Does the hem sit above your hip bone?",
+      "remedy": "body length", "usual_mm": 25,
+      "also_cured_by": {"bust fullness": "adding"}
+    }
+  ]
 }

@@ -18,6 +18,7 @@ pub type Edges = Map<Name, Edge> where it.size <= 500
 pub type Seams = List<Seam> where it.size <= 500
 pub type Alterations = Map<Name, Alteration> where it.size <= 100
 pub type Percents = Map<Name, Percent> where it.size <= 50
+pub type Symptoms = List<Symptom> where it.size <= 200
 
 // A list of millimeters in any of its parts has a value for each of `sizes`, in the same order.
 pub data Design {
@@ -28,6 +29,7 @@ pub data Design {
   edges: Edges,
   seams: Seams,
   alterations: Alterations,
+  symptoms: Symptoms,
 }
 
 pub Design is Json
@@ -64,6 +66,21 @@ pub data Alteration {
   edge_percent: Percents = Map(),  // How much of the amount each of these edges gains.
 }
 
+// A problem that a trial garment can show.
+pub data Symptom {
+  name: Name,
+  zone: Zone,
+  question: Prose,
+  remedy: Name,  // The alteration that treats it.
+  usual_mm: Change,  // Its sign says whether the remedy adds or takes away.
+  also_cured_by: Map<Name, Direction> = Map(),  // Other alterations that could explain it.
+}
+
+// Questions are asked in this order.
+pub type Zone = shoulders | neck | back | bust | arms | waist | hips | crotch | legs | hem
+
+pub type Direction = adding | removing | either
+
 // The 400 for a mistake at this path in a request's body.
 pub fn mistake(path: Str, take reason: error.Sentence) -> error.Error {
   error.with_field(error.bad_request(reason), path)
@@ -80,6 +97,7 @@ pub fn Design.check(self) {
   @check_pieces()
   for at, seam in @seams { @check_seam("seams[{at}]", seam) }
   for name, alteration in @alterations { @check_alteration("alterations.{name}", alteration) }
+  for at, symptom in @symptoms { @check_symptom("symptoms[{at}]", symptom) }
 }
 
 fn Design.check_size_chart(self) {
@@ -134,6 +152,24 @@ fn Design.check_alteration(self, path: Str, alteration: Alteration) {
   for edge, _ in alteration.edge_percent {
     if not @edges.has(edge) {
       fail mistake("{path}.edge_percent.{edge}", "must name an edge")
+    }
+  }
+}
+
+fn Design.check_symptom(self, path: Str, symptom: Symptom) {
+  if @symptoms.count(other => other.name == symptom.name) > 1 {
+    fail mistake("{path}.name", "must not be another symptom's name")
+  }
+
+  remedy =
+    @alterations.get(symptom.remedy) else fail mistake("{path}.remedy", "must name an alteration")
+  if symptom.usual_mm == 0 or not remedy.min_mm <= symptom.usual_mm <= remedy.max_mm {
+    fail mistake("{path}.usual_mm", "must be within the remedy's limits, and not 0")
+  }
+
+  for cure, _ in symptom.also_cured_by {
+    if not @alterations.has(cure) {
+      fail mistake("{path}.also_cured_by.{cure}", "must name an alteration")
     }
   }
 }

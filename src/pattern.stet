@@ -1,7 +1,7 @@
 // A design that has been checked, and what its alterations do to each edge.
 import graph
 import server/store
-import ./design { Alteration, Change, Design, Length, Name, Percent, Seam, mistake }
+import ./design { Alteration, Change, Design, Length, Name, Percent, Seam, Symptom, mistake }
 
 // Edges that are joined by a seam, or by a chain of seams, form a group. A length only ever changes
 // for a whole group at once, which is why seams keep their ease. `groups` is in the edges' order.
@@ -9,6 +9,7 @@ pub type Pattern { pub readonly design: Design, groups: List<Size> }
   claim @groups.size == @design.edges.size
   claim every seam in @design.seams { @design.is_drawn_true(seam) }
   claim every seam in @design.seams { is_in_one_group(@design, @groups, seam) }
+  claim runs_downward(@design.symptoms)
 
 pub Pattern is store.Row
 pub Pattern is Equal
@@ -16,11 +17,16 @@ pub Pattern is Equal
 // Fails with a 400 that says where the design is wrong.
 pub fn Pattern.new(take design: Design) -> Pattern {
   design.check()
+  design.symptoms.sort_by(symptom => Int(symptom.zone))
   groups = group_edges(design)
   pattern = Pattern { design, groups }
   pattern.check_joined_edges_agree()
   pattern.check_nothing_vanishes()
   pattern
+}
+
+spec fn runs_downward(symptoms: [Symptom]) -> Bool {
+  every at in 1..symptoms.size { Int(symptoms[at - 1].zone) <= Int(symptoms[at].zone) }
 }
 
 spec fn is_in_one_group(design: Design, groups: [Size], seam: Seam) -> Bool {

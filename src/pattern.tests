@@ -90,3 +90,19 @@ test "half a millimeter is rounded away from zero, on both sides of the seam" {
   expect changed_edges([("back width", 1)]) == []
   expect share(10, 25) == 3 and share(-10, 25) == -3
 }
+
+test "a symptom has its own name, and a remedy that can be made" {
+  expect blamed(`"name": "tight bust"`, `"name": "tight back"`) == "symptoms[2].name"
+  expect blamed(`"remedy": "body length"`, `"remedy": "hem"`) == "symptoms[5].remedy"
+  expect blamed(`"usual_mm": 25`, `"usual_mm": ` + each("0", "101", "-81"))
+    == "symptoms[5].usual_mm"
+  expect blamed(`"bust fullness": "adding"`, `"dart": "adding"`) == "symptoms[5].also_cured_by.dart"
+}
+
+test "symptoms go from the shoulders down, and in the publisher's order within a zone" {
+  design = samples.blouse().design
+  pattern = Pattern(Design { ..design, symptoms: design.symptoms.reversed() })
+  expect pattern.design.symptoms.map(symptom => symptom.name) == [
+    "narrow shoulders", "wide shoulders", "tight back", "tight bust", "tight sleeve", "short hem",
+  ]
+}
