@@ -20,7 +20,7 @@ pub type Alterations = Map<Name, Alteration> where it.size <= 100
 pub type Percents = Map<Name, Percent> where it.size <= 50
 pub type Symptoms = List<Symptom> where it.size <= 200
 
-// A list of millimeters in any of its parts has a value for each of `sizes`, in the same order.
+// `sizes` goes from smallest to largest, and every list of millimeters has a value for each.
 pub data Design {
   name: Name,
   sizes: Sizes,

@@ -1,7 +1,8 @@
 // The sample pattern that the tests share.
 import json
-import ./design { Design }
+import ./design { Design, Length }
 import ./pattern { Pattern }
+import ./sizing { Body }
 
 const blouse_file: [u8] = embed "../examples/blouse.json"
 
@@ -13,4 +14,8 @@ pub fn blouse() -> Pattern { Pattern(json.decode_strict<Design>(blouse_json())) 
 pub fn blouse_with(from: Str, to: Str) -> Pattern {
   expect blouse_json().count(from) == 1
   Pattern(json.decode_strict<Design>(blouse_json().replace(from, to)))
+}
+
+pub fn body(bust: Length, waist: Length, hip: Length) -> Body {
+  Map.of_pairs([("bust", bust), ("waist", waist), ("hip", hip)])
 }

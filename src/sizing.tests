@@ -1,0 +1,29 @@
+import error
+import ./samples { body }
+
+fn size_for(bust: Length, waist: Length, hip: Length) -> Text {
+  design = samples.blouse().design
+  design.sizes[starting_size(design, body(bust, waist, hip))]
+}
+
+test "the nearest size is picked, by the publisher's weights" {
+  expect size_for(870, 670, 920) == "12"
+  expect size_for(870, 760, 1020) == "12"  // The bust outweighs a size 16 waist and hip.
+  expect size_for(900, 670, 920) == "12" and size_for(900, 710, 970) == "14"
+}
+
+test "halfway between two sizes is the larger" {
+  expect size_for(895, 690, 945) == "14" and size_for(894, 690, 945) == "12"
+}
+
+test "a body beyond the chart gets the size at that end" {
+  expect size_for(1, 1, 1) == "10" and size_for(10_000, 10_000, 10_000) == "16"
+}
+
+test "a body has just the chart's measurements" {
+  design = samples.blouse().design
+  var measured = body(870, 670, 920)
+  check_body(design, measured)
+  if each(true, false) { measured.swap_remove("hip") } else { measured["neck"] = 350 }
+  expect check_body(design, measured) fails error.Error { status: 400, .. }
+}
