@@ -15,3 +15,9 @@ pub fn log_in(name: Str) -> TestClient {
 pub fn publish_blouse(publisher: TestClient) -> Text {
   publisher.post("/patterns", samples.blouse_json()).text_at("id")
 }
+
+// Starts a fitting of the blouse in size 12, and returns its path.
+pub fn start_fitting(sewist: TestClient, pattern_id: Str) -> Text {
+  body = `{"body_mm": {"bust": 880, "waist": 700, "hip": 930}}`
+  "/fittings/{sewist.post("/patterns/{pattern_id}/fittings", body).text_at("id")}"
+}

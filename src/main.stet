@@ -8,14 +8,21 @@ import server/auth
 import server/config
 import server/http
 import server/members
+import server/private_rows
 import server/saved_state
+import ./access
 import ./accounts
 import ./catalog
+import ./fitting_routes
 import ./state { database }
+
+// With the claims in access.stet, this means that a saved fitting is only ever read for its owner.
+claim never uses private_rows.read_as except [access.viewer_for, access.writer_for]
 
 fn add_routes(edit router: http.Router<Text>) {
   accounts.add_routes(edit router)
   catalog.add_routes(edit router)
+  fitting_routes.add_routes(edit router)
   router.health("/healthz", () => true)
 }
 

@@ -1,8 +1,9 @@
 // These tests run the real server on a simulated network, disk and clock.
 import server/access_test { Customer }
 import server/request_search
-import server/scenarios { anonymous, day, wait }
-import ./clients { log_in, publish_blouse, sign_up }
+import server/scenarios { anonymous, day, kill, start, wait }
+import server/two_worlds
+import ./clients { log_in, publish_blouse, sign_up, start_fitting }
 import ./samples { blouse_json }
 
 fn with_server(scenario: fn()) { scenarios.run(main, scenario) }
@@ -39,23 +40,70 @@ test "every member can browse the catalog, but only a publisher withdraws a patt
   })
 }
 
+test "a fitting starts in the nearest size, and is its sewist's alone" with scenarios {
+  with_server(() => {
+    (pat, ann) = (sign_up("pat"), sign_up("ann"))
+    blouse = publish_blouse(pat)
+    refused = ann.post("/patterns/{blouse}/fittings", `{"body_mm": {"bust": 880, "hip": 930}}`)
+    expect refused.status() == 400 and refused.text_at("field") == "body_mm.waist"
+
+    fitting = start_fitting(ann, blouse)
+    expect ann.get(fitting).text_at("size") == "12"
+    expect ann.get(fitting).json_at("measurements.1")
+      == `{"name":"waist","body_mm":700,"chart_mm":670}`
+    expect ann.get("/fittings").int_at("fittings.size") == 1
+    expect pat.get(fitting).status() == 404 and pat.delete(fitting).status() == 404
+    expect ann.delete(fitting).status() == 204 and ann.get(fitting).status() == 404
+  })
+}
+
+test "a fitting outlasts its pattern, its publisher and a crash" with scenarios {
+  with_server(() => {
+    (pat, ann) = (sign_up("pat"), sign_up("ann"))
+    blouse = publish_blouse(pat)
+    fitting = start_fitting(ann, blouse)
+    before = ann.get(fitting).body
+    expect pat.delete("/patterns/{blouse}").status() == 204 and pat.delete("/me").status() == 204
+
+    kill()
+    start([])
+    expect ann.get(fitting).body == before
+  })
+}
+
 // The tests that use this find each route by themselves, and copy the requests that it sends.
 fn set_up_customer(name: Str) -> Customer {
   (owner, spare) = (sign_up(name), log_in(name))
-  _ = publish_blouse(owner)
+  _ = start_fitting(owner, publish_blouse(owner))
   Customer { people: [owner], leavers: [(spare, spare.new_request("POST", "/logout", ""))] }
 }
 
+// The exceptions are for the catalog, which every member may read and fit.
 test "each route keeps customers apart" with scenarios {
   set_time_limit(5m)
   access_test.run(with_server, set_up_customer, [
     :shared_reply("GET /patterns"),
     :shared("GET /patterns/:id"),
+    :shared_input("POST /patterns/:id/fittings", "id"),
   ])
 }
 
 test "no sequence of requests breaks a rule" (seed: request_search.Seed) with scenarios {
   request_search.run(with_server, seed, set_up_customer)
+}
+
+// This varies each field of each request in turn, so it uses the smallest pattern.
+test "not even the publisher can tell that Ann has a fitting" with scenarios {
+  set_time_limit(5m)
+  two_worlds.run(with_server, worlds => {
+    (pat, ann) = (sign_up("pat"), sign_up("ann"))
+    sash = pat.post("/patterns", samples.sash_json()).text_at("id")
+    _ = worlds.secretly(
+      owner: ann,
+      outsiders: [pat, anonymous()],
+      () => ann.post("/patterns/{sash}/fittings", `{"body_mm": {"waist": 700}}`),
+    )
+  })
 }
 
 test "an old session needs the password to delete the account" with scenarios {

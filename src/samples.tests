@@ -1,10 +1,13 @@
-// The sample pattern that the tests share.
+// The sample patterns that the tests share.
 import json
 import ./design { Design, Length }
 import ./pattern { Pattern }
 import ./sizing { Body }
 
 const blouse_file: [u8] = embed "../examples/blouse.json"
+const sash_file: [u8] = embed "../examples/sash.json"
+
+pub fn sash_json() -> Text { sash_file.utf8_lossy() }
 
 pub fn blouse_json() -> Text { blouse_file.utf8_lossy() }
 

@@ -5,6 +5,7 @@ import ./samples
 fn is_allowed<E>(user_id: Str, make_edit: fn(edit State) fails E) -> Bool {
   var before = State {}
   add_patterns(edit before, "ann", 1)
+  add_fittings(edit before, "ann", 1)
   var after = copy before, tx = saved_state.fake_tx(user_id, Moment.epoch())
   make_edit(edit after)
   saved_state.run_rules(before, after, edit tx)
@@ -15,6 +16,15 @@ fn add_patterns(edit state: State, publisher: Str, count: Int) {
   pattern = Frozen.of(samples.blouse())
   listing = Listing { publisher_id: publisher, publisher_name: publisher, pattern }
   for number in 0..count { state.catalog.put("{publisher}-{number}", listing) }
+}
+
+fn new_fitting() -> Fitting {
+  Fitting(Frozen.of(samples.blouse()), samples.body(870, 670, 920))
+}
+
+fn add_fittings(edit state: State, sewist: Str, count: Int) {
+  row = Private(sewist, new_fitting())
+  for number in 0..count { state.fittings.put((sewist, "{number}"), row) }
 }
 
 test "a member can publish and withdraw only their own patterns" {
@@ -28,9 +38,26 @@ test "a member has at most 500 patterns" {
   expect not is_allowed("ann", state => add_patterns(edit state, "ann", 501))
 }
 
+test "a sewist changes only their own fittings" {
+  expect is_allowed("ann", state => state.fittings.remove(("ann", "0")))
+  expect not is_allowed("bo", state => state.fittings.remove(("ann", "0")))
+  expect not is_allowed("bo", state => add_fittings(edit state, "ann", 2))
+  anns = Private("ann", new_fitting())
+  expect not is_allowed("bo", state => state.fittings.insert(("bo", "0"), anns))
+}
+
+test "a member has at most 200 fittings" {
+  expect is_allowed("ann", state => add_fittings(edit state, "ann", 200))
+  expect not is_allowed("ann", state => add_fittings(edit state, "ann", 201))
+}
+
 test "a removed member's rows are deleted, and nobody else's are" {
   var state = State {}, tx = saved_state.fake_tx("ann", Moment.epoch())
-  for member in ["ann", "bo"] { add_patterns(edit state, member, 1) }
+  for member in ["ann", "bo"] {
+    add_patterns(edit state, member, 1)
+    add_fittings(edit state, member, 1)
+  }
+
   state.remove_member(edit tx, "ann")
-  expect state.catalog.all().keys() == ["bo-0"]
+  expect state.catalog.all().keys() == ["bo-0"] and state.fittings.all().keys() == [("bo", "0")]
 }
