@@ -1,6 +1,9 @@
-// One sewist's progress in fitting one pattern.
+// One sewist's progress in fitting one pattern. At each try-on they answer the pattern's questions
+// from the top, until the questions run out or an answer needs another try-on or another size.
+import error
 import server/store
-import ./pattern { Pattern }
+import ./design { Change, Design, Direction, Length, Name, Symptom }
+import ./pattern { Amounts, Pattern }
 import ./sizing { Body }
 
 // It has its own copy of the pattern, so nothing that the publisher does later can disturb it.
@@ -8,11 +11,37 @@ pub type Fitting {
   pub readonly pattern: Frozen<Pattern>,
   pub readonly body: Body,
   pub readonly size: Size,
+  pub readonly try_on: Int = 1,
+  pub readonly amounts: Amounts = Map(),  // Every alteration so far.
+  tried: Amounts = Map(),  // Those that the garment had when it was last tried on.
+  pub readonly outcomes: List<Outcome> = [],  // For this try-on's answers, in the symptoms' order.
 }
   claim @size < @pattern.design.sizes.size
+  claim are_within_limits(@pattern.design, @amounts)
+  claim are_within_limits(@pattern.design, @tried)
 
 pub Fitting is store.Row
 pub Fitting is Equal
+
+spec fn are_within_limits(design: Design, amounts: Amounts) -> Bool {
+  every name, amount in amounts { is_within_limits(design, name, amount) }
+}
+
+spec fn is_within_limits(design: Design, name: Str, amount: Int) -> Bool {
+  design.alterations.get(name) is some(limits) and limits.min_mm <= amount <= limits.max_mm
+}
+
+// What the sewist sees. They may have measured how much it needs, by pinching or slashing.
+pub type Finding = absent | present(measured_mm: Length?)
+
+// What came of an answer. `beyond_limit` has the total that the remedy would have needed.
+pub type Outcome = absent | treated | waiting | beyond_limit(needed_mm: Int)
+
+pub type Next =
+  | question(Symptom)
+  | try_on(Symptom)
+  | change_size(symptom: Symptom, needed_mm: Int)
+  | done
 
 pub fn Fitting.new(take pattern: Frozen<Pattern>, take body: Body) -> Fitting {
   sizing.check_body(pattern.design, body)
@@ -21,3 +50,123 @@ pub fn Fitting.new(take pattern: Frozen<Pattern>, take body: Body) -> Fitting {
 }
 
 pub fn Fitting.size_name(self) -> Str { @pattern.design.sizes[@size] }
+
+pub fn Fitting.next(self) -> Next {
+  (symptoms, answered) = (@pattern.design.symptoms[..], @outcomes.size)
+  match @outcomes.last() {
+    some(:waiting) => :try_on(symptoms[answered - 1])
+    some(:beyond_limit(needed_mm)) => :change_size(symptoms[answered - 1], needed_mm)
+    some(:absent) | some(:treated) | none => {
+      if symptoms.get(answered) is some(symptom) { :question(symptom) } else { :done }
+    }
+  }
+}
+
+pub fn Fitting.amount(self, alteration: Str) -> Change { @amounts.get(alteration) else 0 }
+
+// How much of an alteration has been made since the garment was last tried on.
+pub fn Fitting.untried_mm(self, alteration: Str) -> Int {
+  @amount(alteration) - (@tried.get(alteration) else 0)
+}
+
+table covers(direction: Direction, sign: Int) -> Bool {
+  :adding or :either   | 1  => true
+  :removing or :either | -1 => true
+  _                    | _  => false
+}
+
+// The untried alterations that a symptom has to wait for. Its own remedy counts in either
+// direction, so that one answer can't undo another before the first has been tried.
+pub fn Fitting.untried_cures(self, symptom: Symptom) -> List<Name> {
+  claim result.is_empty() == not @awaits_cure(symptom)
+
+  var cures = symptom.also_cured_by
+  cures[symptom.remedy] = :either
+  cures.filter((name, direction) => covers(direction, @untried_mm(name).sign())).keys()
+}
+
+spec fn Fitting.awaits_cure(self, symptom: Symptom) -> Bool {
+  @has_moved(symptom.remedy, :either)
+    or any name, direction in symptom.also_cured_by { @has_moved(name, direction) }
+}
+
+spec fn Fitting.has_moved(self, alteration: Str, direction: Direction) -> Bool {
+  (now, then) = (@amounts.get(alteration) else 0, @tried.get(alteration) else 0)
+  match direction {
+    :adding => now > then
+    :removing => now < then
+    :either => now != then
+  }
+}
+
+// Answers the current question, which has to be about the symptom of this name.
+pub fn Fitting.answer(edit self, name: Str, finding: Finding) {
+  spec asked = (old @pattern).design.symptoms.get((old @outcomes).size)
+
+  // No question is skipped.
+  claim if succeeds {
+    asked?.name == name and @outcomes.size == (old @outcomes).size + 1
+  }
+
+  claim if fails { identical(self, old self) }
+  claim identical(@tried, old @tried)
+
+  // Nothing is altered for a symptom that's absent, or that an untried alteration could cure.
+  claim if asked is some(symptom) and (finding is :absent or (old self).awaits_cure(symptom)) {
+    identical(@amounts, old @amounts)
+  }
+
+  // Nobody piles a second change onto one that they haven't tried, or undoes it.
+  claim every alteration: Name {
+    if (old self).has_moved(alteration, :either) {
+      @amounts.get(alteration) == (old @amounts).get(alteration)
+    }
+  }
+
+  symptom = @question_about(name)
+  :present(measured_mm) = finding else return @outcomes.push(:absent)
+  change_mm = symptom.usual_mm.sign() * (measured_mm else symptom.usual_mm.abs())
+  outcome = @treat(symptom, change_mm)
+  @outcomes.push(outcome)
+}
+
+fn Fitting.question_about(self, name: Str) -> Symptom {
+  match @next() {
+    :question(symptom) if symptom.name == name => symptom
+    :question(_) => fail error.conflict("that isn't the current question", code: "out_of_order")
+    :try_on(_) => fail error.conflict("try the garment on again first", code: "try_on_needed")
+    :change_size(_, _) =>
+      fail error.conflict("the last answer is beyond a limit", code: "beyond_limit")
+    :done => fail error.conflict("every question has been answered", code: "done")
+  }
+}
+
+fn Fitting.treat(edit self, symptom: Symptom, change_mm: Int) -> Outcome {
+  spec total = ((old @amounts).get(symptom.remedy) else 0) + change_mm
+  claim if (old self).awaits_cure(symptom) {
+    result is :waiting and identical(self, old self)
+  } else if is_within_limits(@pattern.design, symptom.remedy, total) {
+    result is :treated and @amounts.get(symptom.remedy) is some(amount) and amount == total
+  } else {
+    result is :beyond_limit(needed) and needed == total and identical(self, old self)
+  }
+
+  if not @untried_cures(symptom).is_empty() { return :waiting }
+
+  needed_mm = @amount(symptom.remedy) + change_mm
+  remedy = @pattern.design.alterations[symptom.remedy]
+  if not remedy.min_mm <= needed_mm <= remedy.max_mm { return :beyond_limit(needed_mm) }
+
+  @amounts[symptom.remedy] = needed_mm
+  :treated
+}
+
+// The sewist has made every alteration and put the garment on again. The questions start over,
+// since an alteration can cause a symptom as well as cure one.
+pub fn Fitting.try_on_again(edit self) {
+  claim identical(@amounts, old @amounts) and @outcomes.is_empty()
+
+  @tried = @amounts
+  @outcomes.clear()
+  @try_on += 1
+}

@@ -1,0 +1,85 @@
+import ./samples
+
+fn size_12() -> Fitting {
+  Fitting(Frozen.of(samples.blouse()), samples.body(870, 670, 920))
+}
+
+// Denies each symptom until this one, reports it, and returns what came of that.
+fn Fitting.report(edit self, name: Str, measured_mm: Length? = none) -> Outcome {
+  while @next() is :question(symptom) and symptom.name != name { @answer(symptom.name, :absent) }
+  @answer(name, :present(measured_mm))
+  @outcomes[@outcomes.size - 1]
+}
+
+fn Fitting.refusal(edit self, name: Str) -> Text? {
+  @answer(name, :present(none)) catch e { return e.client_code() }
+  none
+}
+
+test "a garment that fits is done after one try-on" {
+  var fitting = size_12()
+  while fitting.next() is :question(symptom) { fitting.answer(symptom.name, :absent) }
+  expect fitting.next() is :done and fitting.amounts.is_empty() and fitting.outcomes.size == 6
+  expect fitting.refusal("short hem") == "done"
+}
+
+test "a question can't be skipped or answered twice" {
+  var fitting = size_12()
+  expect fitting.refusal("tight back") == "out_of_order"
+  expect fitting.refusal("wide shoulders") is none
+  expect fitting.refusal("wide shoulders") == "out_of_order"
+}
+
+test "a tight back waits until the widened shoulders have been tried" {
+  var fitting = size_12()
+  expect fitting.report("narrow shoulders") == :treated
+  expect fitting.report("tight back") == :waiting
+  expect fitting.next() is :try_on(symptom) and fitting.untried_cures(symptom) == ["shoulder width"]
+  expect fitting.amount("back width") == 0 and fitting.refusal("tight bust") == "try_on_needed"
+
+  fitting.try_on_again()
+  expect fitting.next() is :question(first) and first.name == "wide shoulders"
+  expect fitting.report("tight back") == :treated and fitting.amount("back width") == 10
+}
+
+test "an alteration that can't cure a symptom doesn't hold it up" {
+  var fitting = size_12()
+  expect fitting.report("wide shoulders") == :treated
+  expect fitting.report("tight back") == :treated  // Narrower shoulders won't loosen a back.
+  expect fitting.report("short hem") == :treated and fitting.next() is :done
+}
+
+test "opposite symptoms don't cancel out within a try-on" {
+  var fitting = size_12()
+  expect fitting.report("wide shoulders", 4) == :treated
+  expect fitting.report("narrow shoulders") == :waiting and fitting.amount("shoulder width") == -4
+}
+
+test "putting an alteration back to zero has to be tried too" {
+  var fitting = size_12()
+  expect fitting.report("wide shoulders") == :treated
+  fitting.try_on_again()
+  expect fitting.report("narrow shoulders") == :treated and fitting.amount("shoulder width") == 0
+  expect fitting.report("tight back") == :waiting
+}
+
+test "a limit is on the running total, and can be reached but not passed" {
+  var fitting = size_12()
+  for _ in 0..2 {
+    expect fitting.report("tight back") == :treated
+    fitting.try_on_again()
+  }
+
+  expect fitting.report("tight back", 1) == :beyond_limit(21)
+  expect fitting.next() is :change_size(_, 21) and fitting.amount("back width") == 20
+  expect fitting.refusal("tight bust") == "beyond_limit"
+
+  fitting.try_on_again()
+  expect fitting.report("wide shoulders", 16) == :beyond_limit(-16)
+}
+
+test "an untried cure is tried before the size is given up" {
+  var fitting = size_12()
+  expect fitting.report("narrow shoulders") == :treated
+  expect fitting.report("tight back", 10_000) == :waiting
+}
