@@ -1,5 +1,6 @@
 // The steps that the server's tests share.
-import server/scenarios { TestClient, anonymous, as_user }
+import json
+import server/scenarios { Reply, TestClient, anonymous, as_user }
 import ./samples
 
 pub fn sign_up(name: Str) -> TestClient {
@@ -20,4 +21,15 @@ pub fn publish_blouse(publisher: TestClient) -> Text {
 pub fn start_fitting(sewist: TestClient, pattern_id: Str) -> Text {
   body = `{"body_mm": {"bust": 880, "waist": 700, "hip": 930}}`
   "/fittings/{sewist.post("/patterns/{pattern_id}/fittings", body).text_at("id")}"
+}
+
+pub fn answer(sewist: TestClient, fitting: Str, symptom: Str, present: Bool) -> Reply {
+  body = json.object().put("symptom", symptom).put("present", present).finish()
+  sewist.post("{fitting}/answers", body)
+}
+
+pub fn deny(sewist: TestClient, fitting: Str, symptoms: [Str]) {
+  for symptom in symptoms {
+    expect answer(sewist, fitting, symptom, false).status() == 200
+  }
 }

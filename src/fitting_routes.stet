@@ -5,7 +5,8 @@ import server/http { Created, Reply, Request, Response, SignedIn }
 import server/private_rows { Private }
 import server/verbs { Verbs }
 import ./access
-import ./fitting { Fitting }
+import ./design { Length, Name, mistake }
+import ./fitting { Finding, Fitting }
 import ./paging { Paging }
 import ./progress { Progress }
 import ./sizing { Body }
@@ -16,6 +17,8 @@ pub fn add_routes(edit router: http.Router<Text>) {
   router.read("GET /fittings", list)
   router.read("GET /fittings/:id", show)
   router.write("DELETE /fittings/:id", delete)
+  router.write("POST /fittings/:id/answers", answer)
+  router.write("POST /fittings/:id/try-ons", try_on)
 }
 
 data NewFitting is Json { body_mm: Body }
@@ -60,4 +63,40 @@ fn delete(caller: SignedIn<Text>, request: Request, id: Str) -> Response {
     state.fittings.remove(viewer.key(id))
     http.empty(204)
   })
+}
+
+// Reads, changes and saves a fitting in one transaction, and replies with where it then stands.
+fn advance(
+  caller: SignedIn<Text>,
+  request: Request,
+  id: Str,
+  step: pure fn(edit Fitting) fails error.Error,
+) -> Response {
+  database.write(request, caller, (state, tx) => {
+    viewer = access.writer_for(tx)
+    var fitting = access.fitting(state, viewer, id)
+    step(edit fitting)
+    state.fittings.put(viewer.key(id), Private(tx.user_id, fitting))
+    http.json_of(200, Progress(id, fitting))
+  })
+}
+
+data Answer is Json { symptom: Name, present: Bool, amount_mm: Length? }
+
+fn Answer.finding(self) -> Finding {
+  if @present { return :present(@amount_mm) }
+  if @amount_mm is not none {
+    fail mistake("amount_mm", "is only for a symptom that's present")
+  }
+
+  :absent
+}
+
+fn answer(caller: SignedIn<Text>, request: Request, id: Str, given: Answer) -> Response {
+  finding = given.finding()
+  advance(caller, request, id, fitting => fitting.answer(given.symptom, finding))
+}
+
+fn try_on(caller: SignedIn<Text>, request: Request, id: Str) -> Response {
+  advance(caller, request, id, fitting => fitting.try_on_again())
 }

@@ -1,9 +1,10 @@
 // These tests run the real server on a simulated network, disk and clock.
+import tasks
 import server/access_test { Customer }
 import server/request_search
 import server/scenarios { anonymous, day, kill, start, wait }
 import server/two_worlds
-import ./clients { log_in, publish_blouse, sign_up, start_fitting }
+import ./clients { answer, deny, log_in, publish_blouse, sign_up, start_fitting }
 import ./samples { blouse_json }
 
 fn with_server(scenario: fn()) { scenarios.run(main, scenario) }
@@ -71,10 +72,72 @@ test "a fitting outlasts its pattern, its publisher and a crash" with scenarios 
   })
 }
 
+test "a try-on is called for when one change could explain another symptom" with scenarios {
+  with_server(() => {
+    ann = sign_up("ann")
+    fitting = start_fitting(ann, publish_blouse(ann))
+    expect ann.get(fitting).text_at("next.symptom") == "wide shoulders"
+    expect answer(ann, fitting, "tight back", true).text_at("error") == "out_of_order"
+
+    deny(ann, fitting, ["wide shoulders"])
+    widened = answer(ann, fitting, "narrow shoulders", true)
+    expect widened.json_at("untried_mm") == `{"shoulder width":10}`
+    expect answer(ann, fitting, "tight back", true).json_at("next")
+      == `{"step":"try_on","symptom":"tight back","could_be_cured_by":["shoulder width"]}`
+    expect answer(ann, fitting, "tight bust", true).status() == 409
+
+    tried = ann.post("{fitting}/try-ons", "")
+    expect tried.int_at("try_on") == 2 and tried.json_at("untried_mm") == `{}`
+    deny(ann, fitting, ["wide shoulders", "narrow shoulders"])
+    expect answer(ann, fitting, "tight back", true).text_at("answers.2.outcome") == "treated"
+  })
+}
+
+test "a measured amount is positive, and goes with a symptom that's present" with scenarios {
+  with_server(() => {
+    ann = sign_up("ann")
+    answers = "{start_fitting(ann, publish_blouse(ann))}/answers"
+    measured = `{"symptom": "wide shoulders", "present": true, "amount_mm": 7}`
+    for (from, to) in [("true", "false"), ("7", "0"), ("7", "-7"), ("7", "10001")] {
+      expect ann.post(answers, measured.replace(from, to)).text_at("field") == "amount_mm"
+    }
+
+    expect ann.post(answers, measured).json_at("untried_mm") == `{"shoulder width":-7}`
+  })
+}
+
+test "when two devices send the same answer at once, it's treated once" with scenarios {
+  with_server(() => {
+    ann = sign_up("ann")
+    fitting = start_fitting(ann, publish_blouse(ann))
+    statuses = simulate(only: [], () => {
+      tasks.map_index(2, _ => answer(ann, fitting, "wide shoulders", true).status())
+    })
+
+    expect statuses.has(200) and statuses.has(409)
+    expect ann.get(fitting).json_at("untried_mm") == `{"shoulder width":-10}`
+  })
+}
+
+test "whatever fails, an acknowledged answer is kept and a retry doesn't alter twice"
+    with scenarios {
+  with_server(() => {
+    ann = sign_up("ann")
+    fitting = start_fitting(ann, publish_blouse(ann))
+    retrying = ann.with_header("idempotency-key", "first answer")
+    reply = simulate(() => answer(retrying, fitting, "wide shoulders", true))
+    if reply.end is :status(200) { expect ann.get(fitting).int_at("answers.size") == 1 }
+
+    expect answer(retrying, fitting, "wide shoulders", true).status() == 200
+    expect ann.get(fitting).json_at("untried_mm") == `{"shoulder width":-10}`
+  })
+}
+
 // The tests that use this find each route by themselves, and copy the requests that it sends.
 fn set_up_customer(name: Str) -> Customer {
   (owner, spare) = (sign_up(name), log_in(name))
-  _ = start_fitting(owner, publish_blouse(owner))
+  fitting = start_fitting(owner, publish_blouse(owner))
+  _ = answer(owner, fitting, "wide shoulders", true)
   Customer { people: [owner], leavers: [(spare, spare.new_request("POST", "/logout", ""))] }
 }
 

@@ -1,9 +1,29 @@
 // What a sewist is shown of where their fitting stands.
 import json { Json }
-import ./fitting { Fitting }
+import ./design { Name, Zone }
+import ./fitting { Fitting, Outcome }
 
-pub data Progress { id: Text, pattern: Text, size: Text, measurements: List<Comparison> }
+pub data Progress {
+  id: Text,
+  pattern: Text,
+  size: Text,
+  try_on: Int,
+  next: Step,
+  answers: List<Answered>,
+  untried_mm: Map<Name, Int>,
+  measurements: List<Comparison>,
+}
+
 pub Progress is Json
+
+pub type Step = question(Question) | try_on(TryOn) | change_size(ChangeSize) | done
+pub Step is Json { tag = :member("step") }
+
+pub data Question { symptom: Text, zone: Zone, question: Text }
+pub data TryOn { symptom: Text, could_be_cured_by: List<Name> }
+pub data ChangeSize { symptom: Text, alteration: Text, needed_mm: Int, limit_mm: Int }
+
+pub data Answered { symptom: Text, outcome: Text }
 
 // A body measurement, beside the chart's for the fitting's size.
 pub data Comparison { name: Text, body_mm: Int, chart_mm: Int }
@@ -14,8 +34,41 @@ pub fn Progress.new(id: Str, fitting: Fitting) -> Progress {
     id,
     pattern: design.name,
     size: fitting.size_name(),
+    try_on: fitting.try_on,
+    next: next_step(fitting),
+    answers: List.filled_by(fitting.outcomes.size, at => {
+      Answered { symptom: design.symptoms[at].name, outcome: outcome_name(fitting.outcomes[at]) }
+    }),
+    untried_mm: Map.of_pairs(fitting.amounts.map((name, _) => (name, fitting.untried_mm(name))))
+      .filter((_, change) => change != 0),
     measurements: design.measurements.map((name, row) => {
       Comparison { name, body_mm: fitting.body[name], chart_mm: row.body_mm[fitting.size] }
     }),
+  }
+}
+
+table outcome_name(outcome: Outcome) -> Str {
+  :absent          => "absent"
+  :treated         => "treated"
+  :waiting         => "waiting"
+  :beyond_limit(_) => "beyond_limit"
+}
+
+fn next_step(fitting: Fitting) -> Step {
+  match fitting.next() {
+    :question(symptom) =>
+      :question(Question { symptom: symptom.name, zone: symptom.zone, question: symptom.question })
+    :try_on(symptom) =>
+      :try_on(TryOn { symptom: symptom.name, could_be_cured_by: fitting.untried_cures(symptom) })
+    :change_size(symptom, needed_mm) => {
+      remedy = fitting.pattern.design.alterations[symptom.remedy]
+      :change_size(ChangeSize {
+        symptom: symptom.name,
+        alteration: symptom.remedy,
+        needed_mm,
+        limit_mm: if needed_mm > 0 { remedy.max_mm } else { remedy.min_mm },
+      })
+    }
+    :done => :done
   }
 }
