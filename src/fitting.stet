@@ -2,9 +2,9 @@
 // from the top, until the questions run out or an answer needs another try-on or another size.
 import error
 import server/store
-import ./design { Change, Design, Direction, Length, Name, Symptom }
+import ./design { Change, Design, Direction, Length, Name, Symptom, mistake }
 import ./pattern { Amounts, Pattern }
-import ./sizing { Body }
+import ./sizing { BetterSize, Body, Needs }
 
 // It has its own copy of the pattern, so nothing that the publisher does later can disturb it.
 pub type Fitting {
@@ -169,4 +169,33 @@ pub fn Fitting.try_on_again(edit self) {
   @tried = @amounts
   @outcomes.clear()
   @try_on += 1
+}
+
+// The size to start from, now that this symptom's remedy needs more than its limit allows.
+pub fn Fitting.better_size(self, symptom: Symptom, needed_mm: Int) -> BetterSize? {
+  design = @pattern.design
+  var needs: Needs = Map()
+
+  // A part that fits as printed counts too, since it would have to be altered in another size.
+  for asked in design.symptoms[..@outcomes.size] { needs[asked.remedy] = 0 }
+  for name, amount in @amounts { needs[name] = amount }
+  needs[symptom.remedy] = needed_mm
+  sizing.better_size(design, @size, needs)
+}
+
+// Starts over with a trial garment that's cut in another size, as printed.
+pub fn Fitting.change_size(edit self, name: Str) {
+  claim if succeeds {
+    @size_name() == name and @amounts.is_empty() and @outcomes.is_empty()
+  }
+
+  claim if fails { identical(self, old self) }
+
+  size = @pattern.design.sizes.find_where(each => each == name)
+    else fail mistake("size", "must be one of the pattern's")
+  if size == @size {
+    fail error.conflict("the fitting is already in that size", code: "same_size")
+  }
+
+  self = Fitting { pattern: @pattern, body: @body, size }
 }

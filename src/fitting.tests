@@ -83,3 +83,24 @@ test "an untried cure is tried before the size is given up" {
   expect fitting.report("narrow shoulders") == :treated
   expect fitting.report("tight back", 10_000) == :waiting
 }
+
+test "a suggested size allows for the parts that already fit" {
+  var design = samples.blouse().design
+  design.alterations["shoulder width"].graded_mm = [0, 15, 30, 45]
+  var fitting = Fitting(Frozen.of(Pattern(design)), samples.body(870, 670, 920))
+  expect fitting.report("tight back", 27) == :beyond_limit(27)
+
+  // Size 16 would suit the back, but its shoulders would be 15 mm too wide to correct.
+  expect fitting.next() is :change_size(symptom, needed_mm)
+    and fitting.better_size(symptom, needed_mm) == BetterSize { size: 2, excess_mm: 1 }
+}
+
+test "another size starts as printed" {
+  var fitting = size_12()
+  expect fitting.report("tight back") == :treated
+  fitting.try_on_again()
+  fitting.change_size("14")
+  expect fitting.size_name() == "14" and fitting.untried_mm("back width") == 0
+  fitting.change_size("12")
+  expect fitting == size_12()
+}

@@ -19,6 +19,7 @@ pub fn add_routes(edit router: http.Router<Text>) {
   router.write("DELETE /fittings/:id", delete)
   router.write("POST /fittings/:id/answers", answer)
   router.write("POST /fittings/:id/try-ons", try_on)
+  router.write("POST /fittings/:id/size", change_size)
 }
 
 data NewFitting is Json { body_mm: Body }
@@ -99,4 +100,10 @@ fn answer(caller: SignedIn<Text>, request: Request, id: Str, given: Answer) -> R
 
 fn try_on(caller: SignedIn<Text>, request: Request, id: Str) -> Response {
   advance(caller, request, id, fitting => fitting.try_on_again())
+}
+
+data NewSize is Json { size: Name }
+
+fn change_size(caller: SignedIn<Text>, request: Request, id: Str, new: NewSize) -> Response {
+  advance(caller, request, id, fitting => fitting.change_size(new.size))
 }

@@ -93,6 +93,23 @@ test "a try-on is called for when one change could explain another symptom" with
   })
 }
 
+test "a change beyond the limit prompts another size" with scenarios {
+  with_server(() => {
+    ann = sign_up("ann")
+    fitting = start_fitting(ann, publish_blouse(ann))
+    deny(ann, fitting, ["wide shoulders", "narrow shoulders"])
+    prompt = ann.post("{fitting}/answers", `{"symptom":"tight back","present":true,"amount_mm":25}`)
+    expect prompt.text_at("next.step") == "change_size" and prompt.json_at("untried_mm") == `{}`
+    expect prompt.int_at("next.needed_mm") == 25 and prompt.int_at("next.limit_mm") == 20
+    expect prompt.json_at("next.suggestion") == `{"size":"14","still_beyond_limits_mm":0}`
+
+    expect ann.post("{fitting}/size", `{"size":"13"}`).status() == 400
+    expect ann.post("{fitting}/size", `{"size":"12"}`).text_at("error") == "same_size"
+    restarted = ann.post("{fitting}/size", `{"size":"14"}`)
+    expect restarted.text_at("size") == "14" and restarted.int_at("answers.size") == 0
+  })
+}
+
 test "a measured amount is positive, and goes with a symptom that's present" with scenarios {
   with_server(() => {
     ann = sign_up("ann")
@@ -137,6 +154,7 @@ test "whatever fails, an acknowledged answer is kept and a retry doesn't alter t
 fn set_up_customer(name: Str) -> Customer {
   (owner, spare) = (sign_up(name), log_in(name))
   fitting = start_fitting(owner, publish_blouse(owner))
+  _ = owner.post("{fitting}/size", `{"size":"14"}`)
   _ = answer(owner, fitting, "wide shoulders", true)
   Customer { people: [owner], leavers: [(spare, spare.new_request("POST", "/logout", ""))] }
 }

@@ -21,7 +21,17 @@ pub Step is Json { tag = :member("step") }
 
 pub data Question { symptom: Text, zone: Zone, question: Text }
 pub data TryOn { symptom: Text, could_be_cured_by: List<Name> }
-pub data ChangeSize { symptom: Text, alteration: Text, needed_mm: Int, limit_mm: Int }
+
+// The suggestion is left out if no other size would help.
+pub data ChangeSize {
+  symptom: Text,
+  alteration: Text,
+  needed_mm: Int,
+  limit_mm: Int,
+  suggestion: Suggestion?,
+}
+
+pub data Suggestion { size: Text, still_beyond_limits_mm: Int }
 
 pub data Answered { symptom: Text, outcome: Text }
 
@@ -61,12 +71,16 @@ fn next_step(fitting: Fitting) -> Step {
     :try_on(symptom) =>
       :try_on(TryOn { symptom: symptom.name, could_be_cured_by: fitting.untried_cures(symptom) })
     :change_size(symptom, needed_mm) => {
-      remedy = fitting.pattern.design.alterations[symptom.remedy]
+      design = fitting.pattern.design
+      remedy = design.alterations[symptom.remedy]
       :change_size(ChangeSize {
         symptom: symptom.name,
         alteration: symptom.remedy,
         needed_mm,
         limit_mm: if needed_mm > 0 { remedy.max_mm } else { remedy.min_mm },
+        suggestion: fitting.better_size(symptom, needed_mm).map(better => {
+          Suggestion { size: design.sizes[better.size], still_beyond_limits_mm: better.excess_mm }
+        }),
       })
     }
     :done => :done

@@ -42,3 +42,44 @@ fn last_smallest(distances: [Int]) -> Size {
 
   best
 }
+
+// The amounts that a sewist is known to need in their present size, which may be beyond the limits.
+pub type Needs = Map<Name, Int>
+
+// `excess_mm` is how far beyond the limits the needs would still be in that size, added together.
+pub data BetterSize { size: Size, excess_mm: Int }
+
+// Returns none if no other size would bring the needs any closer to the limits.
+pub fn better_size(design: Design, present: Size, needs: Needs) -> BetterSize? {
+  require present < design.sizes.size
+  claim if result is some(better) { better.size != present and better.size < design.sizes.size }
+
+  excesses = List.filled_by(design.sizes.size, size => excess(design, present, size, needs))
+  size = try nearest_improvement(excesses, present)
+  BetterSize { size, excess_mm: excesses[size] }
+}
+
+fn excess(design: Design, present: Int, size: Int, needs: Needs) -> Int {
+  var total = 0
+  for name, need in needs {
+    alteration = design.alterations[name]
+    left = need - (alteration.graded_mm[size] - alteration.graded_mm[present])
+    total += max(left - alteration.max_mm, 0) + max(alteration.min_mm - left, 0)
+  }
+
+  total
+}
+
+fn nearest_improvement(excesses: [Int], present: Size) -> Size? {
+  require present < excesses.size
+  claim if result is some(size) { size < excesses.size and excesses[size] < excesses[present] }
+  claim every excess in excesses { excesses[result else present] <= excess }
+
+  var best = present
+  for size, excess in excesses {
+    is_as_near = (size - present).abs() <= (best - present).abs()
+    if excess < excesses[best] or (excess == excesses[best] and is_as_near) { best = size }
+  }
+
+  if excesses[best] < excesses[present] { best } else { none }
+}

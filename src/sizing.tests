@@ -27,3 +27,28 @@ test "a body has just the chart's measurements" {
   if each(true, false) { measured.swap_remove("hip") } else { measured["neck"] = 350 }
   expect check_body(design, measured) fails error.Error { status: 400, .. }
 }
+
+fn instead_of(size: Size, take needs: List<(Name, Int)>) -> BetterSize? {
+  better_size(samples.blouse().design, size, Map.of_pairs(needs))
+}
+
+test "the nearest size that brings a change within its limit is suggested" {
+  expect instead_of(1, [("back width", 26)]) == BetterSize { size: 2, excess_mm: 0 }
+  expect instead_of(1, [("back width", 27)]) == BetterSize { size: 3, excess_mm: 0 }
+  expect instead_of(1, [("back width", -16)]) == BetterSize { size: 0, excess_mm: 0 }
+}
+
+test "a size that only gets closer says how far off it still is" {
+  expect instead_of(1, [("back width", 40)]) == BetterSize { size: 3, excess_mm: 8 }
+}
+
+test "a size isn't suggested if it would put another alteration further beyond its limit" {
+  expect instead_of(1, [("back width", 27), ("shoulder width", -12)])
+    == BetterSize { size: 2, excess_mm: 1 }
+  expect instead_of(1, [("back width", 21), ("shoulder width", -15)]) is none
+}
+
+test "there's no size beyond either end of the range" {
+  expect instead_of(3, [("back width", 21)]) is none
+  expect instead_of(0, [("back width", -16)]) is none
+}
