@@ -161,6 +161,25 @@ fn Fitting.treat(edit self, symptom: Symptom, change_mm: Int) -> Outcome {
   :treated
 }
 
+// Takes back this try-on's last answer. It's named, so that a repeated request doesn't undo two.
+pub fn Fitting.undo(edit self, name: Str) {
+  claim if fails { identical(self, old self) }
+  claim identical(@tried, old @tried)
+
+  last = @pattern.design.symptoms.get(@outcomes.size - 1)
+  if last is some(symptom) and symptom.name == name {
+    // A remedy is made at most once in a try-on, so its untried part all came from this answer.
+    if @outcomes.pop() == :treated {
+      match @tried.get(symptom.remedy) {
+        some(amount) => @amounts[symptom.remedy] = amount
+        none => @amounts.retain((alteration, _) => alteration != symptom.remedy)
+      }
+    }
+  } else {
+    fail error.conflict("only this try-on's last answer can be undone", code: "not_last_answer")
+  }
+}
+
 // The sewist has made every alteration and put the garment on again. The questions start over,
 // since an alteration can cause a symptom as well as cure one.
 pub fn Fitting.try_on_again(edit self) {

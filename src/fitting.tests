@@ -104,3 +104,18 @@ test "another size starts as printed" {
   fitting.change_size("12")
   expect fitting == size_12()
 }
+
+test "undoing an answer puts everything back" {
+  var fitting = size_12()
+  if each(true, false) {
+    expect fitting.report("wide shoulders", 3) == :treated
+    fitting.try_on_again()
+  }
+
+  before = fitting
+  fitting.answer("wide shoulders", each(:absent, :present(none), :present(99)))
+  expect fitting.undo("narrow shoulders") fails error.Error { status: 409, .. }
+  fitting.undo("wide shoulders")
+  expect fitting == before
+  expect fitting.undo("wide shoulders") fails error.Error { status: 409, .. }
+}

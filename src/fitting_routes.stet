@@ -18,6 +18,7 @@ pub fn add_routes(edit router: http.Router<Text>) {
   router.read("GET /fittings/:id", show)
   router.write("DELETE /fittings/:id", delete)
   router.write("POST /fittings/:id/answers", answer)
+  router.write("POST /fittings/:id/undo", undo)
   router.write("POST /fittings/:id/try-ons", try_on)
   router.write("POST /fittings/:id/size", change_size)
 }
@@ -96,6 +97,12 @@ fn Answer.finding(self) -> Finding {
 fn answer(caller: SignedIn<Text>, request: Request, id: Str, given: Answer) -> Response {
   finding = given.finding()
   advance(caller, request, id, fitting => fitting.answer(given.symptom, finding))
+}
+
+data Undo is Json { symptom: Name }
+
+fn undo(caller: SignedIn<Text>, request: Request, id: Str, last: Undo) -> Response {
+  advance(caller, request, id, fitting => fitting.undo(last.symptom))
 }
 
 fn try_on(caller: SignedIn<Text>, request: Request, id: Str) -> Response {

@@ -110,6 +110,21 @@ test "a change beyond the limit prompts another size" with scenarios {
   })
 }
 
+test "when no size would help, the sewist can undo and settle for the limit" with scenarios {
+  with_server(() => {
+    ann = sign_up("ann")
+    fitting = start_fitting(ann, publish_blouse(ann))
+    expect ann.post("{fitting}/size", `{"size":"10"}`).status() == 200
+    too_wide = `{"symptom":"wide shoulders","present":true,"amount_mm":20}`
+    prompt = ann.post("{fitting}/answers", too_wide)
+    expect prompt.int_at("next.limit_mm") == -15 and not prompt.contains("suggestion")
+
+    expect ann.post("{fitting}/undo", `{"symptom":"wide shoulders"}`).status() == 200
+    settled = ann.post("{fitting}/answers", too_wide.replace("20", "15"))
+    expect settled.json_at("untried_mm") == `{"shoulder width":-15}`
+  })
+}
+
 test "a measured amount is positive, and goes with a symptom that's present" with scenarios {
   with_server(() => {
     ann = sign_up("ann")
@@ -155,6 +170,8 @@ fn set_up_customer(name: Str) -> Customer {
   (owner, spare) = (sign_up(name), log_in(name))
   fitting = start_fitting(owner, publish_blouse(owner))
   _ = owner.post("{fitting}/size", `{"size":"14"}`)
+  _ = answer(owner, fitting, "wide shoulders", false)
+  _ = owner.post("{fitting}/undo", `{"symptom":"wide shoulders"}`)
   _ = answer(owner, fitting, "wide shoulders", true)
   Customer { people: [owner], leavers: [(spare, spare.new_request("POST", "/logout", ""))] }
 }
