@@ -38,27 +38,32 @@
     "shoulder width": {
       "instructions": "Move the shoulder point out by the amount, and redraw the armhole.",
       "min_mm": -15, "max_mm": 15, "graded_mm": [0, 3, 6, 9],
-      "edge_percent": {"back shoulder": 100}
+      "edge_percent": {"back shoulder": 100},
+      "width_percent": {"front": 0, "back": 0}
     },
     "back width": {
       "instructions": "Slash the back beside the armhole, and spread it by the amount.",
       "min_mm": -15, "max_mm": 20, "graded_mm": [0, 5, 11, 17],
-      "edge_percent": {"back armhole": 35}
+      "edge_percent": {"back armhole": 35},
+      "width_percent": {"back": 100}
     },
     "bust fullness": {
       "instructions": "Slash the front through the bust point, and spread it by the amount.",
       "min_mm": -15, "max_mm": 30, "graded_mm": [0, 10, 22, 35],
-      "edge_percent": {"front armhole": 15}
+      "edge_percent": {"front armhole": 15},
+      "width_percent": {"front": 100}, "length_percent": {"front": 60}
     },
     "sleeve width": {
       "instructions": "Slash the sleeve from the hem to the cap, and spread it by the amount.",
       "min_mm": -20, "max_mm": 40, "graded_mm": [0, 12, 26, 40],
-      "edge_percent": {"sleeve hem": 100, "front cap": 25, "back cap": 25}
+      "edge_percent": {"sleeve hem": 100, "front cap": 25, "back cap": 25},
+      "width_percent": {"sleeve": 100}
     },
     "body length": {
       "instructions": "Cut along the lengthen line, and spread it by the amount.",
       "min_mm": -80, "max_mm": 100, "graded_mm": [0, 2, 4, 6],
-      "edge_percent": {"front side": 100}
+      "edge_percent": {"front side": 100},
+      "length_percent": {"front": 100, "back": 100}
     }
   },
   "symptoms": [

@@ -64,6 +64,15 @@ pub data Alteration {
   max_mm: Change,
   graded_mm: List<Change>,  // How much of it each size already has. Only the differences matter.
   edge_percent: Percents = Map(),  // How much of the amount each of these edges gains.
+  width_percent: Percents = Map(),  // The same, for pieces' widths and lengths.
+  length_percent: Percents = Map(),
+}
+
+pub fn Alteration.piece_percents(self, axis: Axis) -> read Percents {
+  match axis {
+    :across => @width_percent
+    :down => @length_percent
+  }
 }
 
 // A problem that a trial garment can show.
@@ -154,6 +163,23 @@ fn Design.check_alteration(self, path: Str, alteration: Alteration) {
       fail mistake("{path}.edge_percent.{edge}", "must name an edge")
     }
   }
+
+  @check_names_pieces("{path}.width_percent", alteration.width_percent)
+  @check_names_pieces("{path}.length_percent", alteration.length_percent)
+  if @pieces_named_by(alteration).is_empty() { fail mistake(path, "must name an edge or a piece") }
+}
+
+fn Design.check_names_pieces(self, path: Str, percents: Percents) {
+  for piece, _ in percents {
+    if not @pieces.has(piece) { fail mistake("{path}.{piece}", "must name a piece") }
+  }
+}
+
+// The pieces that an alteration's instructions are for. It reaches any others through seams.
+pub fn Design.pieces_named_by(self, alteration: Alteration) -> Set<Name> {
+  var named = Set.of(alteration.width_percent.keys() + alteration.length_percent.keys())
+  for edge, _ in alteration.edge_percent { named.add(@edges[edge].piece) }
+  named
 }
 
 fn Design.check_symptom(self, path: Str, symptom: Symptom) {

@@ -196,6 +196,10 @@ test "not even the publisher can tell that Ann has a fitting" with scenarios {
   two_worlds.run(with_server, worlds => {
     (pat, ann) = (sign_up("pat"), sign_up("ann"))
     sash = pat.post("/patterns", samples.sash_json()).text_at("id")
+    pats = pat.post("/patterns/{sash}/fittings", `{"body_mm": {"waist": 900}}`).text_at("id")
+    _ = answer(pat, "/fittings/{pats}", "short", true)
+    _ = pat.post("/fittings/{pats}/undo", `{"symptom":"short"}`)
+    _ = pat.post("/fittings/{pats}/size", `{"size":"S"}`)
     _ = worlds.secretly(
       owner: ann,
       outsiders: [pat, anonymous()],

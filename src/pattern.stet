@@ -1,7 +1,7 @@
-// A design that has been checked, and what its alterations do to each edge.
+// A design that has been checked, and what its alterations do to each edge and piece.
 import graph
 import server/store
-import ./design { Alteration, Change, Design, Length, Name, Percent, Seam, Symptom, mistake }
+import ./design { Alteration, Axis, Change, Design, Length, Name, Percent, Seam, Symptom, mistake }
 
 // Edges that are joined by a seam, or by a chain of seams, form a group. A length only ever changes
 // for a whole group at once, which is why seams keep their ease. `groups` is in the edges' order.
@@ -111,6 +111,53 @@ pub fn Pattern.edge_lengths(self, size: Size, amounts: Amounts) -> Map<Name, Int
   lengths
 }
 
+// The rectangle around a piece's paper.
+pub data Outline { width_mm: Int, length_mm: Int }
+
+fn Outline.grow(edit self, axis: Axis, gain: Int) {
+  match axis {
+    :across => @width_mm += gain
+    :down => @length_mm += gain
+  }
+}
+
+// The outline of every piece in this size, after these alterations.
+pub fn Pattern.outlines(self, size: Size, amounts: Amounts) -> Map<Name, Outline> {
+  var outlines = Map<Name, Outline>()
+  for name, piece in @design.pieces {
+    outlines[name] = Outline { width_mm: piece.width_mm[size], length_mm: piece.length_mm[size] }
+  }
+
+  for name, amount in amounts {
+    @grow_outlines(edit outlines, @design.alterations[name], amount)
+  }
+
+  outlines
+}
+
+fn Pattern.grow_outlines(
+  self,
+  edit outlines: Map<Name, Outline>,
+  alteration: Alteration,
+  amount: Change,
+) {
+  for axis in Axis.all {
+    for piece, percent in alteration.piece_percents(axis) {
+      outlines[piece].grow(axis, share(amount, percent))
+    }
+  }
+
+  // Where the publisher doesn't say, a piece gains all that its edges do, and loses nothing. That
+  // errs toward too much fabric.
+  percents = @group_percents(alteration)
+  for name, edge in @design.edges {
+    gain = share(amount, percents[@group(name)])
+    if gain > 0 and not alteration.piece_percents(edge.runs).has(edge.piece) {
+      outlines[edge.piece].grow(edge.runs, gain)
+    }
+  }
+}
+
 fn Pattern.check_joined_edges_agree(self) {
   for name, alteration in @design.alterations {
     percents = @group_percents(alteration)
@@ -135,6 +182,19 @@ fn Pattern.check_nothing_vanishes(self) {
   for name, edge in @design.edges {
     check_outlasts("edges.{name}.length_mm", edge.length_mm, losses[@group(name)])
   }
+
+  for name, piece in @design.pieces {
+    check_outlasts("pieces.{name}.width_mm", piece.width_mm, @greatest_piece_loss(name, :across))
+    check_outlasts("pieces.{name}.length_mm", piece.length_mm, @greatest_piece_loss(name, :down))
+  }
+}
+
+fn Pattern.greatest_piece_loss(self, piece: Str, axis: Axis) -> Int {
+  losses = @design.alterations.filter_map((_, alteration) => {
+    greatest_loss(alteration, try alteration.piece_percents(axis).get(piece))
+  })
+
+  losses.sum()
 }
 
 fn greatest_loss(alteration: Alteration, percent: Percent) -> Int {

@@ -106,3 +106,28 @@ test "symptoms go from the shoulders down, and in the publisher's order within a
     "narrow shoulders", "wide shoulders", "tight back", "tight bust", "tight sleeve", "short hem",
   ]
 }
+
+test "an alteration names real pieces, and can't shrink one to nothing" {
+  expect blamed(`{"back": 100}`, `{"yoke": 100}`) == "alterations.back width.width_percent.yoke"
+  expect blamed(`{"front": 60}`, `{"yoke": 60}`) == "alterations.bust fullness.length_percent.yoke"
+  expect blamed(`{"front": 60}`, `{"cuff": 400}`) == "pieces.cuff.length_mm"
+  expect blamed(`{"front": 100, "back": 100}`, `{}, "width_percent": {"back": -240}`)
+    == "pieces.back.width_mm"
+}
+
+test "an alteration has to be made to something" {
+  var design = samples.blouse().design
+  design.alterations["back width"].edge_percent = Map()
+  design.alterations["back width"].width_percent = Map()
+  expect Pattern(design) fails error.Error { status: 400, .. }
+}
+
+test "a piece changes as the publisher says, or else grows with its edges and never shrinks" {
+  wider = samples.blouse().outlines(1, Map.of_pairs([("sleeve width", 20)]))
+  expect wider["sleeve"] == Outline { width_mm: 352 + 20, length_mm: 245 }
+  expect wider["cuff facing"] == Outline { width_mm: 310 + 20, length_mm: 60 }
+  expect wider["front"] == Outline { width_mm: 280, length_mm: 626 + 5 }
+
+  narrower = samples.blouse().outlines(1, Map.of_pairs([("sleeve width", -20)]))
+  expect narrower["sleeve"].width_mm == 352 - 20 and narrower["cuff facing"].width_mm == 310
+}
