@@ -5,6 +5,7 @@ import server/http { Created, Reply, Request, Response, SignedIn }
 import server/private_rows { Private }
 import server/verbs { Verbs }
 import ./access
+import ./alteration_list { AlterationList }
 import ./design { Length, Name, mistake }
 import ./fitting { Finding, Fitting }
 import ./paging { Paging }
@@ -21,6 +22,7 @@ pub fn add_routes(edit router: http.Router<Text>) {
   router.write("POST /fittings/:id/undo", undo)
   router.write("POST /fittings/:id/try-ons", try_on)
   router.write("POST /fittings/:id/size", change_size)
+  router.read("GET /fittings/:id/alterations", alterations)
 }
 
 data NewFitting is Json { body_mm: Body }
@@ -113,4 +115,11 @@ data NewSize is Json { size: Name }
 
 fn change_size(caller: SignedIn<Text>, request: Request, id: Str, new: NewSize) -> Response {
   advance(caller, request, id, fitting => fitting.change_size(new.size))
+}
+
+fn alterations(caller: SignedIn<Text>, request: Request, id: Str) -> AlterationList {
+  database.read(
+    request,
+    state => AlterationList(access.fitting(state, access.viewer_for(caller), id)),
+  )
 }

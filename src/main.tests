@@ -2,7 +2,7 @@
 import tasks
 import server/access_test { Customer }
 import server/request_search
-import server/scenarios { anonymous, day, kill, start, wait }
+import server/scenarios { TestClient, anonymous, day, kill, start, wait }
 import server/two_worlds
 import ./clients { answer, deny, log_in, publish_blouse, sign_up, start_fitting }
 import ./samples { blouse_json }
@@ -125,6 +125,38 @@ test "when no size would help, the sewist can undo and settle for the limit" wit
   })
 }
 
+// Fits the blouse with 10 mm more in the back, 20 in the sleeve and 25 in length.
+fn finished_fitting(ann: TestClient) -> Text {
+  fitting = start_fitting(ann, publish_blouse(ann))
+  deny(ann, fitting, ["wide shoulders", "narrow shoulders"])
+  _ = answer(ann, fitting, "tight back", true)
+  _ = ann.post("{fitting}/try-ons", "")
+  deny(ann, fitting, ["wide shoulders", "narrow shoulders", "tight back", "tight bust"])
+  _ = answer(ann, fitting, "tight sleeve", true)
+  expect answer(ann, fitting, "short hem", true).json_at("next") == `{"step":"done"}`
+  fitting
+}
+
+test "each piece's list combines its own alterations with those carried to it" with scenarios {
+  with_server(() => {
+    ann = sign_up("ann")
+    list = ann.get("{finished_fitting(ann)}/alterations")
+    expect list.text_at("instructions.back width").starts_with("Slash the back")
+    expect list.text_at("pieces.1.piece") == "back"
+      and list.int_at("pieces.1.alterations.size") == 3
+    expect list.json_at("pieces.1.alterations.0")
+      == `{"alteration":"back width","amount_mm":10,"carried":false,"edges_mm":{"back armhole":4}}`
+    expect list.json_at("pieces.1.edges.1")
+      == `{"edge":"back armhole","printed_mm":216,"change_mm":9,"altered_mm":225}`
+    expect list.json_at("pieces.2.edges.1")
+      == `{"edge":"back cap","printed_mm":231,"change_mm":9,"altered_mm":240}`
+
+    expect list.int_at("pieces.4.alterations.size") == 1
+    expect list.json_at("pieces.4.alterations.0")
+      == `{"alteration":"sleeve width","amount_mm":20,"carried":true,"edges_mm":{"facing edge":20}}`
+  })
+}
+
 test "a measured amount is positive, and goes with a symptom that's present" with scenarios {
   with_server(() => {
     ann = sign_up("ann")
@@ -168,7 +200,8 @@ test "whatever fails, an acknowledged answer is kept and a retry doesn't alter t
 // The tests that use this find each route by themselves, and copy the requests that it sends.
 fn set_up_customer(name: Str) -> Customer {
   (owner, spare) = (sign_up(name), log_in(name))
-  fitting = start_fitting(owner, publish_blouse(owner))
+  named_blouse = blouse_json().replace("cuff facing", "{name} facing")
+  fitting = start_fitting(owner, owner.post("/patterns", named_blouse).text_at("id"))
   _ = owner.post("{fitting}/size", `{"size":"14"}`)
   _ = answer(owner, fitting, "wide shoulders", false)
   _ = owner.post("{fitting}/undo", `{"symptom":"wide shoulders"}`)

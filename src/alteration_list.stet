@@ -1,0 +1,107 @@
+// The combined alterations to each piece, which the sewist takes to the paper pattern.
+import json { Json }
+import ./design { Change, Name }
+import ./fitting { Fitting }
+
+pub data AlterationList {
+  size: Text,
+  instructions: Map<Name, Text>,  // By alteration, since several pieces may share one.
+  pieces: List<PieceList>,
+}
+
+pub AlterationList is Json
+
+pub data PieceList { piece: Name, alterations: List<Entry>, edges: List<EdgeTotal> }
+
+// One alteration's part in a piece. It's `carried` if it only reaches the piece through seams.
+pub data Entry { alteration: Name, amount_mm: Int, carried: Bool, edges_mm: Map<Name, Int> }
+
+pub data EdgeTotal { edge: Name, printed_mm: Int, change_mm: Int, altered_mm: Int }
+
+// Has every piece and every edge, whether or not it has changed.
+pub fn AlterationList.new(fitting: Fitting) -> AlterationList {
+  // The lengths that the sewist is given for a seam's two edges differ by exactly its ease.
+  claim every seam in fitting.pattern.design.seams {
+    differ_by(result.pieces, seam.edge, seam.joins, seam.ease_mm[fitting.size])
+  }
+
+  design = fitting.pattern.design
+  made = fitting.amounts.filter((_, amount) => amount != 0)
+  effects = made.map((name, amount) => Effect(fitting, name, amount))
+  lengths = fitting.pattern.edge_lengths(fitting.size, fitting.amounts)
+  var pieces = List<PieceList>()
+  for piece, _ in design.pieces {
+    invariant every listed in pieces { are_from(listed.edges, lengths) }
+
+    alterations = effects.filter_map(effect => effect.entry_for(piece))
+    pieces.push(PieceList { piece, alterations, edges: edge_totals(fitting, piece, lengths) })
+  }
+
+  var instructions = Map<Name, Text>()
+  for name, _ in made { instructions[name] = design.alterations[name].instructions }
+  AlterationList { size: fitting.size_name(), instructions, pieces }
+}
+
+spec fn differ_by(pieces: [PieceList], edge: Str, joined: Str, ease: Int) -> Bool {
+  every one in pieces {
+    every other in pieces {
+      every a in one.edges {
+        every b in other.edges {
+          if a.edge == edge and b.edge == joined { a.altered_mm - b.altered_mm == ease }
+        }
+      }
+    }
+  }
+}
+
+spec fn are_from(totals: [EdgeTotal], lengths: Map<Name, Int>) -> Bool {
+  every total in totals { lengths.get(total.edge) == total.altered_mm }
+}
+
+fn edge_totals(fitting: Fitting, piece: Str, lengths: Map<Name, Int>) -> List<EdgeTotal> {
+  claim are_from(result, lengths)
+
+  var totals = List<EdgeTotal>()
+  for name, edge in fitting.pattern.design.edges {
+    if edge.piece != piece { continue }
+    (printed_mm, altered_mm) = (edge.length_mm[fitting.size], lengths[name])
+    totals.push(EdgeTotal {
+      edge: name,
+      printed_mm,
+      change_mm: altered_mm - printed_mm,
+      altered_mm,
+    })
+  }
+
+  totals
+}
+
+// What one alteration does by itself.
+type Effect {
+  alteration: Name,
+  amount_mm: Change,
+  named_pieces: Set<Name>,
+  changes_by_piece: Map<Name, Map<Name, Int>>,
+}
+
+fn Effect.new(fitting: Fitting, alteration: Name, amount_mm: Change) -> Effect {
+  design = fitting.pattern.design
+  lengths = fitting.pattern.edge_lengths(fitting.size, Map.of_pairs([(alteration, amount_mm)]))
+  var changes_by_piece = Map<Name, Map<Name, Int>>()
+  for name, edge in design.edges {
+    change = lengths[name] - edge.length_mm[fitting.size]
+    if change != 0 {
+      changes_by_piece.get_or_insert(edge.piece, Map()).put(name, change)
+    }
+  }
+
+  named_pieces = design.pieces_named_by(design.alterations[alteration])
+  Effect { alteration, amount_mm, named_pieces, changes_by_piece }
+}
+
+fn Effect.entry_for(self, piece: Str) -> Entry? {
+  carried = not @named_pieces.has(piece)
+  edges_mm = @changes_by_piece.get(piece) else Map()
+  if carried and edges_mm.is_empty() { return none }
+  Entry { alteration: @alteration, amount_mm: @amount_mm, carried, edges_mm }
+}
