@@ -200,7 +200,7 @@ test "whatever fails, an acknowledged answer is kept and a retry doesn't alter t
 // The tests that use this find each route by themselves, and copy the requests that it sends.
 fn set_up_customer(name: Str) -> Customer {
   (owner, spare) = (sign_up(name), log_in(name))
-  named_blouse = blouse_json().replace("cuff facing", "{name} facing")
+  named_blouse = blouse_json().replace("Move the shoulder", "{name} moves the shoulder")
   fitting = start_fitting(owner, owner.post("/patterns", named_blouse).text_at("id"))
   _ = owner.post("{fitting}/size", `{"size":"14"}`)
   _ = answer(owner, fitting, "wide shoulders", false)
