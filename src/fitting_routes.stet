@@ -7,6 +7,7 @@ import server/verbs { Verbs }
 import ./access
 import ./alteration_list { AlterationList }
 import ./design { Length, Name, mistake }
+import ./fabric { Estimate }
 import ./fitting { Finding, Fitting }
 import ./paging { Paging }
 import ./progress { Progress }
@@ -23,6 +24,7 @@ pub fn add_routes(edit router: http.Router<Text>) {
   router.write("POST /fittings/:id/try-ons", try_on)
   router.write("POST /fittings/:id/size", change_size)
   router.read("GET /fittings/:id/alterations", alterations)
+  router.read("GET /fittings/:id/fabric", estimate_fabric)
 }
 
 data NewFitting is Json { body_mm: Body }
@@ -122,4 +124,12 @@ fn alterations(caller: SignedIn<Text>, request: Request, id: Str) -> AlterationL
     request,
     state => AlterationList(access.fitting(state, access.viewer_for(caller), id)),
   )
+}
+
+data Bolt is http.Query { width_mm: Length = 1_150 }
+
+fn estimate_fabric(caller: SignedIn<Text>, request: Request, id: Str, bolt: Bolt) -> Estimate {
+  database.read(request, state => {
+    fabric.estimate(access.fitting(state, access.viewer_for(caller), id), bolt.width_mm)
+  })
 }

@@ -157,6 +157,22 @@ test "each piece's list combines its own alterations with those carried to it" w
   })
 }
 
+test "the fabric estimate grows by a whole row when a widened piece no longer fits across"
+    with scenarios {
+  with_server(() => {
+    ann = sign_up("ann")
+    fabric = "{finished_fitting(ann)}/fabric"
+    expect ann.get(fabric).int_at("width_mm") == 1_150
+      and ann.get(fabric).int_at("length_mm") == 1_000
+
+    // As printed, the two fronts and the back take just this width.
+    narrow = ann.get("{fabric}?width_mm=1060")
+    expect narrow.int_at("unaltered_length_mm") == 1_000 and narrow.int_at("length_mm") == 1_700
+    expect ann.get("{fabric}?width_mm=510").contains("the widest piece needs 520 mm")
+    expect ann.get("{fabric}?width_mm=0").status() == 400
+  })
+}
+
 test "a measured amount is positive, and goes with a symptom that's present" with scenarios {
   with_server(() => {
     ann = sign_up("ann")
@@ -206,6 +222,7 @@ fn set_up_customer(name: Str) -> Customer {
   _ = answer(owner, fitting, "wide shoulders", false)
   _ = owner.post("{fitting}/undo", `{"symptom":"wide shoulders"}`)
   _ = answer(owner, fitting, "wide shoulders", true)
+  _ = owner.get("{fitting}/fabric?width_mm=1400")
   Customer { people: [owner], leavers: [(spare, spare.new_request("POST", "/logout", ""))] }
 }
 
