@@ -1,0 +1,102 @@
+// Runs the built server on a pattern with the most pieces, edges, seams, alterations and symptoms
+// that it accepts, in enough sizes to nearly fill a request. It fits that, and kills the server.
+import exec
+import json { Json }
+import settings
+import web
+import /src/alteration_list { AlterationList }
+import /src/design {
+  Alteration, Design, Edge, Measurement, Name, Percent, Percents, Piece, Seam, Symptom,
+}
+import /src/fabric { Estimate }
+import /src/progress { Progress }
+
+const size_count = 10
+
+data Joined is Json { token: Text }
+data Published is Json { id: Text }
+
+fn start() -> exec.Child {
+  program = settings.program("PROGRAM") else panic("PROGRAM isn't set")
+  options = exec.Start { output: :pipe, error: :inherit, overrides: exec.any_environment() }
+  :started(server) = exec.start(program, options) else panic("the server didn't start")
+  if Exec.stream(server, :output)?.next() is none { panic("the server didn't start") }
+  server
+}
+
+fn numbered<T>(count: Int, make: fn(Int) -> T) -> Map<Name, T> {
+  var items = Map<Name, T>()
+  for n in 0..count { items["{n}"] = make(n) }
+  items
+}
+
+// The seams make 50 rings of 10 edges, and every alteration reaches all of them.
+fn largest_design() -> Design {
+  first_fifty: Percents = numbered<Percent>(50, _ => 50)
+  Design {
+    name: "largest",
+    sizes: numbered(size_count, n => n).keys(),
+    measurements: numbered(1, _ => Measurement { body_mm: List.filled(size_count, 900) }),
+    pieces: numbered(100, _ => Piece {
+      width_mm: List.filled(size_count, 1),
+      length_mm: List.filled(size_count, 90),
+      cut: 20,
+    }),
+    edges: numbered(500, n => Edge {
+      piece: "{n % 100}",
+      runs: :down,
+      length_mm: List.filled(size_count, 80),
+    }),
+    seams: List.filled_by(500, n => Seam {
+      edge: "{n}",
+      joins: "{(n + 50) % 500}",
+      ease_mm: List.filled(size_count, 0),
+    }),
+    alterations: numbered(100, _ => Alteration {
+      instructions: "Spread it.",
+      min_mm: 0,
+      max_mm: 10,
+      graded_mm: List.filled(size_count, 0),
+      edge_percent: first_fifty,
+      width_percent: first_fifty,
+      length_percent: first_fifty,
+    }),
+    symptoms: List.filled_by(200, n => Symptom {
+      name: "{n}",
+      zone: :back,
+      question: "Tight?",
+      remedy: "{n % 100}",
+      usual_mm: 2,
+    }),
+  }
+}
+
+fn report(api: web.Client, id: Str, symptom: Int) -> Progress {
+  answer = json.object().put("symptom", "{symptom}").put("present", true).finish()
+  api.post_json<Progress>("/fittings/{id}/answers", answer)
+}
+
+fn main() {
+  url = settings.url("URL") else panic("URL isn't set")
+  var api = web.Client { site: web.site(url) }, server = start()
+  login = json.object().put("name", "ann").put("password", "a long password").finish()
+  api.auth = web.bearer_from_secret(api.post_json<Joined>("/join", login).token, url)
+
+  pattern = api.post_json<Published>("/patterns", json.encode(largest_design()))
+  body = json.object().object("body_mm", json.object().put("0", 900)).finish()
+  id = api.post_json<Progress>("/patterns/{pattern.id}/fittings", body).id
+  for symptom in 0..100 { _ = report(api, id, symptom) }
+
+  _ = exec.stop(server, :kill, 0s)
+  server = start()
+  if report(api, id, 100).next is not :try_on(_) { panic("the untried remedy was forgotten") }
+
+  list = api.get_json<AlterationList>("/fittings/{id}/alterations")
+  if list.pieces.sum(piece => piece.edges.count(edge => edge.altered_mm == 180)) != 500 {
+    panic("an alteration didn't reach every edge")
+  }
+
+  estimate = api.get_json<Estimate>("/fittings/{id}/fabric?width_mm=10000")
+  if estimate.rows.sum(row => row.cuts.size) != 2_000 { panic("a piece wasn't laid out") }
+  if exec.stop(server, :term, 10s) is not :exited(0) { panic("the server didn't stop cleanly") }
+}
