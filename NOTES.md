@@ -20,3 +20,27 @@ SPEC.md is silent on these. Each says what the service does until the owner deci
 4. I'm asked about fit from the shoulders down, and no question is skipped.
 5. The fabric that I'm told to buy has room for every altered piece.
 6. Nobody else can see or change my measurements and fittings, not even by withdrawing the pattern.
+
+## Other rules
+- The starting size has the smallest weighted sum of differences from the body. A tie goes to the
+  larger size, and a body beyond the chart gets the size at that end.
+- A fitting needs every measurement in the size chart, and no others.
+- Symptoms in one zone are asked in the publisher's order. Each try-on starts again from the top.
+- A symptom also waits for its own remedy, if that was made in either direction and is untried.
+- A symptom that's waiting stops the questions, and its limit isn't looked at until it's treated.
+- A sewist may report a try-on or change size at any time.
+- The suggested size leaves the least beyond the limits, over all the alterations that have been
+  made or asked about. A tie goes to the nearest size, and then to the larger. If no size does better
+  than the present one, there's no suggestion.
+- An alteration's share for an edge is taken from its running total, and halves round away from 0.
+- A pattern is refused if its seams don't match their ease as printed, if an alteration gives joined
+  edges different percentages, or if its limits could shrink an edge or a piece to nothing.
+- Where an alteration gives no percentage for a piece's width or length, the fabric estimate adds
+  all that the piece's edges gain in that direction, and takes nothing away.
+- The fabric estimate is generous. It lays rectangles in rows, longest first, on one layer and along
+  the grain, and rounds up to 100 mm. It allows nothing for shrinkage or for matching a print.
+- A published pattern can't be edited. A fitting keeps its own copy, even if it's withdrawn.
+- A member may have 500 patterns and 200 fittings. A pattern may take 256 KiB, with 40 sizes, 40
+  measurements, 100 pieces, 500 edges, 500 seams, 100 alterations and 200 symptoms. An alteration
+  names up to 50 edges, widths and lengths each, a piece is cut up to 20 times, and no length that's
+  entered is over 10 m.

@@ -1,4 +1,83 @@
 # Fitting a Sewing Pattern
 
-An HTTP service that guides a home sewist through fitting a pattern. Publishers enter patterns such
-as examples/blouse.json.
+An HTTP service that guides a home sewist through fitting a pattern. It picks a starting size, asks
+about the trial garment from the shoulders down, and carries each alteration to every piece that it
+affects. The sewist ends with an alteration list for each piece, and a revised fabric estimate.
+
+    stet build
+    tmp/main    # listens on 127.0.0.1:8080 and saves in data/. HOST, PORT and DATA change those.
+
+## A fitting
+```sh
+field() { python3 -c "import json, sys; print(json.load(sys.stdin)['$1'])"; }
+TOKEN=$(curl -s 127.0.0.1:8080/join --json '{"name": "ann", "password": "a long password"}' | field token)
+api() { route=$1; shift; curl -s -w '\n' -H "Authorization: Bearer $TOKEN" "127.0.0.1:8080$route" "$@"; }
+
+P=/patterns/$(api /patterns --json @examples/blouse.json | field id)
+F=/fittings/$(api $P/fittings --json '{"body_mm": {"bust": 880, "waist": 700, "hip": 930}}' | field id)
+
+api $F/answers --json '{"symptom": "wide shoulders", "present": false}'
+api $F/answers --json '{"symptom": "narrow shoulders", "present": true, "amount_mm": 8}'
+api $F/answers --json '{"symptom": "tight back", "present": true}'  # Wider shoulders may cure it,
+api $F/alterations                                                  # so make that alteration,
+api $F/try-ons -X POST                                              # and try it on.
+api "$F/fabric?width_mm=1400"
+```
+Each step's reply has the fitting's size, and `next.step` says what to do:
+
+| `next.step` | What to do |
+|-|-|
+| `question` | Answer it. `amount_mm` is how much you pinched out or let out. Without it, the publisher's usual amount is used |
+| `try_on` | An untried alteration could cure that symptom. Make the changes in `untried_mm`, and report a try-on |
+| `change_size` | The remedy would pass the publisher's limit. Start over in the size in `suggestion`, or undo the answer |
+| `done` | Read the alteration list and the fabric estimate |
+
+## Routes
+All lengths are whole millimeters. All routes but `/join`, `/login` and `/healthz` need a token.
+
+| Route | Body or query | |
+|-|-|-|
+| `POST /join`, `/login` | `name`, `password` | Get a token |
+| `POST /logout`, `DELETE /me` | | End the session, or the account and its data |
+| `POST /patterns` | A pattern | Publish it |
+| `GET /patterns`, `/fittings` | `from`, `limit` | List the catalog, or your fittings |
+| `GET`, `DELETE /patterns/:id` | | Read a pattern, or withdraw your own |
+| `POST /patterns/:id/fittings` | `body_mm` | Start a fitting |
+| `GET`, `DELETE /fittings/:id` | | See where it stands, or delete it |
+| `POST /fittings/:id/answers` | `symptom`, `present`, `amount_mm` | Answer the current question |
+| `POST /fittings/:id/undo` | `symptom` | Take back this try-on's last answer |
+| `POST /fittings/:id/try-ons` | | Say that you've altered the garment and put it on again |
+| `POST /fittings/:id/size` | `size` | Start over in another size |
+| `GET /fittings/:id/alterations` | | Each piece's alterations and edge lengths, counted from the pattern as printed |
+| `GET /fittings/:id/fabric` | `width_mm`, or 1150 | The length to buy, and a cutting layout |
+
+## Entering a pattern
+See examples/blouse.json, or examples/sash.json for a very small one. A mistake gets a 400 that
+names its field. Every list of millimeters has one value for each size.
+- `sizes` go from smallest to largest.
+- `measurements` is the size chart. A row's `weight` is how much it counts in picking a size.
+- `pieces` have a width and a length with seam allowances, a number to `cut`, and `on_fold`.
+- `edges` are stretches of stitching line between corners or notches. Each `runs` `across` or `down`.
+- `seams` each join two edges. `edge` is longer than the one it `joins` by `ease_mm`.
+- `alterations` have `instructions` and limits. `edge_percent`, `width_percent` and `length_percent`
+  say how much of the amount an edge or a piece gains. Name one side of a seam, and every edge joined
+  to it follows. `graded_mm` is how much of the alteration each size already has.
+- `symptoms` have a `question`, a `remedy`, and a `usual_mm` that's negative to take away.
+  `also_cured_by` names other alterations that could explain one, when `adding`, `removing` or
+  `either`. A `zone` is shoulders, neck, back, bust, arms, waist, hips, crotch, legs or hem.
+
+## What's proved, and what's tested
+These follow the rules in NOTES.md. The proofs are about calls that return.
+
+| | Proved | Only tested |
+|-|-|-|
+| Seams | The lengths that the alteration list gives for a seam's edges differ by exactly its ease | That every edge is listed, and changes by the right amount |
+| Untried cures | An answer alters nothing while the symptom's remedy, or a cure that the publisher lists for it, is untried. No answer changes an untried alteration | That a try-on is then called for, and what a try-on or an undo leaves untried |
+| Limits | No alteration's total is ever outside the publisher's limits | The prompt, and which size is suggested or picked at the start |
+| Order | Symptoms are sorted by zone, and an answer is only accepted for the next one | That the next one is accepted |
+| Fabric | The layout has each rectangle that it's given once, in a row with room for it. Rounding never shortens the rows' total | The rectangles' sizes and number, and the estimate that's made from them |
+| Privacy | A fitting is read and changed only for its owner, trusting sign-in and the store | That it outlasts its pattern, and that others can't tell that it exists |
+
+The tests compare whole fittings of generated patterns with a slow model, simulate crashes and
+races, and put a pattern of the largest size through the built server. Quotas, and who may publish
+or withdraw a pattern, are checked on every change.
