@@ -27,9 +27,9 @@ Each step's reply has the fitting's size, and `next.step` says what to do:
 
 | `next.step` | What to do |
 |-|-|
-| `question` | Answer it. `amount_mm` is how much you pinched out or let out. Without it, the publisher's usual amount is used |
+| `question` | Answer it. `amount_mm` is how much you pinched out or let out. Without it, the publisher's usual amount is used. To leave a symptom untreated, send `"tolerate": true` |
 | `try_on` | An untried alteration could cure that symptom. Make the changes in `untried_mm`, and report a try-on |
-| `change_size` | The remedy would pass the publisher's limit. Start over in the size in `suggestion`, or undo the answer |
+| `change_size` | The remedy would pass the publisher's limit. Start over in the size in `suggestion`, or undo the answer and settle for less |
 | `done` | Read the alteration list and the fabric estimate |
 
 ## Routes
@@ -44,7 +44,7 @@ All lengths are whole millimeters. All routes but `/join`, `/login` and `/health
 | `GET`, `DELETE /patterns/:id` | | Read a pattern, or withdraw your own |
 | `POST /patterns/:id/fittings` | `body_mm` | Start a fitting |
 | `GET`, `DELETE /fittings/:id` | | See where it stands, or delete it |
-| `POST /fittings/:id/answers` | `symptom`, `present`, `amount_mm` | Answer the current question |
+| `POST /fittings/:id/answers` | `symptom`, `present`, `amount_mm`, `tolerate` | Answer the current question |
 | `POST /fittings/:id/undo` | `symptom` | Take back this try-on's last answer |
 | `POST /fittings/:id/try-ons` | | Say that you've altered the garment and put it on again |
 | `POST /fittings/:id/size` | `size` | Start over in another size |

@@ -31,11 +31,12 @@ spec fn is_within_limits(design: Design, name: Str, amount: Int) -> Bool {
   design.alterations.get(name) is some(limits) and limits.min_mm <= amount <= limits.max_mm
 }
 
-// What the sewist sees. They may have measured how much it needs, by pinching or slashing.
-pub type Finding = absent | present(measured_mm: Length?)
+// What the sewist sees. They may have measured how much it needs, by pinching or slashing. A
+// symptom that's `tolerated` is there, but they choose to leave it.
+pub type Finding = absent | tolerated | present(measured_mm: Length?)
 
 // What came of an answer. `beyond_limit` has the total that the remedy would have needed.
-pub type Outcome = absent | treated | waiting | beyond_limit(needed_mm: Int)
+pub type Outcome = absent | tolerated | treated | waiting | beyond_limit(needed_mm: Int)
 
 pub type Next =
   | question(Symptom)
@@ -56,7 +57,7 @@ pub fn Fitting.next(self) -> Next {
   match @outcomes.last() {
     some(:waiting) => :try_on(symptoms[answered - 1])
     some(:beyond_limit(needed_mm)) => :change_size(symptoms[answered - 1], needed_mm)
-    some(:absent) | some(:treated) | none => {
+    some(:absent) | some(:tolerated) | some(:treated) | none => {
       if symptoms.get(answered) is some(symptom) { :question(symptom) } else { :done }
     }
   }
@@ -111,8 +112,9 @@ pub fn Fitting.answer(edit self, name: Str, finding: Finding) {
   claim if fails { identical(self, old self) }
   claim identical(@tried, old @tried)
 
-  // Nothing is altered for a symptom that's absent, or that an untried alteration could cure.
-  claim if asked is some(symptom) and (finding is :absent or (old self).awaits_cure(symptom)) {
+  // Nothing is altered for a symptom that's absent or tolerated, or that has an untried cure.
+  claim if asked is some(symptom)
+      and (finding is not :present(_) or (old self).awaits_cure(symptom)) {
     identical(@amounts, old @amounts)
   }
 
@@ -124,9 +126,13 @@ pub fn Fitting.answer(edit self, name: Str, finding: Finding) {
   }
 
   symptom = @question_about(name)
-  :present(measured_mm) = finding else return @outcomes.push(:absent)
-  change_mm = symptom.usual_mm.sign() * (measured_mm else symptom.usual_mm.abs())
-  outcome = @treat(symptom, change_mm)
+  outcome: Outcome = match finding {
+    :absent => :absent
+    :tolerated => :tolerated
+    :present(none) => @treat(symptom, symptom.usual_mm)
+    :present(some(measured_mm)) => @treat(symptom, symptom.usual_mm.sign() * measured_mm)
+  }
+
   @outcomes.push(outcome)
 }
 

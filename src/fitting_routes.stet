@@ -87,15 +87,15 @@ fn advance(
   })
 }
 
-data Answer is Json { symptom: Name, present: Bool, amount_mm: Length? }
+data Answer is Json { symptom: Name, present: Bool, amount_mm: Length?, tolerate: Bool = false }
 
 fn Answer.finding(self) -> Finding {
-  if @present { return :present(@amount_mm) }
+  if @present and not @tolerate { return :present(@amount_mm) }
   if @amount_mm is not none {
-    fail mistake("amount_mm", "is only for a symptom that's present")
+    fail mistake("amount_mm", "is only for a symptom to be treated")
   }
 
-  :absent
+  if @present { :tolerated } else { :absent }
 }
 
 fn answer(caller: SignedIn<Text>, request: Request, id: Str, given: Answer) -> Response {

@@ -122,6 +122,12 @@ test "when no size would help, the sewist can undo and settle for the limit" wit
     expect ann.post("{fitting}/undo", `{"symptom":"wide shoulders"}`).status() == 200
     settled = ann.post("{fitting}/answers", too_wide.replace("20", "15"))
     expect settled.json_at("untried_mm") == `{"shoulder width":-15}`
+
+    // They're still a little wide at the next try-on, and she needn't deny it to go on.
+    _ = ann.post("{fitting}/try-ons", "")
+    left = ann.post("{fitting}/answers", too_wide.replace(`"amount_mm":20`, `"tolerate":true`))
+    expect left.text_at("answers.0.outcome") == "tolerated" and left.json_at("untried_mm") == `{}`
+    expect left.text_at("next.symptom") == "narrow shoulders"
   })
 }
 

@@ -59,6 +59,7 @@ pub fn Progress.new(id: Str, fitting: Fitting) -> Progress {
 
 table outcome_name(outcome: Outcome) -> Str {
   :absent          => "absent"
+  :tolerated       => "tolerated"
   :treated         => "treated"
   :waiting         => "waiting"
   :beyond_limit(_) => "beyond_limit"
