@@ -33,8 +33,9 @@ SPEC.md is silent on these. Each says what the service does until the owner deci
   made or asked about. A tie goes to the nearest size, and then to the larger. If no size does better
   than the present one, there's no suggestion.
 - An alteration's share for an edge is taken from its running total, and halves round away from 0.
-- A pattern is refused if its seams don't match their ease as printed, if an alteration gives joined
-  edges different percentages, or if its limits could shrink an edge or a piece to nothing.
+- A pattern is refused if a seam joins an edge to itself or doesn't match its ease as printed, if an
+  alteration gives joined edges different percentages, or if its limits could shrink an edge or a
+  piece to nothing.
 - Where an alteration gives no percentage for a piece's width or length, the fabric estimate adds
   all that the piece's edges gain in that direction, and takes nothing away.
 - The fabric estimate is generous. It lays rectangles in rows, longest first, on one layer and along

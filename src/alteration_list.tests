@@ -40,11 +40,9 @@ fn Sketch.design(self) -> Design {
       runs: :down,
       length_mm: [printed(n, 0), printed(n, 1)],
     }),
-    seams: @joins.map(((a, b)) => Seam {
-      edge: "{a}",
-      joins: "{b}",
-      ease_mm: [7 * (a - b), 8 * (a - b)],
-    }),
+    seams: @joins
+      .filter(((a, b)) => a != b)
+      .map(((a, b)) => Seam { edge: "{a}", joins: "{b}", ease_mm: [7 * (a - b), 8 * (a - b)] }),
     alterations: numbered(3, n => Alteration {
       instructions: "alter",
       min_mm: -limit,

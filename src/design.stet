@@ -136,6 +136,7 @@ fn Design.check_seam(self, path: Str, seam: Seam) {
 
   edge = @edges.get(seam.edge) else fail mistake("{path}.edge", "must name an edge")
   joined = @edges.get(seam.joins) else fail mistake("{path}.joins", "must name an edge")
+  if seam.joins == seam.edge { fail mistake("{path}.joins", "must name another edge") }
   @check_one_per_size("{path}.ease_mm", seam.ease_mm.size)
   for size, ease in seam.ease_mm {
     drawn = edge.length_mm[size] - joined.length_mm[size]

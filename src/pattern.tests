@@ -30,6 +30,7 @@ test "pieces and edges have every size, and an edge is on a piece" {
 test "a seam joins edges that differ by its ease in every size" {
   expect blamed(`"edge": "back cap"`, `"edge": "cap"`) == "seams[3].edge"
   expect blamed(`"joins": "back side"`, `"joins": "side"`) == "seams[1].joins"
+  expect blamed(`"joins": "back side"`, `"joins": "front side"`) == "seams[1].joins"
   expect blamed("[15, 15, 16, 17]", "[15, 15, 16]") == "seams[3].ease_mm"
   expect blamed("[225, 231, 239, 247]", "[225, 231, 240, 247]") == "seams[3].ease_mm[2]"
 }
