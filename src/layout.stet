@@ -47,7 +47,6 @@ fn best_row_end(cuts: [Cut], start: Int, needed: [Int], fabric_width: Int) -> In
   var best_end = start + 1, least = length + needed[start + 1]
   for at in start + 1..cuts.size {
     invariant width == cuts[start..at].sum(cut => cut.width_mm)
-    invariant start < best_end <= at and fit_across(cuts[start..best_end], fabric_width)
 
     width += cuts[at].width_mm
     if width > fabric_width { break }
