@@ -1,16 +1,7 @@
 # Notes
 
 ## Open questions
-SPEC.md is silent on these. Each says what the service does until the owner decides.
-- **What does the publisher's limit apply to?** To each alteration's running total, in each
-  direction. There's no separate limit on what several alterations add to one seam.
-- **Do alterations follow the sewist to a new size?** No. The new size is cut as printed, and the
-  questions start again.
-- **Does a fitting need a last try-on?** No. One is called for only when an untried alteration could
-  explain a symptom. A finished fitting lists what's untried, and the sewist may try it on anyway.
-- **Can a seam join one edge to two?** It joins one edge to one. A sleeve cap is entered as two
-  edges that meet at the shoulder notch. An edge may be in several seams.
-- **Who is a publisher?** Any member, and every member may read and fit every published pattern.
+None.
 
 ## Rules that must always hold
 1. My seams still sew together: edges that join keep their intended difference in length, to the
@@ -28,11 +19,18 @@ SPEC.md is silent on these. Each says what the service does until the owner deci
 - Symptoms in one zone are asked in the publisher's order. Each try-on starts again from the top.
 - A symptom also waits for its own remedy, if that was made in either direction and is untried.
 - A symptom that's waiting stops the questions, and its limit isn't looked at until it's treated.
+- A publisher's limit applies to each alteration's running total, in each direction. There's no
+  separate limit on what several alterations add to one seam.
+- No last try-on is demanded. One is called for only when an untried alteration could explain a
+  symptom. A finished fitting lists what's untried.
 - A sewist may report a try-on or change size at any time.
+- A new size starts as printed, with no alterations, and the questions start again.
 - The suggested size leaves the least beyond the limits, over all the alterations that have been
   made or asked about. A tie goes to the nearest size, and then to the larger. If no size does better
   than the present one, there's no suggestion.
 - An alteration's share for an edge is taken from its running total, and halves round away from 0.
+- A seam joins one edge to one, so a sleeve cap is entered as two edges that meet at the shoulder
+  notch. An edge may be in several seams.
 - A pattern is refused if a seam joins an edge to itself or doesn't match its ease as printed, if an
   alteration gives joined edges different percentages, or if its limits could shrink an edge or a
   piece to nothing.
@@ -40,6 +38,7 @@ SPEC.md is silent on these. Each says what the service does until the owner deci
   all that the piece's edges gain in that direction, and takes nothing away.
 - The fabric estimate is generous. It lays rectangles in rows, longest first, on one layer and along
   the grain, and rounds up to 100 mm. It allows nothing for shrinkage or for matching a print.
+- Any member may publish, and every member may read and fit every published pattern.
 - A published pattern can't be edited. A fitting keeps its own copy, even if it's withdrawn.
 - A member may have 500 patterns and 200 fittings. A pattern may take 256 KiB, with 40 sizes, 40
   measurements, 100 pieces, 500 edges, 500 seams, 100 alterations and 200 symptoms. An alteration
