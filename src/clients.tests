@@ -33,3 +33,14 @@ pub fn deny(sewist: TestClient, fitting: Str, symptoms: [Str]) {
     expect answer(sewist, fitting, symptom, false).status() == 200
   }
 }
+
+pub fn undo(sewist: TestClient, fitting: Str, symptoms: [Str]) {
+  for symptom in symptoms {
+    body = json.object().put("symptom", symptom).finish()
+    expect sewist.post("{fitting}/undo", body).status() == 200
+  }
+}
+
+pub fn try_on(sewist: TestClient, fitting: Str) {
+  expect sewist.post("{fitting}/try-ons", "").status() == 200
+}

@@ -1,10 +1,11 @@
 // These tests run the real server on a simulated network, disk and clock.
+import json
 import tasks
 import server/access_test { Customer }
 import server/request_search
-import server/scenarios { TestClient, anonymous, day, kill, start, wait }
+import server/scenarios { Reply, TestClient, anonymous, day, kill, start, wait }
 import server/two_worlds
-import ./clients { answer, deny, log_in, publish_blouse, sign_up, start_fitting }
+import ./clients { answer, deny, log_in, publish_blouse, sign_up, start_fitting, try_on, undo }
 import ./samples { blouse_json }
 
 fn with_server(scenario: fn()) { scenarios.run(main, scenario) }
@@ -128,6 +129,121 @@ test "when no size would help, the sewist can undo and settle for the limit" wit
     left = ann.post("{fitting}/answers", too_wide.replace(`"amount_mm":20`, `"tolerate":true`))
     expect left.text_at("answers.0.outcome") == "tolerated" and left.json_at("untried_mm") == `{}`
     expect left.text_at("next.symptom") == "narrow shoulders"
+  })
+}
+
+// Starts a fitting of the blouse in size 10, and returns its path.
+fn size_10_fitting(ann: TestClient) -> Text {
+  body = `{"body_mm": {"bust": 830, "waist": 640, "hip": 880}}`
+  "/fittings/{ann.post("/patterns/{publish_blouse(ann)}/fittings", body).text_at("id")}"
+}
+
+fn report_narrow_shoulders(ann: TestClient, fitting: Str, amount_mm: Int? = none) -> Reply {
+  deny(ann, fitting, ["wide shoulders"])
+  measured = amount_mm else return answer(ann, fitting, "narrow shoulders", true)
+  body = json.object().put("symptom", "narrow shoulders").put("present", true)
+  ann.post("{fitting}/answers", body.put("amount_mm", measured).finish())
+}
+
+// Widens the shoulders by 10 mm, and says that the rest fits.
+fn answer_full_round(ann: TestClient, fitting: Str) {
+  _ = report_narrow_shoulders(ann, fitting)
+  deny(ann, fitting, ["tight back", "tight bust", "tight sleeve", "short hem"])
+}
+
+// From a prompt at the shoulders' limit: what they need, the suggested size, and what that leaves.
+fn advice(prompt: Reply) -> (Int, Text, Int) {
+  expect prompt.text_at("next.step") == "change_size" and prompt.int_at("next.limit_mm") == 15
+  (
+    prompt.int_at("next.needed_mm"),
+    prompt.text_at("next.suggestion.size"),
+    prompt.int_at("next.suggestion.still_beyond_limits_mm"),
+  )
+}
+
+test "a suggested size allows for what fitted at an earlier try-on" with scenarios {
+  with_server(() => {
+    ann = sign_up("ann")
+    fitting = size_10_fitting(ann)
+    answer_full_round(ann, fitting)
+    try_on(ann, fitting)
+    if each(true, false) {
+      expect advice(report_narrow_shoulders(ann, fitting)) == (20, "12", 2)
+    } else {
+      expect advice(report_narrow_shoulders(ann, fitting, 14)) == (24, "12", 6)
+    }
+  })
+}
+
+test "a suggested size allows for what fitted two try-ons and a restart ago" with scenarios {
+  with_server(() => {
+    ann = sign_up("ann")
+    fitting = size_10_fitting(ann)
+    answer_full_round(ann, fitting)
+    for _ in 0..2 { try_on(ann, fitting) }
+
+    kill()
+    start([])
+    expect advice(report_narrow_shoulders(ann, fitting)) == (20, "12", 2)
+  })
+}
+
+test "a suggested size allows for what was tolerated at an earlier try-on" with scenarios {
+  with_server(() => {
+    ann = sign_up("ann")
+    fitting = size_10_fitting(ann)
+    _ = report_narrow_shoulders(ann, fitting)
+    deny(ann, fitting, ["tight back"])
+    _ = ann.post("{fitting}/answers", `{"symptom":"tight bust","present":true,"tolerate":true}`)
+    try_on(ann, fitting)
+    expect advice(report_narrow_shoulders(ann, fitting)) == (20, "12", 2)
+  })
+}
+
+test "a suggested size ignores answers that were undone" with scenarios {
+  with_server(() => {
+    ann = sign_up("ann")
+    fitting = size_10_fitting(ann)
+    answer_full_round(ann, fitting)
+    undo(ann, fitting, ["short hem", "tight sleeve", "tight bust"])
+    try_on(ann, fitting)
+    expect advice(report_narrow_shoulders(ann, fitting)) == (20, "14", 0)
+  })
+}
+
+test "a suggested size ignores a symptom that only waited" with scenarios {
+  with_server(() => {
+    ann = sign_up("ann")
+    fitting = size_10_fitting(ann)
+    _ = report_narrow_shoulders(ann, fitting)
+    expect answer(ann, fitting, "tight back", true).text_at("next.step") == "try_on"
+    try_on(ann, fitting)
+    expect advice(report_narrow_shoulders(ann, fitting, 14)) == (24, "16", 0)
+  })
+}
+
+test "a suggested size ignores what was said before a change of size" with scenarios {
+  with_server(() => {
+    ann = sign_up("ann")
+    fitting = size_10_fitting(ann)
+    answer_full_round(ann, fitting)
+    try_on(ann, fitting)
+    expect ann.post("{fitting}/size", `{"size":"12"}`).status() == 200
+    expect ann.post("{fitting}/size", `{"size":"10"}`).status() == 200
+    expect advice(report_narrow_shoulders(ann, fitting, 20)) == (20, "14", 0)
+  })
+}
+
+test "a suggested size allows for an earlier answer whose repeat was undone" with scenarios {
+  with_server(() => {
+    ann = sign_up("ann")
+    fitting = size_10_fitting(ann)
+    answer_full_round(ann, fitting)
+    try_on(ann, fitting)
+    deny(ann, fitting, ["wide shoulders"])
+    deny(ann, fitting, ["narrow shoulders", "tight back", "tight bust", "tight sleeve"])
+    undo(ann, fitting, ["tight sleeve", "tight bust", "tight back", "narrow shoulders"])
+    expect advice(answer(ann, fitting, "narrow shoulders", true)) == (20, "12", 2)
   })
 }
 
