@@ -4,12 +4,14 @@ import ./design {
   Alteration, Design, Direction, Edge, Measurement, Percent, Piece, Seam, Symptom, Zone,
 }
 import ./pattern { Pattern }
+import ./progress { Progress, Suggestion }
 
 type EdgeNumber = Int where 0 <= it < 6
 type RemedyNumber = Int where 0 <= it < 3
 type Pinch = Int where 1 <= it <= 12
+type Grade = Int where -40 <= it <= 40
 
-data Remedy { edge: EdgeNumber, percent: Percent }
+data Remedy { edge: EdgeNumber, percent: Percent, grades: [Grade; size_count] }
 
 data Wrinkle {
   zone: Zone,
@@ -22,32 +24,35 @@ data Wrinkle {
 type Joins = List<(EdgeNumber, EdgeNumber)> where it.size <= 8
 data Sketch { joins: Joins, remedies: [Remedy; 3], wrinkles: [Wrinkle; 4] }
 
-type Move = deny | report(Pinch) | undo | try_on | swap_size
+type Move = deny | tolerate | report(Pinch) | undo | try_on | next_size
 
 const limit = 15
+const size_count = 4
 
 fn printed(edge: Int, size: Int) -> Int { 500 + 7 * edge + size * edge }
 
 fn Sketch.design(self) -> Design {
-  piece = Piece { width_mm: [600, 600], length_mm: [600, 600] }
+  piece = Piece { width_mm: [600, 600, 600, 600], length_mm: [600, 600, 600, 600] }
   Design {
     name: "sketch",
-    sizes: ["0", "1"],
-    measurements: Map.of_pairs([("bust", Measurement { body_mm: [800, 900] })]),
+    sizes: ["0", "1", "2", "3"],
+    measurements: Map.of_pairs([("bust", Measurement { body_mm: [800, 900, 1_000, 1_100] })]),
     pieces: numbered(3, _ => piece),
     edges: numbered(6, n => Edge {
       piece: "{n / 2}",
       runs: :down,
-      length_mm: [printed(n, 0), printed(n, 1)],
+      length_mm: List.filled_by(size_count, size => printed(n, size)),
     }),
-    seams: @joins
-      .filter(((a, b)) => a != b)
-      .map(((a, b)) => Seam { edge: "{a}", joins: "{b}", ease_mm: [7 * (a - b), 8 * (a - b)] }),
+    seams: @joins.filter(((a, b)) => a != b).map(((a, b)) => Seam {
+      edge: "{a}",
+      joins: "{b}",
+      ease_mm: List.filled_by(size_count, size => (7 + size) * (a - b)),
+    }),
     alterations: numbered(3, n => Alteration {
       instructions: "alter",
       min_mm: -limit,
       max_mm: limit,
-      graded_mm: [0, 5],
+      graded_mm: List.filled_by(size_count, size => @remedies[n].grades[size]),
       edge_percent: Map.of_pairs([("{@remedies[n].edge}", @remedies[n].percent)]),
     }),
     symptoms: List.filled_by(4, n => Symptom {
@@ -120,13 +125,33 @@ fn Model.length(self, edge: Int) -> Int {
   length
 }
 
+// How far beyond the limits a size would be, if this remedy needs that total in the present one.
+// Another remedy counts if the diary has any answer about it that didn't wait or pass a limit.
+fn Model.excess(self, size: Int, remedy: Int, needed: Int) -> Int {
+  diary = @earlier + @today
+  [0, 1, 2]
+    .filter(n => n == remedy or diary.any(entry => entry.remedy == n and not entry.halts))
+    .sum(n => {
+      grades = @sketch.remedies[n].grades
+      total = if n == remedy { needed } else { @total(n) }
+      max((total + grades[@size] - grades[size]).abs() - limit, 0)
+    })
+}
+
+fn Model.suggestion(self, remedy: Int, needed: Int) -> Suggestion? {
+  excesses = List.filled_by(size_count, size => @excess(size, remedy, needed))
+  best = [0, 1, 2, 3].sorted_by(size => (excesses[size], (size - @size).abs(), -size))[0]
+  if best == @size { return none }
+  Suggestion { size: "{best}", still_beyond_limits_mm: excesses[best] }
+}
+
 // Makes the move in both, if the model says that it can be made.
 fn play(move: Move, edit model: Model, edit fitting: Fitting) {
   match move {
-    :deny => {
+    :deny | :tolerate => {
       asked = model.question() else return
-      fitting.answer("{asked}", :absent)
-      model.today.push(DiaryEntry { remedy: 0, change: 0 })
+      fitting.answer("{asked}", if move is :deny { :absent } else { :tolerated })
+      model.today.push(DiaryEntry { remedy: model.sketch.wrinkles[asked].remedy, change: 0 })
     }
     :report(pinch) => {
       asked = model.question() else return
@@ -138,8 +163,8 @@ fn play(move: Move, edit model: Model, edit fitting: Fitting) {
       fitting.try_on_again()
       model.earlier += replace(edit model.today, [])
     }
-    :swap_size => {
-      model = Model { sketch: model.sketch, size: 1 - model.size }
+    :next_size => {
+      model = Model { sketch: model.sketch, size: (model.size + 1) % size_count }
       fitting.change_size("{model.size}")
     }
   }
@@ -166,5 +191,36 @@ test "after every move, the list has each edge once, at the model's length" (
           == piece.alterations.sum(entry => entry.edges_mm.get(total.edge) else 0)
       }
     }
+  }
+}
+
+// Answers the current question, in a copy of the fitting, with more than any total has room for.
+fn compare_at_a_limit(model: Model, take fitting: Fitting) {
+  asked = model.question() else return
+  (wrinkle, pinch) = (model.sketch.wrinkles[asked], 2 * limit + 1)
+  fitting.answer("{asked}", :present(pinch))
+  next = Progress("id", fitting).next
+  if next is :try_on(_) { return }
+
+  needed = model.total(wrinkle.remedy) + if wrinkle.adds { pinch } else { -pinch }
+  expect next is :change_size(prompt)
+    and prompt.needed_mm == needed
+    and prompt.suggestion == model.suggestion(wrinkle.remedy, needed)
+}
+
+test "after every move, passing a limit would suggest the model's size" (
+  sketch: Sketch,
+  moves: List<Move>,
+) {
+  var fitting = Fitting(Frozen.of(Pattern(sketch.design())), Map.of_pairs([("bust", 800)]))
+  var model = Model { sketch }
+  for move in moves {
+    play(move, edit model, edit fitting)
+    compare_at_a_limit(model, fitting)
+
+    // Few drawn fittings have a try-on just where it matters, so look beyond one each time.
+    var later_model = copy model, later_fitting = copy fitting
+    play(:try_on, edit later_model, edit later_fitting)
+    compare_at_a_limit(later_model, later_fitting)
   }
 }

@@ -100,6 +100,20 @@ spec fn Fitting.has_moved(self, alteration: Str, direction: Direction) -> Bool {
   }
 }
 
+// Whether the fitting has it on record that a symptom with this remedy is absent or tolerated.
+spec fn Fitting.is_said_to_fit(self, alteration: Str) -> Bool {
+  @fits_by(@outcomes.size, alteration)
+}
+
+// The same, as it stood after this many of the present try-on's answers.
+spec fn Fitting.fits_by(self, answered: Int, alteration: Str) -> Bool {
+  any at, outcome in @outcomes {
+    at < answered
+      and outcome is :absent | :tolerated
+      and @pattern.design.symptoms.get(at)?.remedy == alteration
+  }
+}
+
 // Answers the current question, which has to be about the symptom of this name.
 pub fn Fitting.answer(edit self, name: Str, finding: Finding) {
   spec asked = (old @pattern).design.symptoms.get((old @outcomes).size)
@@ -122,6 +136,14 @@ pub fn Fitting.answer(edit self, name: Str, finding: Finding) {
   claim every alteration: Name {
     if (old self).has_moved(alteration, :either) {
       @amounts.get(alteration) == (old @amounts).get(alteration)
+    }
+  }
+
+  // A part is said to fit by denying or tolerating a symptom, and no later answer unsays it.
+  claim if succeeds {
+    every alteration: Name {
+      @is_said_to_fit(alteration) == ((old self).is_said_to_fit(alteration)
+        or (finding is not :present(_) and asked?.remedy == alteration))
     }
   }
 
@@ -172,6 +194,13 @@ pub fn Fitting.undo(edit self, name: Str) {
   claim if fails { identical(self, old self) }
   claim identical(@tried, old @tried)
 
+  // What's said to fit goes back to what it was before that answer.
+  claim if succeeds {
+    every alteration: Name {
+      @is_said_to_fit(alteration) == (old self).fits_by((old @outcomes).size - 1, alteration)
+    }
+  }
+
   last = @pattern.design.symptoms.get(@outcomes.size - 1)
   if last is some(symptom) and symptom.name == name {
     // A remedy is made at most once in a try-on, so its untried part all came from this answer.
@@ -190,6 +219,9 @@ pub fn Fitting.undo(edit self, name: Str) {
 // since an alteration can cause a symptom as well as cure one.
 pub fn Fitting.try_on_again(edit self) {
   claim identical(@amounts, old @amounts) and @outcomes.is_empty()
+  claim every alteration: Name {
+    @is_said_to_fit(alteration) == (old self).is_said_to_fit(alteration)
+  }
 
   @tried = @amounts
   @outcomes.clear()
@@ -212,6 +244,10 @@ pub fn Fitting.better_size(self, symptom: Symptom, needed_mm: Int) -> BetterSize
 pub fn Fitting.change_size(edit self, name: Str) {
   claim if succeeds {
     @size_name() == name and @amounts.is_empty() and @outcomes.is_empty()
+  }
+
+  claim if succeeds {
+    every alteration: Name { not @is_said_to_fit(alteration) }
   }
 
   claim if fails { identical(self, old self) }
