@@ -11,6 +11,9 @@ None.
 4. I'm asked about fit from the shoulders down, and no question is skipped.
 5. The fabric that I'm told to buy has room for every altered piece.
 6. Nobody else can see or change my measurements and fittings, not even by withdrawing the pattern.
+7. The size I'm told to start from, and how far beyond the limits it leaves me, allow for every part
+   that I've said fits in this size, at whichever try-on I said it.
+8. An answer that I took back has no effect on the suggestion.
 
 ## Other rules
 - The starting size has the smallest weighted sum of differences from the body. A tie goes to the
@@ -25,9 +28,15 @@ None.
   symptom. A finished fitting lists what's untried.
 - A sewist may report a try-on or change size at any time.
 - A new size starts as printed, with no alterations, and the questions start again.
-- The suggested size leaves the least beyond the limits, over all the alterations that have been
-  made or asked about. A tie goes to the nearest size, and then to the larger. If no size does better
-  than the present one, there's no suggestion.
+- The suggested size leaves the least beyond the limits, over all the alterations that count. A tie
+  goes to the nearest size, and then to the larger. If no size does better than the present one,
+  there's no suggestion.
+- The alteration that's now past its limit counts, at the amount needed. Another counts, at its
+  running total, if it has been made, or if a symptom that it remedies was absent or tolerated at any
+  try-on in the present size. An answer that was undone, or that only waited or passed a limit at an
+  earlier try-on, doesn't make one count. Changing size forgets all of this.
+- A fitting that was saved without its earlier try-ons' answers counts what it has on record: its
+  alterations, and its answers from the try-on that it was saved in onward.
 - An alteration's share for an edge is taken from its running total, and halves round away from 0.
 - A seam joins one edge to one, so a sleeve cap is entered as two edges that meet at the shoulder
   notch. An edge may be in several seams.

@@ -73,7 +73,8 @@ These follow the rules in NOTES.md. The proofs are about calls that return.
 |-|-|-|
 | Seams | The lengths that the alteration list gives for a seam's edges differ by exactly its ease | That every edge is listed, and changes by the right amount |
 | Untried cures | An answer alters nothing while the symptom's remedy, or a cure that the publisher lists for it, is untried. No answer changes an untried alteration | That a try-on is then called for, and what a try-on or an undo leaves untried |
-| Limits | No alteration's total is ever outside the publisher's limits | The prompt, and which size is suggested or picked at the start |
+| Limits | No alteration's total is ever outside the publisher's limits | The prompt, and which size is picked at the start |
+| Suggested size | A part is on record as fitting from when a symptom of it is denied or tolerated, through every try-on, until that answer is undone or the size is changed. What counts is the alteration past its limit, at the amount needed, and just those parts and the alterations on record, at their totals | Which size is picked from what counts, and how far beyond the limits it's said to be. That undoing an answer takes back its alteration |
 | Order | Symptoms are sorted by zone, and an answer is only accepted for the next one | That the next one is accepted |
 | Fabric | The layout has each rectangle that it's given once, in a row with room for it. Rounding never shortens the rows' total | The rectangles' sizes and number, and the estimate that's made from them |
 | Privacy | A fitting is read and changed only for its owner, trusting sign-in and the store | That it outlasts its pattern, and that others can't tell that it exists |

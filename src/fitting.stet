@@ -15,6 +15,7 @@ pub type Fitting {
   pub readonly amounts: Amounts = Map(),  // Every alteration so far.
   tried: Amounts = Map(),  // Those that the garment had when it was last tried on.
   pub readonly outcomes: List<Outcome> = [],  // For this try-on's answers, in the symptoms' order.
+  fitted_earlier: Set<Name> = Set(),  // What was said to fit at earlier try-ons in this size.
 }
   claim @size < @pattern.design.sizes.size
   claim are_within_limits(@pattern.design, @amounts)
@@ -100,6 +101,18 @@ spec fn Fitting.has_moved(self, alteration: Str, direction: Direction) -> Bool {
   }
 }
 
+// The remedies of the symptoms that were absent or tolerated at any try-on in this size.
+fn Fitting.said_to_fit(self) -> Set<Name> {
+  claim every alteration: Name { result.has(alteration) == @is_said_to_fit(alteration) }
+
+  var remedies = @fitted_earlier
+  for at, outcome in @outcomes {
+    if outcome is :absent | :tolerated { remedies.add(@pattern.design.symptoms[at].remedy) }
+  }
+
+  remedies
+}
+
 // Whether the fitting has it on record that a symptom with this remedy is absent or tolerated.
 spec fn Fitting.is_said_to_fit(self, alteration: Str) -> Bool {
   @fits_by(@outcomes.size, alteration)
@@ -107,7 +120,7 @@ spec fn Fitting.is_said_to_fit(self, alteration: Str) -> Bool {
 
 // The same, as it stood after this many of the present try-on's answers.
 spec fn Fitting.fits_by(self, answered: Int, alteration: Str) -> Bool {
-  any at, outcome in @outcomes {
+  @fitted_earlier.has(alteration) or any at, outcome in @outcomes {
     at < answered
       and outcome is :absent | :tolerated
       and @pattern.design.symptoms.get(at)?.remedy == alteration
@@ -142,8 +155,9 @@ pub fn Fitting.answer(edit self, name: Str, finding: Finding) {
   // A part is said to fit by denying or tolerating a symptom, and no later answer unsays it.
   claim if succeeds {
     every alteration: Name {
-      @is_said_to_fit(alteration) == ((old self).is_said_to_fit(alteration)
-        or (finding is not :present(_) and asked?.remedy == alteration))
+      @is_said_to_fit(alteration)
+        == ((old self).is_said_to_fit(alteration)
+          or (finding is not :present(_) and asked?.remedy == alteration))
     }
   }
 
@@ -224,20 +238,33 @@ pub fn Fitting.try_on_again(edit self) {
   }
 
   @tried = @amounts
+  @fitted_earlier = @said_to_fit()
   @outcomes.clear()
   @try_on += 1
 }
 
 // The size to start from, now that this symptom's remedy needs more than its limit allows.
 pub fn Fitting.better_size(self, symptom: Symptom, needed_mm: Int) -> BetterSize? {
-  design = @pattern.design
+  sizing.better_size(@pattern.design, @size, @needs(symptom.remedy, needed_mm))
+}
+
+// What counts toward a suggested size, when this remedy needs that total.
+fn Fitting.needs(self, remedy: Name, needed_mm: Int) -> Needs {
+  claim result.get(remedy) == needed_mm
+  claim every other: Name {
+    if other != remedy {
+      result.has(other) == (@amounts.has(other) or @is_said_to_fit(other))
+        and (result.get(other) else 0) == (@amounts.get(other) else 0)
+    }
+  }
+
   var needs: Needs = Map()
 
   // A part that fits as printed counts too, since it would have to be altered in another size.
-  for asked in design.symptoms[..@outcomes.size] { needs[asked.remedy] = 0 }
+  for name in @said_to_fit() { needs[name] = 0 }
   for name, amount in @amounts { needs[name] = amount }
-  needs[symptom.remedy] = needed_mm
-  sizing.better_size(design, @size, needs)
+  needs[remedy] = needed_mm
+  needs
 }
 
 // Starts over with a trial garment that's cut in another size, as printed.
@@ -258,5 +285,5 @@ pub fn Fitting.change_size(edit self, name: Str) {
     fail error.conflict("the fitting is already in that size", code: "same_size")
   }
 
-  self = Fitting { pattern: @pattern, body: @body, size }
+  self = Fitting { pattern: @pattern, body: @body, size, fitted_earlier: Set() }
 }

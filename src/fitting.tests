@@ -95,6 +95,14 @@ test "a suggested size allows for the parts that already fit" {
     and fitting.better_size(symptom, needed_mm) == BetterSize { size: 2, excess_mm: 1 }
 }
 
+test "a symptom that only passed its limit at an earlier try-on doesn't count toward a size" {
+  var fitting = size_12()
+  expect fitting.report("tight bust", 31) == :beyond_limit(31)
+  fitting.try_on_again()
+  expect fitting.needs("shoulder width", 20)
+    == Map.of_pairs([("shoulder width", 20), ("back width", 0)])
+}
+
 test "another size starts as printed" {
   var fitting = size_12()
   expect fitting.report("tight back") == :treated
