@@ -56,7 +56,7 @@ fn largest_design() -> Design {
       instructions: "Spread it.",
       min_mm: 0,
       max_mm: 10,
-      graded_mm: List.filled(size_count, 0),
+      graded_mm: List.filled_by(size_count, size => size),
       edge_percent: first_fifty,
       width_percent: first_fifty,
       length_percent: first_fifty,
@@ -71,9 +71,21 @@ fn largest_design() -> Design {
   }
 }
 
-fn report(api: web.Client, id: Str, symptom: Int) -> Progress {
-  answer = json.object().put("symptom", "{symptom}").put("present", true).finish()
+fn report(api: web.Client, id: Str, symptom: Int, present: Bool = true) -> Progress {
+  answer = json.object().put("symptom", "{symptom}").put("present", present).finish()
   api.post_json<Progress>("/fittings/{id}/answers", answer)
+}
+
+// Every part fits as printed in size 0, and each size up would put 99 of them beyond a limit.
+fn check_earlier_answers_count(api: web.Client, id: Str) {
+  _ = api.post_json<Progress>("/fittings/{id}/size", `{"size": "0"}`)
+  for symptom in 0..200 { _ = report(api, id, symptom, present: false) }
+  _ = api.post_json<Progress>("/fittings/{id}/try-ons", `{}`)
+
+  too_much = `{"symptom": "0", "present": true, "amount_mm": 11}`
+  next = api.post_json<Progress>("/fittings/{id}/answers", too_much).next
+  :change_size(prompt) = next else panic("a limit was passed")
+  if prompt.suggestion is not none { panic("the parts that fitted were forgotten") }
 }
 
 fn main() {
@@ -98,5 +110,7 @@ fn main() {
 
   estimate = api.get_json<Estimate>("/fittings/{id}/fabric?width_mm=10000")
   if estimate.rows.sum(row => row.cuts.size) != 2_000 { panic("a piece wasn't laid out") }
+
+  check_earlier_answers_count(api, id)
   if exec.stop(server, :term, 10s) is not :exited(0) { panic("the server didn't stop cleanly") }
 }
