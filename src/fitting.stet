@@ -46,6 +46,10 @@ pub type Next =
   | done
 
 pub fn Fitting.new(take pattern: Frozen<Pattern>, take body: Body) -> Fitting {
+  claim if succeeds {
+    every alteration: Name { not result.is_said_to_fit(alteration) }
+  }
+
   sizing.check_body(pattern.design, body)
   size = sizing.starting_size(pattern.design, body)
   Fitting { pattern, body, size }
@@ -158,6 +162,13 @@ pub fn Fitting.answer(edit self, name: Str, finding: Finding) {
       @is_said_to_fit(alteration)
         == ((old self).is_said_to_fit(alteration)
           or (finding is not :present(_) and asked?.remedy == alteration))
+    }
+  }
+
+  // It leaves alone what an undo would go back to.
+  claim every answered in 0..=(old @outcomes).size {
+    every alteration: Name {
+      @fits_by(answered, alteration) == (old self).fits_by(answered, alteration)
     }
   }
 
