@@ -1,8 +1,10 @@
 // Whole fittings of generated patterns, compared with a slow model that keeps a diary of changes.
 // Seams may form chains and loops, and join a piece to itself.
+import ./alteration_list { AlterationList }
 import ./design {
-  Alteration, Design, Direction, Edge, Measurement, Percent, Piece, Seam, Symptom, Zone,
+  Alteration, Design, Direction, Edge, Measurement, Name, Percent, Piece, Seam, Symptom, Zone,
 }
+import ./fitting { Fitting }
 import ./pattern { Pattern }
 import ./progress { Progress, Suggestion }
 
