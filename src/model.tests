@@ -2,11 +2,12 @@
 // Seams may form chains and loops, and join a piece to itself.
 import ./alteration_list { AlterationList }
 import ./design {
-  Alteration, Design, Direction, Edge, Measurement, Name, Percent, Piece, Seam, Symptom, Zone,
+  Alteration, Design, Direction, Edge, Length, Measurement, Name, Percent, Piece, Seam, Symptom,
+  Zone,
 }
 import ./fitting { Fitting }
 import ./pattern { Pattern }
-import ./progress { Progress, Suggestion }
+import ./progress { Answered, ChangeSize, Progress, Question, Step, Suggestion, TryOn }
 
 type EdgeNumber = Int where 0 <= it < 6
 type RemedyNumber = Int where 0 <= it < 3
@@ -26,9 +27,11 @@ data Wrinkle {
 type Joins = List<(EdgeNumber, EdgeNumber)> where it.size <= 8
 data Sketch { joins: Joins, remedies: [Remedy; 3], wrinkles: [Wrinkle; 4] }
 
-type Move = deny | tolerate | report(Pinch) | undo | try_on | next_size
+type Move = deny | tolerate | report(Pinch) | report_unmeasured | undo | try_on | next_size
 
-const limit = 15
+const min_mm = -14
+const max_mm = 16
+const usual_mm = 7
 const size_count = 4
 
 fn printed(edge: Int, size: Int) -> Int { 500 + 7 * edge + size * edge }
@@ -52,8 +55,8 @@ fn Sketch.design(self) -> Design {
     }),
     alterations: numbered(3, n => Alteration {
       instructions: "alter",
-      min_mm: -limit,
-      max_mm: limit,
+      min_mm,
+      max_mm,
       graded_mm: List.filled_by(size_count, size => @remedies[n].grades[size]),
       edge_percent: Map.of_pairs([("{@remedies[n].edge}", @remedies[n].percent)]),
     }),
@@ -62,10 +65,15 @@ fn Sketch.design(self) -> Design {
       zone: @wrinkles[n].zone,
       question: "?",
       remedy: "{@wrinkles[n].remedy}",
-      usual_mm: if @wrinkles[n].adds { 1 } else { -1 },
+      usual_mm: if @wrinkles[n].adds { usual_mm } else { -usual_mm },
       also_cured_by: Map.of_pairs([("{@wrinkles[n].cure}", @wrinkles[n].direction)]),
     }),
   }
+}
+
+// A new fitting in the smallest size.
+fn Sketch.fitting(self) -> Fitting {
+  Fitting(Frozen.of(Pattern(@design())), Map.of_pairs([("bust", 800)]))
 }
 
 fn numbered<T>(count: Int, make: fn(Int) -> T) -> Map<Name, T> {
@@ -74,12 +82,23 @@ fn numbered<T>(count: Int, make: fn(Int) -> T) -> Map<Name, T> {
   items
 }
 
-// One answer, whose change is 0 if nothing was altered.
-data DiaryEntry { remedy: Int, change: Int, halts: Bool = false }
+type Verdict = absent | tolerated | treated | waiting | beyond_limit
+
+// One answer, with the change that it asked for.
+data DiaryEntry { remedy: Int, verdict: Verdict, wanted: Int = 0 }
+
+fn DiaryEntry.halts(self) -> Bool { @verdict is :waiting | :beyond_limit }
+
+fn altered_by(diary: [DiaryEntry], remedy: Int) -> Int {
+  diary
+    .filter(entry => entry.remedy == remedy and entry.verdict is :treated)
+    .sum(entry => entry.wanted)
+}
 
 type Model {
   sketch: Sketch,
   size: Int = 0,
+  try_on: Int = 1,
   earlier: List<DiaryEntry> = [],
   today: List<DiaryEntry> = [],
 }
@@ -89,23 +108,33 @@ fn Model.order(self) -> List<Int> {
 }
 
 fn Model.question(self) -> Int? {
-  if @today.any(entry => entry.halts) { none } else { @order().get(@today.size) }
+  if @today.any(entry => entry.halts()) { none } else { @order().get(@today.size) }
 }
 
-fn Model.total(self, remedy: Int) -> Int {
-  (@earlier + @today).sum(entry => if entry.remedy == remedy { entry.change } else { 0 })
+fn Model.total(self, remedy: Int) -> Int { altered_by(@earlier + @today, remedy) }
+
+// Which of today's alterations could explain this wrinkle.
+fn Model.cures(self, wrinkle: Wrinkle) -> List<Int> {
+  [0, 1, 2].filter(remedy => @today.any(entry => {
+    wrong_way: Direction = if entry.wanted > 0 { :removing } else { :adding }
+    could_cure = remedy == wrinkle.cure and wrinkle.direction != wrong_way
+    entry.remedy == remedy
+      and entry.verdict is :treated
+      and (could_cure or remedy == wrinkle.remedy)
+  }))
 }
 
 fn Model.report(edit self, wrinkle: Wrinkle, pinch: Int) {
-  waits = @today.any(entry => {
-    wrong_way: Direction = if entry.change > 0 { :removing } else { :adding }
-    could_cure = entry.remedy == wrinkle.cure and wrinkle.direction != wrong_way
-    entry.change != 0 and (could_cure or entry.remedy == wrinkle.remedy)
-  })
+  wanted = if wrinkle.adds { pinch } else { -pinch }
+  verdict: Verdict = if not @cures(wrinkle).is_empty() {
+    :waiting
+  } else if min_mm <= @total(wrinkle.remedy) + wanted <= max_mm {
+    :treated
+  } else {
+    :beyond_limit
+  }
 
-  change = if wrinkle.adds { pinch } else { -pinch }
-  halts = waits or (@total(wrinkle.remedy) + change).abs() > limit
-  @today.push(DiaryEntry { remedy: wrinkle.remedy, change: if halts { 0 } else { change }, halts })
+  @today.push(DiaryEntry { remedy: wrinkle.remedy, verdict, wanted })
 }
 
 fn Model.length(self, edge: Int) -> Int {
@@ -132,11 +161,12 @@ fn Model.length(self, edge: Int) -> Int {
 fn Model.excess(self, size: Int, remedy: Int, needed: Int) -> Int {
   diary = @earlier + @today
   [0, 1, 2]
-    .filter(n => n == remedy or diary.any(entry => entry.remedy == n and not entry.halts))
+    .filter(n => n == remedy or diary.any(entry => entry.remedy == n and not entry.halts()))
     .sum(n => {
       grades = @sketch.remedies[n].grades
       total = if n == remedy { needed } else { @total(n) }
-      max((total + grades[@size] - grades[size]).abs() - limit, 0)
+      there = total + grades[@size] - grades[size]
+      (there - there.clamp(min_mm, max_mm)).abs()
     })
 }
 
@@ -147,23 +177,59 @@ fn Model.suggestion(self, remedy: Int, needed: Int) -> Suggestion? {
   Suggestion { size: "{best}", still_beyond_limits_mm: excesses[best] }
 }
 
+fn Model.next(self) -> Step {
+  if @question() is some(asked) {
+    return :question(Question {
+      symptom: "{asked}",
+      zone: @sketch.wrinkles[asked].zone,
+      question: "?",
+    })
+  }
+
+  last = @today[@today.size - 1]
+  asked = @order()[@today.size - 1]
+  needed_mm = @total(last.remedy) + last.wanted
+  match last.verdict {
+    :absent | :tolerated | :treated => :done
+    :waiting => :try_on(TryOn {
+      symptom: "{asked}",
+      could_be_cured_by: @cures(@sketch.wrinkles[asked]).map(remedy => "{remedy}"),
+    })
+    :beyond_limit => :change_size(ChangeSize {
+      symptom: "{asked}",
+      alteration: "{last.remedy}",
+      needed_mm,
+      limit_mm: needed_mm.clamp(min_mm, max_mm),
+      suggestion: @suggestion(last.remedy, needed_mm),
+    })
+  }
+}
+
+// Reports the current symptom in both, with a measured amount or else the usual one.
+fn report(pinch: Length?, edit model: Model, edit fitting: Fitting) {
+  asked = model.question() else return
+  fitting.answer("{asked}", :present(pinch))
+  model.report(model.sketch.wrinkles[asked], pinch else usual_mm)
+}
+
 // Makes the move in both, if the model says that it can be made.
 fn play(move: Move, edit model: Model, edit fitting: Fitting) {
   match move {
     :deny | :tolerate => {
       asked = model.question() else return
       fitting.answer("{asked}", if move is :deny { :absent } else { :tolerated })
-      model.today.push(DiaryEntry { remedy: model.sketch.wrinkles[asked].remedy, change: 0 })
+      model.today.push(DiaryEntry {
+        remedy: model.sketch.wrinkles[asked].remedy,
+        verdict: if move is :deny { :absent } else { :tolerated },
+      })
     }
-    :report(pinch) => {
-      asked = model.question() else return
-      fitting.answer("{asked}", :present(pinch))
-      model.report(model.sketch.wrinkles[asked], pinch)
-    }
+    :report(pinch) => report(pinch, edit model, edit fitting)
+    :report_unmeasured => report(none, edit model, edit fitting)
     :undo => if model.today.pop() is not none { fitting.undo("{model.order()[model.today.size]}") }
     :try_on => {
       fitting.try_on_again()
       model.earlier += replace(edit model.today, [])
+      model.try_on += 1
     }
     :next_size => {
       model = Model { sketch: model.sketch, size: (model.size + 1) % size_count }
@@ -176,8 +242,7 @@ test "after every move, the list has each edge once, at the model's length" (
   sketch: Sketch,
   moves: List<Move>,
 ) {
-  var fitting = Fitting(Frozen.of(Pattern(sketch.design())), Map.of_pairs([("bust", 800)]))
-  var model = Model { sketch }
+  var fitting = sketch.fitting(), model = Model { sketch }
   for move in moves {
     play(move, edit model, edit fitting)
     expect (fitting.next() is :question(_)) == (model.question() is not none)
@@ -196,28 +261,32 @@ test "after every move, the list has each edge once, at the model's length" (
   }
 }
 
-// Answers the current question, in a copy of the fitting, with more than any total has room for.
-fn compare_at_a_limit(model: Model, take fitting: Fitting) {
-  asked = model.question() else return
-  (wrinkle, pinch) = (model.sketch.wrinkles[asked], 2 * limit + 1)
-  fitting.answer("{asked}", :present(pinch))
-  next = Progress("id", fitting).next
-  if next is :try_on(_) { return }
-
-  needed = model.total(wrinkle.remedy) + if wrinkle.adds { pinch } else { -pinch }
-  expect next is :change_size(prompt)
-    and prompt.needed_mm == needed
-    and prompt.suggestion == model.suggestion(wrinkle.remedy, needed)
+fn compare_replies(model: Model, fitting: Fitting) {
+  var reply = Progress("id", fitting)
+  if edit reply.next is :try_on(call) { call.could_be_cured_by.sort() }  // Any order will do.
+  expect reply.next == model.next()
+  expect reply.size == "{model.size}" and reply.try_on == model.try_on
+  expect reply.untried_mm
+    == numbered(3, remedy => altered_by(model.today, remedy)).filter((_, change) => change != 0)
+  expect reply.answers == List.filled_by(model.today.size, at => {
+    Answered { symptom: "{model.order()[at]}", outcome: model.today[at].verdict.name }
+  })
 }
 
-test "after every move, passing a limit would suggest the model's size" (
+// Answers the current question, in copies of both, with more than any total has room for.
+fn compare_at_a_limit(take model: Model, take fitting: Fitting) {
+  report(max_mm - min_mm + 1, edit model, edit fitting)
+  compare_replies(model, fitting)
+}
+
+test "after every move, the reply is the model's, and so is the one that passing a limit would get" (
   sketch: Sketch,
   moves: List<Move>,
 ) {
-  var fitting = Fitting(Frozen.of(Pattern(sketch.design())), Map.of_pairs([("bust", 800)]))
-  var model = Model { sketch }
+  var fitting = sketch.fitting(), model = Model { sketch }
   for move in moves {
     play(move, edit model, edit fitting)
+    compare_replies(model, fitting)
     compare_at_a_limit(model, fitting)
 
     // Few drawn fittings have a try-on just where it matters, so look beyond one each time.
