@@ -1,11 +1,14 @@
 // Whole fittings of generated patterns, compared with a slow model that keeps a diary of changes.
 // Seams may form chains and loops, and join a piece to itself.
+import error
 import ./alteration_list { AlterationList }
 import ./design {
-  Alteration, Design, Direction, Edge, Length, Measurement, Name, Percent, Piece, Seam, Symptom,
-  Zone,
+  Alteration, Axis, Design, Direction, Edge, Length, Measurement, Name, Percent, Piece, Seam,
+  Symptom, Weight, Zone,
 }
+import ./fabric
 import ./fitting { Fitting }
+import ./layout { Cut }
 import ./pattern { Pattern }
 import ./progress { Answered, ChangeSize, Progress, Question, Step, Suggestion, TryOn }
 
@@ -13,8 +16,25 @@ type EdgeNumber = Int where 0 <= it < 6
 type RemedyNumber = Int where 0 <= it < 3
 type Pinch = Int where 1 <= it <= 12
 type Grade = Int where -40 <= it <= 40
+type PieceNumber = Int where 0 <= it < 3
+type Copies = Int where 1 <= it <= 3
 
-data Remedy { edge: EdgeNumber, percent: Percent, grades: [Grade; size_count] }
+// The limits let alterations take up to 480 mm from a side.
+type Side = Int where 481 <= it <= 700
+
+// There are few girths, so that sizes often tie.
+type Girth = Int where 800 <= it <= 812
+
+data ChartRow { girths: [Girth; size_count], weight: Weight, body: Girth }
+data Shape { width: Side, length: Side, cut: Copies, on_fold: Bool }
+
+data Remedy {
+  edge: EdgeNumber,
+  percent: Percent,
+  widens: (PieceNumber, Percent)?,
+  lengthens: (PieceNumber, Percent)?,
+  grades: [Grade; size_count],
+}
 
 data Wrinkle {
   zone: Zone,
@@ -25,7 +45,16 @@ data Wrinkle {
 }
 
 type Joins = List<(EdgeNumber, EdgeNumber)> where it.size <= 8
-data Sketch { joins: Joins, remedies: [Remedy; 3], wrinkles: [Wrinkle; 4] }
+
+// Each piece has two edges.
+data Sketch {
+  chart: [ChartRow; 2],
+  shapes: [Shape; 3],
+  runs: [Axis; 6],
+  joins: Joins,
+  remedies: [Remedy; 3],
+  wrinkles: [Wrinkle; 4],
+}
 
 type Move = deny | tolerate | report(Pinch) | report_unmeasured | undo | try_on | next_size
 
@@ -36,16 +65,33 @@ const size_count = 4
 
 fn printed(edge: Int, size: Int) -> Int { 500 + 7 * edge + size * edge }
 
+// A chart needs some weight, so the first row always has one.
+fn Sketch.weight(self, row: Int) -> Weight {
+  max(@chart[row].weight, if row == 0 { 1 } else { 0 })
+}
+
+fn percents(given: (PieceNumber, Percent)?) -> Map<Name, Percent> {
+  (piece, percent) = given else return Map()
+  Map.of_pairs([("{piece}", percent)])
+}
+
 fn Sketch.design(self) -> Design {
-  piece = Piece { width_mm: [600, 600, 600, 600], length_mm: [600, 600, 600, 600] }
   Design {
     name: "sketch",
     sizes: ["0", "1", "2", "3"],
-    measurements: Map.of_pairs([("bust", Measurement { body_mm: [800, 900, 1_000, 1_100] })]),
-    pieces: numbered(3, _ => piece),
+    measurements: numbered(2, n => Measurement {
+      body_mm: List.filled_by(size_count, size => @chart[n].girths[size]),
+      weight: @weight(n),
+    }),
+    pieces: numbered(3, n => Piece {
+      width_mm: List.filled_by(size_count, size => @shapes[n].width + 11 * size),
+      length_mm: List.filled_by(size_count, size => @shapes[n].length + 5 * size),
+      cut: @shapes[n].cut,
+      on_fold: @shapes[n].on_fold,
+    }),
     edges: numbered(6, n => Edge {
       piece: "{n / 2}",
-      runs: :down,
+      runs: @runs[n],
       length_mm: List.filled_by(size_count, size => printed(n, size)),
     }),
     seams: @joins.filter(((a, b)) => a != b).map(((a, b)) => Seam {
@@ -59,6 +105,8 @@ fn Sketch.design(self) -> Design {
       max_mm,
       graded_mm: List.filled_by(size_count, size => @remedies[n].grades[size]),
       edge_percent: Map.of_pairs([("{@remedies[n].edge}", @remedies[n].percent)]),
+      width_percent: percents(@remedies[n].widens),
+      length_percent: percents(@remedies[n].lengthens),
     }),
     symptoms: List.filled_by(4, n => Symptom {
       name: "{n}",
@@ -71,9 +119,8 @@ fn Sketch.design(self) -> Design {
   }
 }
 
-// A new fitting in the smallest size.
 fn Sketch.fitting(self) -> Fitting {
-  Fitting(Frozen.of(Pattern(@design())), Map.of_pairs([("bust", 800)]))
+  Fitting(Frozen.of(Pattern(@design())), numbered<Length>(2, n => @chart[n].body))
 }
 
 fn numbered<T>(count: Int, make: fn(Int) -> T) -> Map<Name, T> {
@@ -97,10 +144,18 @@ fn altered_by(diary: [DiaryEntry], remedy: Int) -> Int {
 
 type Model {
   sketch: Sketch,
-  size: Int = 0,
+  size: Int,
   try_on: Int = 1,
   earlier: List<DiaryEntry> = [],
   today: List<DiaryEntry> = [],
+}
+
+fn Model.new(take sketch: Sketch) -> Model {
+  distances = List.filled_by(size_count, size => {
+    [0, 1].sum(n => sketch.weight(n) * (sketch.chart[n].girths[size] - sketch.chart[n].body).abs())
+  })
+
+  Model { sketch, size: [0, 1, 2, 3].sorted_by(size => (distances[size], -size))[0] }
 }
 
 fn Model.order(self) -> List<Int> {
@@ -137,23 +192,51 @@ fn Model.report(edit self, wrinkle: Wrinkle, pinch: Int) {
   @today.push(DiaryEntry { remedy: wrinkle.remedy, verdict, wanted })
 }
 
-fn Model.length(self, edge: Int) -> Int {
-  var length = printed(edge, @size)
-  for n, remedy in @sketch.remedies {
-    var reached: List<Int> = [remedy.edge]
-    for _ in 0..6 {
-      for (a, b) in @sketch.joins {
-        if reached.has(a) != reached.has(b) { reached += [a, b] }
-      }
-    }
+fn Model.share(self, remedy: Int, percent: Int) -> Int {
+  hundredths = @total(remedy) * percent
+  hundredths.sign() * ((hundredths.abs() + 50) / 100)
+}
 
-    hundredths = @total(n) * remedy.percent
-    if reached.has(edge) {
-      length += hundredths.sign() * ((hundredths.abs() + 50) / 100)
+fn Model.edge_gain(self, remedy: Int, edge: Int) -> Int {
+  var reached: List<Int> = [@sketch.remedies[remedy].edge]
+  for _ in 0..6 {
+    for (a, b) in @sketch.joins {
+      if reached.has(a) != reached.has(b) { reached += [a, b] }
     }
   }
 
-  length
+  if reached.has(edge) { @share(remedy, @sketch.remedies[remedy].percent) } else { 0 }
+}
+
+fn Model.length(self, edge: Int) -> Int {
+  printed(edge, @size) + [0, 1, 2].sum(remedy => @edge_gain(remedy, edge))
+}
+
+fn Model.piece_gain(self, piece: Int, axis: Axis) -> Int {
+  edges = [2 * piece, 2 * piece + 1].filter(edge => @sketch.runs[edge] == axis)
+  [0, 1, 2].sum(n => {
+    stated = if axis is :across {
+      @sketch.remedies[n].widens
+    } else {
+      @sketch.remedies[n].lengthens
+    }
+
+    if stated is some((named, percent)) and named == piece { return @share(n, percent) }
+    edges.sum(edge => max(@edge_gain(n, edge), 0))
+  })
+}
+
+// The rectangles to cut, in order of their printed lengths.
+fn Model.cuts(self) -> List<Cut> {
+  [0, 1, 2].sorted_by(n => -@sketch.shapes[n].length).flat_map(n => {
+    shape = @sketch.shapes[n]
+    layers = if shape.on_fold { 2 } else { 1 }
+    List.filled(shape.cut, Cut {
+      piece: "{n}",
+      width_mm: layers * (shape.width + 11 * @size + @piece_gain(n, :across)),
+      length_mm: shape.length + 5 * @size + @piece_gain(n, :down),
+    })
+  })
 }
 
 // How far beyond the limits a size would be, if this remedy needs that total in the present one.
@@ -242,7 +325,7 @@ test "after every move, the list has each edge once, at the model's length" (
   sketch: Sketch,
   moves: List<Move>,
 ) {
-  var fitting = sketch.fitting(), model = Model { sketch }
+  var fitting = sketch.fitting(), model = Model(sketch)
   for move in moves {
     play(move, edit model, edit fitting)
     expect (fitting.next() is :question(_)) == (model.question() is not none)
@@ -283,7 +366,7 @@ test "after every move, the reply is the model's, and so is the one that passing
   sketch: Sketch,
   moves: List<Move>,
 ) {
-  var fitting = sketch.fitting(), model = Model { sketch }
+  var fitting = sketch.fitting(), model = Model(sketch)
   for move in moves {
     play(move, edit model, edit fitting)
     compare_replies(model, fitting)
@@ -293,5 +376,49 @@ test "after every move, the reply is the model's, and so is the one that passing
     var later_model = copy model, later_fitting = copy fitting
     play(:try_on, edit later_model, edit later_fitting)
     compare_at_a_limit(later_model, later_fitting)
+  }
+}
+
+// Tries every way of breaking the cuts into rows. Returns none if one is too wide.
+fn least_fabric(cuts: [Cut], width: Int) -> Int? {
+  if cuts.is_empty() { return 0 }
+
+  var totals = List<Int>()
+  for end in 1..=cuts.size {
+    if cuts[..end].sum(cut => cut.width_mm) > width { break }
+    tallest = cuts[..end].map(cut => cut.length_mm).sorted()[end - 1]
+    totals.push(tallest + try least_fabric(cuts[end..], width))
+  }
+
+  totals.min()
+}
+
+fn Model.length_to_buy(self, width: Int) -> Int? {
+  least_fabric(@cuts(), width).map(length => (length + 99) / 100 * 100)
+}
+
+fn compare_fabric(model: Model, fitting: Fitting, width: Int) {
+  length = model.length_to_buy(width) else {
+    expect fabric.estimate(fitting, width) fails error.Error { status: 422, .. }
+    return
+  }
+
+  estimate = fabric.estimate(fitting, width)
+  unaltered = Model { sketch: model.sketch, size: model.size }
+  expect estimate.rows.flat_map(row => row.cuts) == model.cuts()
+  expect estimate.width_mm == width and estimate.length_mm == length
+  expect estimate.unaltered_length_mm == unaltered.length_to_buy(width)
+}
+
+test "a fitting starts in the model's size" (sketch: Sketch) {
+  compare_replies(Model(sketch), sketch.fitting())
+}
+
+test "after every move, the fabric estimate is the model's" (sketch: Sketch, moves: List<Move>) {
+  var fitting = sketch.fitting(), model = Model(sketch)
+  for move in moves {
+    play(move, edit model, edit fitting)
+    widest = model.cuts().sorted_by(cut => -cut.width_mm)[0].width_mm
+    for width in [widest - 1, widest, 1_150, 2_000] { compare_fabric(model, fitting, width) }
   }
 }
