@@ -101,12 +101,28 @@ pub fn Design.check(self) {
     every seam in @seams { @is_drawn_true(seam) }
   }
 
+  claim if succeeds {
+    @has_edges_on_pieces() and @allows_as_printed() and @remedies_alter()
+  }
+
   if Set.of(@sizes).size != @sizes.size { fail mistake("sizes", "must not repeat a name") }
   @check_size_chart()
   @check_pieces()
   for at, seam in @seams { @check_seam("seams[{at}]", seam) }
   for name, alteration in @alterations { @check_alteration("alterations.{name}", alteration) }
   for at, symptom in @symptoms { @check_symptom("symptoms[{at}]", symptom) }
+}
+
+pub spec fn Design.has_edges_on_pieces(self) -> Bool {
+  every _, edge in @edges { @pieces.has(edge.piece) }
+}
+
+pub spec fn Design.allows_as_printed(self) -> Bool {
+  every _, alteration in @alterations { alteration.min_mm <= 0 <= alteration.max_mm }
+}
+
+pub spec fn Design.remedies_alter(self) -> Bool {
+  every symptom in @symptoms { symptom.usual_mm != 0 }
 }
 
 fn Design.check_size_chart(self) {
@@ -120,6 +136,8 @@ fn Design.check_size_chart(self) {
 }
 
 fn Design.check_pieces(self) {
+  claim if succeeds { @has_edges_on_pieces() }
+
   for name, piece in @pieces {
     @check_one_per_size("pieces.{name}.width_mm", piece.width_mm.size)
     @check_one_per_size("pieces.{name}.length_mm", piece.length_mm.size)
@@ -156,6 +174,8 @@ pub spec fn Design.is_drawn_true(self, seam: Seam) -> Bool {
 }
 
 fn Design.check_alteration(self, path: Str, alteration: Alteration) {
+  claim if succeeds { alteration.min_mm <= 0 <= alteration.max_mm }
+
   if alteration.min_mm > 0 { fail mistake("{path}.min_mm", "must be 0 or less") }
   if alteration.max_mm < 0 { fail mistake("{path}.max_mm", "must be 0 or more") }
   @check_one_per_size("{path}.graded_mm", alteration.graded_mm.size)
@@ -184,6 +204,8 @@ pub fn Design.pieces_named_by(self, alteration: Alteration) -> Set<Name> {
 }
 
 fn Design.check_symptom(self, path: Str, symptom: Symptom) {
+  claim if succeeds { symptom.usual_mm != 0 }
+
   if @symptoms.count(other => other.name == symptom.name) > 1 {
     fail mistake("{path}.name", "must not be another symptom's name")
   }

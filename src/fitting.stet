@@ -20,6 +20,9 @@ pub type Fitting {
   claim @size < @pattern.design.sizes.size
   claim are_within_limits(@pattern.design, @amounts)
   claim are_within_limits(@pattern.design, @tried)
+  // An alteration is on record only if it was on the garment at the last try-on, or is untried.
+  claim every name, amount in @amounts { @tried.has(name) or amount != 0 }
+  claim every name, _ in @tried { @amounts.has(name) }
 
 pub Fitting is store.Row
 pub Fitting is Equal
@@ -195,6 +198,7 @@ fn Fitting.question_about(self, name: Str) -> Symptom {
 }
 
 fn Fitting.treat(edit self, symptom: Symptom, change_mm: Int) -> Outcome {
+  proved require change_mm != 0
   spec total = ((old @amounts).get(symptom.remedy) else 0) + change_mm
   claim if (old self).awaits_cure(symptom) {
     result is :waiting and identical(self, old self)

@@ -10,6 +10,7 @@ pub type Pattern { pub readonly design: Design, groups: List<Size> }
   claim every seam in @design.seams { @design.is_drawn_true(seam) }
   claim every seam in @design.seams { is_in_one_group(@design, @groups, seam) }
   claim runs_downward(@design.symptoms)
+  claim @design.has_edges_on_pieces() and @design.allows_as_printed() and @design.remedies_alter()
 
 pub Pattern is store.Row
 pub Pattern is Equal
