@@ -23,6 +23,13 @@ pub type Fitting {
   // An alteration is on record only if it was on the garment at the last try-on, or is untried.
   claim every name, amount in @amounts { @tried.has(name) or amount != 0 }
   claim every name, _ in @tried { @amounts.has(name) }
+  claim every method {
+    identical(@pattern, old @pattern) and identical(@body, old @body)
+  }
+  // Nothing comes to count as tried without a try-on or a new garment.
+  claim every method {
+    identical(@tried, old @tried) or @try_on > old @try_on or @size != old @size
+  }
 
 pub Fitting is store.Row
 pub Fitting is Equal
@@ -53,6 +60,10 @@ pub fn Fitting.new(take pattern: Frozen<Pattern>, take body: Body) -> Fitting {
     every alteration: Name { not result.is_said_to_fit(alteration) }
   }
 
+  claim if succeeds {
+    result.amounts.is_empty() and result.outcomes.is_empty() and result.has_nothing_untried()
+  }
+
   sizing.check_body(pattern.design, body)
   size = sizing.starting_size(pattern.design, body)
   Fitting { pattern, body, size }
@@ -61,6 +72,14 @@ pub fn Fitting.new(take pattern: Frozen<Pattern>, take body: Body) -> Fitting {
 pub fn Fitting.size_name(self) -> Str { @pattern.design.sizes[@size] }
 
 pub fn Fitting.next(self) -> Next {
+  claim match result {
+    :question(symptom) => not @is_halted() and identical(@unanswered(), some(symptom))
+    :try_on(symptom) => @outcomes.last() == :waiting and identical(@last_answered(), some(symptom))
+    :change_size(symptom, needed_mm) =>
+      @outcomes.last() == :beyond_limit(needed_mm) and identical(@last_answered(), some(symptom))
+    :done => not @is_halted() and @unanswered() is none
+  }
+
   (symptoms, answered) = (@pattern.design.symptoms[..], @outcomes.size)
   match @outcomes.last() {
     some(:waiting) => :try_on(symptoms[answered - 1])
@@ -69,6 +88,17 @@ pub fn Fitting.next(self) -> Next {
       if symptoms.get(answered) is some(symptom) { :question(symptom) } else { :done }
     }
   }
+}
+
+pub spec fn Fitting.is_halted(self) -> Bool {
+  @outcomes.last() is some(:waiting) | some(:beyond_limit(_))
+}
+
+// The first symptom that has no answer at this try-on.
+pub spec fn Fitting.unanswered(self) -> Symptom? { @pattern.design.symptoms.get(@outcomes.size) }
+
+pub spec fn Fitting.last_answered(self) -> Symptom? {
+  @pattern.design.symptoms.get(@outcomes.size - 1)
 }
 
 pub fn Fitting.amount(self, alteration: Str) -> Change { @amounts.get(alteration) else 0 }
@@ -88,6 +118,9 @@ table covers(direction: Direction, sign: Int) -> Bool {
 // direction, so that one answer can't undo another before the first has been tried.
 pub fn Fitting.untried_cures(self, symptom: Symptom) -> List<Name> {
   claim result.is_empty() == not @awaits_cure(symptom)
+  claim every alteration: Name {
+    result.has(alteration) == @is_untried_cure(alteration, symptom)
+  }
 
   var cures = symptom.also_cured_by
   cures[symptom.remedy] = :either
@@ -97,6 +130,16 @@ pub fn Fitting.untried_cures(self, symptom: Symptom) -> List<Name> {
 spec fn Fitting.awaits_cure(self, symptom: Symptom) -> Bool {
   @has_moved(symptom.remedy, :either)
     or any name, direction in symptom.also_cured_by { @has_moved(name, direction) }
+}
+
+pub spec fn Fitting.is_untried_cure(self, alteration: Str, symptom: Symptom) -> Bool {
+  (alteration == symptom.remedy and @has_moved(alteration, :either))
+    or (symptom.also_cured_by.get(alteration) is some(direction)
+      and @has_moved(alteration, direction))
+}
+
+spec fn Fitting.has_nothing_untried(self) -> Bool {
+  every alteration: Name { not @has_moved(alteration, :either) }
 }
 
 spec fn Fitting.has_moved(self, alteration: Str, direction: Direction) -> Bool {
@@ -136,15 +179,37 @@ spec fn Fitting.fits_by(self, answered: Int, alteration: Str) -> Bool {
 
 // Answers the current question, which has to be about the symptom of this name.
 pub fn Fitting.answer(edit self, name: Str, finding: Finding) {
-  spec asked = (old @pattern).design.symptoms.get((old @outcomes).size)
+  spec asked = (old self).unanswered()
 
   // No question is skipped.
   claim if succeeds {
     asked?.name == name and @outcomes.size == (old @outcomes).size + 1
   }
 
+  // The current question can always be answered, and earlier answers stand.
+  claim succeeds == (asked?.name == name and not (old self).is_halted())
+  claim (old @outcomes).is_prefix_of(@outcomes)
   claim if fails { identical(self, old self) }
   claim identical(@tried, old @tried)
+
+  claim if succeeds {
+    asked is some(symptom)
+      and @outcomes.last() is some(outcome)
+      and (old self).is_due(outcome, symptom, finding)
+  }
+
+  // A treated symptom's remedy is made, and is then untried. Nothing else is ever altered.
+  claim if succeeds
+      and asked is some(symptom)
+      and finding is :present(measured_mm)
+      and @outcomes.last() == :treated {
+    @amounts.get(symptom.remedy) is some(total)
+      and total == (old self).total_needed(symptom, measured_mm)
+      and @has_moved(symptom.remedy, :either)
+      and agree_except(@amounts, old @amounts, symptom.remedy)
+  } else {
+    identical(@amounts, old @amounts)
+  }
 
   // Nothing is altered for a symptom that's absent or tolerated, or that has an untried cure.
   claim if asked is some(symptom)
@@ -184,6 +249,33 @@ pub fn Fitting.answer(edit self, name: Str, finding: Finding) {
   }
 
   @outcomes.push(outcome)
+}
+
+// Whether this is what should come of a finding. A try-on comes before any look at the limits.
+spec fn Fitting.is_due(self, outcome: Outcome, symptom: Symptom, finding: Finding) -> Bool {
+  match finding {
+    :absent => outcome is :absent
+    :tolerated => outcome is :tolerated
+    :present(_) if @awaits_cure(symptom) => outcome is :waiting
+    :present(measured_mm) => {
+      total = @total_needed(symptom, measured_mm)
+      if is_within_limits(@pattern.design, symptom.remedy, total) {
+        outcome is :treated
+      } else {
+        outcome is :beyond_limit(needed_mm) and needed_mm == total
+      }
+    }
+  }
+}
+
+spec fn Fitting.total_needed(self, symptom: Symptom, measured_mm: Length?) -> Int {
+  so_far = @amounts.get(symptom.remedy) else 0
+  more = measured_mm else return so_far + symptom.usual_mm
+  if symptom.usual_mm > 0 { so_far + more } else { so_far - more }
+}
+
+spec fn agree_except(amounts: Amounts, others: Amounts, alteration: Str) -> Bool {
+  every name: Name { name == alteration or amounts.get(name) == others.get(name) }
 }
 
 fn Fitting.question_about(self, name: Str) -> Symptom {
@@ -248,6 +340,7 @@ pub fn Fitting.undo(edit self, name: Str) {
 // since an alteration can cause a symptom as well as cure one.
 pub fn Fitting.try_on_again(edit self) {
   claim identical(@amounts, old @amounts) and @outcomes.is_empty()
+  claim @has_nothing_untried() and @size == old @size and @try_on == old @try_on + 1
   claim every alteration: Name {
     @is_said_to_fit(alteration) == (old self).is_said_to_fit(alteration)
   }
@@ -285,7 +378,7 @@ fn Fitting.needs(self, remedy: Name, needed_mm: Int) -> Needs {
 // Starts over with a trial garment that's cut in another size, as printed.
 pub fn Fitting.change_size(edit self, name: Str) {
   claim if succeeds {
-    @size_name() == name and @amounts.is_empty() and @outcomes.is_empty()
+    @size_name() == name and @amounts.is_empty() and @outcomes.is_empty() and @has_nothing_untried()
   }
 
   claim if succeeds {
