@@ -190,7 +190,7 @@ pub fn Fitting.answer(edit self, name: Str, finding: Finding) {
   claim succeeds == (asked?.name == name and not (old self).is_halted())
   claim (old @outcomes).is_prefix_of(@outcomes)
   claim if fails { identical(self, old self) }
-  claim identical(@tried, old @tried)
+  claim identical(@tried, old @tried) and @size == old @size
 
   claim if succeeds {
     asked is some(symptom)
@@ -312,8 +312,20 @@ fn Fitting.treat(edit self, symptom: Symptom, change_mm: Int) -> Outcome {
 
 // Takes back this try-on's last answer. It's named, so that a repeated request doesn't undo two.
 pub fn Fitting.undo(edit self, name: Str) {
+  spec answered = (old self).last_answered()
+
+  claim succeeds == (answered?.name == name)
   claim if fails { identical(self, old self) }
+  claim if succeeds { @outcomes == (old @outcomes)[..(old @outcomes).size - 1] }
   claim identical(@tried, old @tried)
+
+  // The answer's alteration goes back to what was tried, and every other stays as it is.
+  claim if succeeds and answered is some(symptom) and (old @outcomes).last() == :treated {
+    @amounts.get(symptom.remedy) == @tried.get(symptom.remedy)
+      and agree_except(@amounts, old @amounts, symptom.remedy)
+  } else {
+    identical(@amounts, old @amounts)
+  }
 
   // What's said to fit goes back to what it was before that answer.
   claim if succeeds {
@@ -334,6 +346,23 @@ pub fn Fitting.undo(edit self, name: Str) {
   } else {
     fail error.conflict("only this try-on's last answer can be undone", code: "not_last_answer")
   }
+}
+
+// Any answer can be undone, and then leaves no trace. This is only here to be proved.
+pub fn undo_restores(fitting: Fitting, name: Str, finding: Finding) -> Bool {
+  claim succeeds and result
+
+  var changed = copy fitting
+  changed.answer(name, finding) catch _ { return true }
+  changed.undo(name)
+  prove changed.outcomes == fitting.outcomes
+  prove every alteration: Name {
+    changed.amounts.get(alteration) == fitting.amounts.get(alteration)
+  }
+
+  prove changed.amounts == fitting.amounts
+  prove identical(changed.fitted_earlier, fitting.fitted_earlier)
+  changed == fitting
 }
 
 // The sewist has made every alteration and put the garment on again. The questions start over,
