@@ -25,6 +25,14 @@ pub fn AlterationList.new(fitting: Fitting) -> AlterationList {
     differ_by(result.pieces, seam.edge, seam.joins, seam.ease_mm[fitting.size])
   }
 
+  // No seam passes that by being left out.
+  claim every seam in fitting.pattern.design.seams {
+    lists_edge(result.pieces, seam.edge) and lists_edge(result.pieces, seam.joins)
+  }
+
+  claim result.pieces.map(listed => listed.piece) == fitting.pattern.design.pieces.keys()
+  claim every listed in result.pieces { are_edges_of(fitting, listed.piece, listed.edges) }
+
   design = fitting.pattern.design
   made = fitting.amounts.filter((_, amount) => amount != 0)
   effects = made.map((name, amount) => Effect(fitting, name, amount))
@@ -35,6 +43,14 @@ pub fn AlterationList.new(fitting: Fitting) -> AlterationList {
 
     alterations = effects.filter_map(effect => effect.entry_for(piece))
     pieces.push(PieceList { piece, alterations, edges: edge_totals(fitting, piece, lengths) })
+  }
+
+  prove every name, edge in design.edges { lists_edge(pieces, name) } by {
+    if design.pieces.position(edge.piece) is some(at) {
+      prove pieces[at].piece == edge.piece
+      prove pieces[at].edges.count(total => total.edge == name) == 1
+      prove any total in pieces[at].edges { total.edge == name }
+    }
   }
 
   var instructions = Map<Name, Text>()
@@ -54,15 +70,40 @@ spec fn differ_by(pieces: [PieceList], edge: Str, joined: Str, ease: Int) -> Boo
   }
 }
 
+spec fn lists_edge(pieces: [PieceList], edge: Str) -> Bool {
+  any listed in pieces {
+    any total in listed.edges { total.edge == edge }
+  }
+}
+
+// Whether these are all of the piece's edges, each once, with the right figures.
+spec fn are_edges_of(fitting: Fitting, piece: Str, totals: [EdgeTotal]) -> Bool {
+  (every name, edge in fitting.pattern.design.edges {
+    totals.count(total => total.edge == name) == if edge.piece == piece { 1 } else { 0 }
+  }) and every total in totals { total.is_right(fitting) }
+}
+
+spec fn EdgeTotal.is_right(self, fitting: Fitting) -> Bool {
+  fitting.pattern.design.edges.get(@edge) is some(edge)
+    and edge.length_mm.get(fitting.size) is some(printed)
+    and @printed_mm == printed
+    and @altered_mm == printed + @change_mm
+}
+
 spec fn are_from(totals: [EdgeTotal], lengths: Map<Name, Int>) -> Bool {
   every total in totals { lengths.get(total.edge) == total.altered_mm }
 }
 
 fn edge_totals(fitting: Fitting, piece: Str, lengths: Map<Name, Int>) -> List<EdgeTotal> {
-  claim are_from(result, lengths)
+  claim are_from(result, lengths) and are_edges_of(fitting, piece, result)
 
   var totals = List<EdgeTotal>()
   for name, edge in fitting.pattern.design.edges {
+    invariant every other, drawn in fitting.pattern.design.edges {
+      totals.count(total => total.edge == other)
+        == if drawn.piece == piece and not _rest.has(other) { 1 } else { 0 }
+    }
+
     if edge.piece != piece { continue }
     (printed_mm, altered_mm) = (edge.length_mm[fitting.size], lengths[name])
     totals.push(EdgeTotal {

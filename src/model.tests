@@ -1,7 +1,7 @@
 // Whole fittings of generated patterns, compared with a slow model that keeps a diary of changes.
 // Seams may form chains and loops, and join a piece to itself.
 import error
-import ./alteration_list { AlterationList }
+import ./alteration_list { AlterationList, Entry }
 import ./design {
   Alteration, Axis, Design, Direction, Edge, Length, Measurement, Name, Percent, Piece, Seam,
   Symptom, Weight, Zone,
@@ -212,6 +212,17 @@ fn Model.length(self, edge: Int) -> Int {
   printed(edge, @size) + [0, 1, 2].sum(remedy => @edge_gain(remedy, edge))
 }
 
+// What a piece's list says of one alteration, if anything.
+fn Model.entry(self, piece: Int, n: Int) -> Entry? {
+  remedy = @sketch.remedies[n]
+  is_named = remedy.edge / 2 == piece or remedy.widens?.0 == piece or remedy.lengthens?.0 == piece
+  edges_mm = Map<Name, Int>
+    .of([2 * piece, 2 * piece + 1], edge => ("{edge}", @edge_gain(n, edge)))
+    .filter((_, gain) => gain != 0)
+  if @total(n) == 0 or (edges_mm.is_empty() and not is_named) { return none }
+  Entry { alteration: "{n}", amount_mm: @total(n), carried: not is_named, edges_mm }
+}
+
 fn Model.piece_gain(self, piece: Int, axis: Axis) -> Int {
   edges = [2 * piece, 2 * piece + 1].filter(edge => @sketch.runs[edge] == axis)
   [0, 1, 2].sum(n => {
@@ -335,7 +346,10 @@ test "after every move, the list has each edge once, at the model's length" (
     expect pieces.flat_map(piece => piece.edges.map(total => total.altered_mm))
       == List.filled_by(6, edge => model.length(edge))
 
-    for piece in pieces {
+    for number, piece in pieces {
+      expect piece.alterations.sorted_by(entry => entry.alteration[..])
+        == [0, 1, 2].filter_map(remedy => model.entry(number, remedy))
+
       for total in piece.edges {
         expect total.change_mm
           == piece.alterations.sum(entry => entry.edges_mm.get(total.edge) else 0)
