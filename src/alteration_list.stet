@@ -32,6 +32,11 @@ pub fn AlterationList.new(fitting: Fitting) -> AlterationList {
 
   claim result.pieces.map(listed => listed.piece) == fitting.pattern.design.pieces.keys()
   claim every listed in result.pieces { are_edges_of(fitting, listed.piece, listed.edges) }
+  claim every listed in result.pieces {
+    every total in listed.edges {
+      total.change_mm == fitting.pattern.edge_change(total.edge, fitting.amounts)
+    }
+  }
 
   design = fitting.pattern.design
   made = fitting.amounts.filter((_, amount) => amount != 0)
