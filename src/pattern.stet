@@ -1,7 +1,9 @@
 // A design that has been checked, and what its alterations do to each edge and piece.
 import graph
 import server/store
-import ./design { Alteration, Axis, Change, Design, Length, Name, Percent, Seam, Symptom, mistake }
+import ./design {
+  Alteration, Axis, Change, Design, Edge, Length, Name, Percent, Percents, Seam, Symptom, mistake,
+}
 
 // Edges that are joined by a seam, or by a chain of seams, form a group. A length only ever changes
 // for a whole group at once, which is why seams keep their ease. `groups` is in the edges' order.
@@ -169,14 +171,82 @@ fn Outline.grow(edit self, axis: Axis, gain: Int) {
   }
 }
 
+// What the publisher says that one alteration adds to a piece, or else all that its edges gain.
+spec fn Pattern.piece_gain(
+  self,
+  piece: Str,
+  axis: Axis,
+  alteration: Alteration,
+  amount: Int,
+) -> Int {
+  stated = if axis is :across { alteration.width_percent } else { alteration.length_percent }
+  if stated.get(piece) is some(percent) { return rounded_share(amount, percent) }
+  @edge_gains(@design.edges.entry_list(), piece, axis, alteration, amount)
+}
+
+spec fn Pattern.edge_gains(
+  self,
+  edges: [MapEntry<Name, Edge>],
+  piece: Str,
+  axis: Axis,
+  alteration: Alteration,
+  amount: Int,
+) -> Int {
+  edges.sum(edge => if edge.value.piece == piece and edge.value.runs == axis {
+    max(
+      rounded_share(
+        amount,
+        @percent_for(@group_of(edge.key), alteration.edge_percent.entry_list()),
+      ),
+      0,
+    )
+  } else {
+    0
+  })
+}
+
+// What these alterations add to a piece's width or length, all together.
+pub spec fn Pattern.piece_change(
+  self,
+  piece: Str,
+  axis: Axis,
+  made: [MapEntry<Name, Change>],
+) -> Int {
+  made.sum(each => if @design.alterations.get(each.key) is some(alteration) {
+    @piece_gain(piece, axis, alteration, each.value)
+  } else {
+    0
+  })
+}
+
+spec fn Pattern.are_outlines(
+  self,
+  outlines: Map<Name, Outline>,
+  size: Int,
+  made: [MapEntry<Name, Change>],
+) -> Bool {
+  every name, outline in outlines {
+    @design.pieces.get(name) is some(piece)
+      and piece.width_mm.get(size) is some(width)
+      and piece.length_mm.get(size) is some(length)
+      and outline.width_mm == width + @piece_change(name, :across, made)
+      and outline.length_mm == length + @piece_change(name, :down, made)
+  }
+}
+
 // The outline of every piece in this size, after these alterations.
 pub fn Pattern.outlines(self, size: Size, amounts: Amounts) -> Map<Name, Outline> {
+  spec made = amounts.entry_list()
+  claim @are_outlines(result, size, made)
+
   var outlines = Map<Name, Outline>()
   for name, piece in @design.pieces {
     outlines[name] = Outline { width_mm: piece.width_mm[size], length_mm: piece.length_mm[size] }
   }
 
   for name, amount in amounts {
+    invariant @are_outlines(outlines, size, made[..made.size - _rest.size()])
+
     @grow_outlines(edit outlines, @design.alterations[name], amount)
   }
 
@@ -189,19 +259,76 @@ fn Pattern.grow_outlines(
   alteration: Alteration,
   amount: Change,
 ) {
-  for axis in Axis.all {
-    for piece, percent in alteration.piece_percents(axis) {
-      outlines[piece].grow(axis, share(amount, percent))
-    }
-  }
+  claim have_grown(
+    old outlines,
+    outlines,
+    (piece, axis) => @piece_gain(piece, axis, alteration, amount),
+  )
+
+  grow_as_stated(edit outlines, :across, alteration.width_percent, amount)
+  grow_as_stated(edit outlines, :down, alteration.length_percent, amount)
+  spec stated = outlines
+  spec edges = @design.edges.entry_list()
 
   // Where the publisher doesn't say, a piece gains all that its edges do, and loses nothing. That
   // errs toward too much fabric.
   percents = @group_percents(alteration)
   for name, edge in @design.edges {
+    invariant have_grown(stated, outlines, (piece, axis) => {
+      if alteration.piece_percents(axis).has(piece) { return 0 }
+      @edge_gains(edges[..edges.size - _rest.size()], piece, axis, alteration, amount)
+    })
+
     gain = share(amount, percents[@group(name)])
     if gain > 0 and not alteration.piece_percents(edge.runs).has(edge.piece) {
       outlines[edge.piece].grow(edge.runs, gain)
+    }
+  }
+}
+
+fn grow_as_stated(
+  edit outlines: Map<Name, Outline>,
+  axis: Axis,
+  percents: Percents,
+  amount: Change,
+) {
+  claim have_grown(old outlines, outlines, (piece, side) => {
+    if side == axis { stated_gain(percents, piece, amount) } else { 0 }
+  })
+
+  for name, percent in percents {
+    invariant have_grown(old outlines, outlines, (piece, side) => {
+      if side == axis and not _rest.has(piece) { stated_gain(percents, piece, amount) } else { 0 }
+    })
+
+    outlines[name].grow(axis, share(amount, percent))
+  }
+}
+
+spec fn stated_gain(percents: Percents, piece: Str, amount: Int) -> Int {
+  if percents.get(piece) is some(percent) { rounded_share(amount, percent) } else { 0 }
+}
+
+spec fn have_grown(
+  before: Map<Name, Outline>,
+  after: Map<Name, Outline>,
+  gain: fn(Name, Axis) -> Int,
+) -> Bool {
+  every piece, now in after {
+    before.get(piece) is some(was)
+      and now.width_mm == was.width_mm + gain(piece, :across)
+      and now.length_mm == was.length_mm + gain(piece, :down)
+  }
+}
+
+// Unless the publisher says how a piece changes, no edge outgrows it, and it never shrinks.
+pub proof fn no_edge_outgrows_its_piece(pattern: Pattern, amounts: Amounts) {
+  claim every name, edge in pattern.design.edges {
+    if every _, alteration in pattern.design.alterations {
+      not alteration.piece_percents(edge.runs).has(edge.piece)
+    } {
+      pattern.piece_change(edge.piece, edge.runs, amounts.entry_list())
+        >= max(pattern.edge_change(name, amounts), 0)
     }
   }
 }
