@@ -10,7 +10,7 @@ spec fn fit_across(cuts: [Cut], fabric_width: Int) -> Bool {
   cuts.sum(cut => cut.width_mm) <= fabric_width
 }
 
-spec fn Row.has_room(self, fabric_width: Int) -> Bool {
+pub spec fn Row.has_room(self, fabric_width: Int) -> Bool {
   fit_across(@cuts, fabric_width) and every cut in @cuts { cut.length_mm <= @length_mm }
 }
 
