@@ -382,7 +382,35 @@ pub fn Fitting.try_on_again(edit self) {
 
 // The size to start from, now that this symptom's remedy needs more than its limit allows.
 pub fn Fitting.better_size(self, symptom: Symptom, needed_mm: Int) -> BetterSize? {
+  claim @is_best_size(result?.size else @size, symptom.remedy, needed_mm)
+  claim if result is some(better) {
+    better.size != @size
+      and better.excess_mm == @beyond_limits_in(better.size, symptom.remedy, needed_mm)
+  }
+
   sizing.better_size(@pattern.design, @size, @needs(symptom.remedy, needed_mm))
+}
+
+pub spec fn Fitting.is_best_size(self, best: Int, remedy: Str, needed_mm: Int) -> Bool {
+  sizing.is_best(
+    best,
+    @size,
+    @pattern.design.sizes.size,
+    size => @beyond_limits_in(size, remedy, needed_mm),
+  )
+}
+
+// How far beyond the limits a size would leave the sewist, when this remedy needs that total.
+pub spec fn Fitting.beyond_limits_in(self, size: Int, remedy: Str, needed_mm: Int) -> Int {
+  @pattern.design.alterations.entry_list().sum(each => {
+    if each.key == remedy {
+      sizing.beyond_limits(each.value, @size, size, needed_mm)
+    } else if @amounts.has(each.key) or @is_said_to_fit(each.key) {
+      sizing.beyond_limits(each.value, @size, size, @amounts.get(each.key) else 0)
+    } else {
+      0
+    }
+  })
 }
 
 // What counts toward a suggested size, when this remedy needs that total.

@@ -1,5 +1,5 @@
 // Choosing the size to start from.
-import ./design { Design, Length, Name, mistake }
+import ./design { Alteration, Design, Length, Name, mistake }
 
 // A sewist's measurements, by their names in the size chart.
 pub type Body = Map<Name, Length>
@@ -52,17 +52,65 @@ pub data BetterSize { size: Size, excess_mm: Int }
 // Returns none if no other size would bring the needs any closer to the limits.
 pub fn better_size(design: Design, present: Size, needs: Needs) -> BetterSize? {
   require present < design.sizes.size
+  proved require design.allows_as_printed()
   claim if result is some(better) { better.size != present and better.size < design.sizes.size }
+  claim is_best(
+    result?.size else present,
+    present,
+    design.sizes.size,
+    size => total_beyond(design, present, size, needs),
+  )
+  claim if result is some(better) {
+    better.excess_mm == total_beyond(design, present, better.size, needs)
+  }
 
   excesses = List.filled_by(design.sizes.size, size => excess(design, present, size, needs))
   size = try nearest_improvement(excesses, present)
   BetterSize { size, excess_mm: excesses[size] }
 }
 
+// Whether this size leaves the least beyond the limits. A tie goes to the nearest, which may be the
+// present size, and then to the larger.
+pub spec fn is_best(best: Int, present: Int, size_count: Int, beyond: fn(Int) -> Int) -> Bool {
+  0 <= best < size_count and every other in 0..size_count {
+    beyond(best) <= beyond(other)
+      and if beyond(best) == beyond(other) { wins_tie(best, other, present) }
+  }
+}
+
+spec fn wins_tie(size: Int, other: Int, present: Int) -> Bool {
+  (near, far) = ((size - present).abs(), (other - present).abs())
+  near < far or (near == far and size >= other)
+}
+
+// How far beyond its limits an alteration would be in a size, if it needs this in the present one.
+pub spec fn beyond_limits(alteration: Alteration, present: Int, size: Int, need: Int) -> Int {
+  there =
+    need + (alteration.graded_mm.get(present) else 0) - (alteration.graded_mm.get(size) else 0)
+  if there > alteration.max_mm {
+    there - alteration.max_mm
+  } else {
+    max(alteration.min_mm - there, 0)
+  }
+}
+
+pub spec fn total_beyond(design: Design, present: Int, size: Int, needs: Needs) -> Int {
+  design.alterations.entry_list().sum(each => {
+    if needs.get(each.key) is some(need) {
+      beyond_limits(each.value, present, size, need)
+    } else {
+      0
+    }
+  })
+}
+
 fn excess(design: Design, present: Int, size: Int, needs: Needs) -> Int {
+  proved require design.allows_as_printed()
+  claim result == total_beyond(design, present, size, needs)
+
   var total = 0
-  for name, need in needs {
-    alteration = design.alterations[name]
+  for name, alteration in design.alterations {
+    need = needs.get(name) else continue
     left = need - (alteration.graded_mm[size] - alteration.graded_mm[present])
     total += max(left - alteration.max_mm, 0) + max(alteration.min_mm - left, 0)
   }
@@ -74,6 +122,9 @@ fn nearest_improvement(excesses: [Int], present: Size) -> Size? {
   require present < excesses.size
   claim if result is some(size) { size < excesses.size and excesses[size] < excesses[present] }
   claim every excess in excesses { excesses[result else present] <= excess }
+  claim every size, excess in excesses {
+    if excess == excesses[result else present] { wins_tie(result else present, size, present) }
+  }
 
   var best = present
   for size, excess in excesses {
