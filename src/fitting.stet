@@ -105,6 +105,8 @@ pub fn Fitting.amount(self, alteration: Str) -> Change { @amounts.get(alteration
 
 // How much of an alteration has been made since the garment was last tried on.
 pub fn Fitting.untried_mm(self, alteration: Str) -> Int {
+  claim result == (@amounts.get(alteration) else 0) - (@tried.get(alteration) else 0)
+
   @amount(alteration) - (@tried.get(alteration) else 0)
 }
 

@@ -1,6 +1,6 @@
 // What a sewist is shown of where their fitting stands.
 import json { Json }
-import ./design { Name, Zone }
+import ./design { Name, Symptom, Zone }
 import ./fitting { Fitting, Outcome }
 
 pub data Progress {
@@ -39,6 +39,13 @@ pub data Answered { symptom: Text, outcome: Text }
 pub data Comparison { name: Text, body_mm: Int, chart_mm: Int }
 
 pub fn Progress.new(id: Str, fitting: Fitting) -> Progress {
+  claim result.next.is_right(fitting)
+  claim result.size == fitting.pattern.design.sizes[fitting.size]
+  claim every alteration: Name {
+    result.untried_mm.has(alteration) == (fitting.untried_mm(alteration) != 0)
+      and (result.untried_mm.get(alteration) else 0) == fitting.untried_mm(alteration)
+  }
+
   design = fitting.pattern.design
   Progress {
     id,
@@ -65,7 +72,49 @@ table outcome_name(outcome: Outcome) -> Str {
   :beyond_limit(_) => "beyond_limit"
 }
 
+spec fn Step.is_right(self, fitting: Fitting) -> Bool {
+  match self {
+    :question(asked) => not fitting.is_halted()
+      and fitting.unanswered() is some(symptom)
+      and asked.symptom == symptom.name
+      and asked.zone == symptom.zone
+      and asked.question == symptom.question
+    :try_on(call) => fitting.outcomes.last() == :waiting
+      and fitting.last_answered() is some(symptom)
+      and call.symptom == symptom.name
+      and every name: Name {
+        call.could_be_cured_by.has(name) == fitting.is_untried_cure(name, symptom)
+      }
+    :change_size(prompt) => fitting.outcomes.last() == :beyond_limit(prompt.needed_mm)
+      and fitting.last_answered() is some(symptom)
+      and prompt.names_limit(fitting, symptom)
+      and prompt.suggests_best_size(fitting)
+    :done => not fitting.is_halted() and fitting.unanswered() is none
+  }
+}
+
+spec fn ChangeSize.names_limit(self, fitting: Fitting, symptom: Symptom) -> Bool {
+  @symptom == symptom.name
+    and @alteration == symptom.remedy
+    and fitting.pattern.design.alterations.get(@alteration) is some(limits)
+    and (if @needed_mm > limits.max_mm { @limit_mm == limits.max_mm })
+    and (if @needed_mm < limits.min_mm { @limit_mm == limits.min_mm })
+}
+
+spec fn ChangeSize.suggests_best_size(self, fitting: Fitting) -> Bool {
+  suggested = @suggestion else return fitting.is_best_size(fitting.size, @alteration, @needed_mm)
+  any size, name in fitting.pattern.design.sizes {
+    name == suggested.size
+      and size != fitting.size
+      and fitting.is_best_size(size, @alteration, @needed_mm)
+      and suggested.still_beyond_limits_mm
+        == fitting.beyond_limits_in(size, @alteration, @needed_mm)
+  }
+}
+
 fn next_step(fitting: Fitting) -> Step {
+  claim result.is_right(fitting)
+
   match fitting.next() {
     :question(symptom) =>
       :question(Question { symptom: symptom.name, zone: symptom.zone, question: symptom.question })
