@@ -57,6 +57,11 @@ pub type Next =
 
 pub fn Fitting.new(take pattern: Frozen<Pattern>, take body: Body) -> Fitting {
   claim if succeeds {
+    identical(result.pattern, pattern) and identical(result.body, body)
+  }
+
+  claim if succeeds { sizing.is_nearest(pattern.design, body, result.size) }
+  claim if succeeds {
     every alteration: Name { not result.is_said_to_fit(alteration) }
   }
 

@@ -18,13 +18,29 @@ pub fn check_body(design: Design, body: Body) {
 }
 
 pub fn starting_size(design: Design, body: Body) -> Size {
-  claim result < design.sizes.size
+  claim result < design.sizes.size and is_nearest(design, body, result)
 
   last_smallest(List.filled_by(design.sizes.size, size => distance(design, body, size)))
 }
 
+// Whether no size is nearer to the body, and no larger one is as near.
+pub spec fn is_nearest(design: Design, body: Body, size: Int) -> Bool {
+  every other in 0..design.sizes.size {
+    (here, there) = (misfit(design, body, size), misfit(design, body, other))
+    here < there or (here == there and size >= other)
+  }
+}
+
+spec fn misfit(design: Design, body: Body, size: Int) -> Int {
+  design.measurements.entry_list().sum(row => {
+    row.value.weight * ((body.get(row.key) else 0) - (row.value.body_mm.get(size) else 0)).abs()
+  })
+}
+
 // How far the body is from a size's column of the chart.
 fn distance(design: Design, body: Body, size: Int) -> Int {
+  claim result == misfit(design, body, size)
+
   design.measurements.map((name, row) => row.weight * (body[name] - row.body_mm[size]).abs()).sum()
 }
 
