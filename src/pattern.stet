@@ -19,6 +19,12 @@ pub Pattern is Equal
 
 // Fails with a 400 that says where the design is wrong.
 pub fn Pattern.new(take design: Design) -> Pattern {
+  // It keeps all that the publisher entered, and only reorders the symptoms.
+  claim if succeeds {
+    is_permutation(result.design.symptoms, (old design).symptoms)
+      and identical(result.design, Design { ..old design, symptoms: result.design.symptoms })
+  }
+
   design.check()
   design.symptoms.sort_by(symptom => Int(symptom.zone))
   groups = group_edges(design)

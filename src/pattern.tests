@@ -1,4 +1,5 @@
 import error
+import ./design { Zone }
 import ./samples { blouse_with }
 
 // The field that's blamed when the blouse is entered with this slip.
@@ -108,6 +109,12 @@ test "symptoms go from the shoulders down, and in the publisher's order within a
   ]
 }
 
+// The claims and the slow model both take their order from this type.
+test "the zones run down the body" {
+  expect Zone.all.map(zone => zone.name).join(" ")
+    == "shoulders neck back bust arms waist hips crotch legs hem"
+}
+
 test "an alteration names real pieces, and can't shrink one to nothing" {
   expect blamed(`{"back": 100}`, `{"yoke": 100}`) == "alterations.back width.width_percent.yoke"
   expect blamed(`{"front": 60}`, `{"yoke": 60}`) == "alterations.bust fullness.length_percent.yoke"
@@ -131,4 +138,32 @@ test "a piece changes as the publisher says, or else grows with its edges and ne
 
   narrower = samples.blouse().outlines(1, Map.of_pairs([("sleeve width", -20)]))
   expect narrower["sleeve"].width_mm == 352 - 20 and narrower["cuff facing"].width_mm == 310
+}
+
+// The proofs of the seams and the fabric would hold of lengths that were 0 or less.
+test "a pattern is accepted just if its alterations together leave something of every length" {
+  var design = samples.blouse().design
+  (spare, sign) = (each(0, 1), each(1, -1))
+
+  // Each of these may take 15 mm away. The first may add 20, and the second 30.
+  loss = if sign > 0 { 15 + 15 } else { 20 + 30 }
+  shrunk = each("edge", "width", "length")
+  lengths = List<Length>.filled_by(4, size => if size == 2 { loss + spare } else { 100 })
+  design.edges["slit"] = Edge { piece: "cuff", runs: :down, length_mm: lengths }
+  design.pieces["cuff"].width_mm = lengths
+  design.pieces["cuff"].length_mm = lengths
+  for name in ["back width", "bust fullness"] {
+    edit alteration = design.alterations[name]
+    match shrunk {
+      "edge" => alteration.edge_percent["slit"] = 100 * sign
+      "width" => alteration.width_percent["cuff"] = 100 * sign
+      else => alteration.length_percent["cuff"] = 100 * sign
+    }
+  }
+
+  if spare == 0 {
+    expect Pattern(design) fails error.Error { status: 400, .. }
+  } else {
+    expect Pattern(design) succeeds
+  }
 }
