@@ -43,3 +43,31 @@ pub fn fitting(state: State, viewer: Viewer, id: Str) -> Fitting {
   stored = error.found(state.fittings.get(viewer.key(id)))
   error.found(read_fitting(viewer, stored))
 }
+
+type Lookup = found(Fitting) | refused(error.Error)
+
+fn look_up(state: State, viewer: Viewer, id: Str) -> Lookup {
+  :found(fitting(state, viewer, id) catch refusal { return :refused(refusal) })
+}
+
+// Whether another member starts, changes or deletes a fitting, the viewer gets the same fitting or
+// the same refusal. This is only here to be proved.
+pub fn hides_other_fittings(
+  edit state: State,
+  viewer: Viewer,
+  id: Str,
+  key: (Text, Text),
+  take row: Private<Fitting>?,
+) -> ProofOnly<Bool> fails nothing {
+  claim result
+
+  if key.0 == viewer.reader.owner { return proof_only(true) }
+  before = look_up(state, viewer, id)
+  match take row {
+    some(stored) => state.fittings.put(key, stored)
+    none => state.fittings.remove(key)
+  }
+
+  after = look_up(state, viewer, id)
+  proof_only(identical(before, after))
+}
