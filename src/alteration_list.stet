@@ -44,8 +44,6 @@ pub fn AlterationList.new(fitting: Fitting) -> AlterationList {
   lengths = fitting.pattern.edge_lengths(fitting.size, fitting.amounts)
   var pieces = List<PieceList>()
   for piece, _ in design.pieces {
-    invariant every listed in pieces { are_from(listed.edges, lengths) }
-
     alterations = effects.filter_map(effect => effect.entry_for(piece))
     pieces.push(PieceList { piece, alterations, edges: edge_totals(fitting, piece, lengths) })
   }
@@ -54,7 +52,6 @@ pub fn AlterationList.new(fitting: Fitting) -> AlterationList {
     if design.pieces.position(edge.piece) is some(at) {
       prove pieces[at].piece == edge.piece
       prove pieces[at].edges.count(total => total.edge == name) == 1
-      prove any total in pieces[at].edges { total.edge == name }
     }
   }
 

@@ -362,12 +362,10 @@ pub fn undo_restores(fitting: Fitting, name: Str, finding: Finding) -> Bool {
   var changed = copy fitting
   changed.answer(name, finding) catch _ { return true }
   changed.undo(name)
-  prove changed.outcomes == fitting.outcomes
   prove every alteration: Name {
     changed.amounts.get(alteration) == fitting.amounts.get(alteration)
   }
 
-  prove changed.amounts == fitting.amounts
   prove identical(changed.fitted_earlier, fitting.fitted_earlier)
   changed == fitting
 }

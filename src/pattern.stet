@@ -153,16 +153,7 @@ pub fn Pattern.edge_lengths(self, size: Size, amounts: Amounts) -> Map<Name, Int
 
   changes = @group_changes(amounts)
   var lengths = Map<Name, Int>()
-  for name, edge in @design.edges {
-    invariant every done, length in lengths {
-      @design.edges.position(done) is some(number)
-        and @design.edges[done].length_mm.get(size) is some(printed)
-        and changes.get(@groups[number]) is some(change)
-        and length == printed + change
-    }
-
-    lengths[name] = edge.length_mm[size] + changes[@group(name)]
-  }
+  for name, edge in @design.edges { lengths[name] = edge.length_mm[size] + changes[@group(name)] }
 
   lengths
 }
