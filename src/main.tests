@@ -381,6 +381,27 @@ test "not even the publisher can tell that Ann has a fitting" with scenarios {
   })
 }
 
+// `two_worlds` can miss a withdrawal that's refused in just one world, so this asks outright.
+test "withdrawing a pattern tells nothing of its fittings, and they go on" with scenarios {
+  with_server(() => {
+    (pat, ann) = (sign_up("pat"), sign_up("ann"))
+    for count in 0..=3 {
+      blouse = publish_blouse(pat)
+      fittings = List.filled_by(count, _ => start_fitting(ann, blouse))
+      for fitting in fittings {
+        expect answer(ann, fitting, "wide shoulders", true).status() == 200
+      }
+
+      withdrawn = pat.delete("/patterns/{blouse}")
+      expect withdrawn.status() == 204 and withdrawn.body.is_empty()
+      for fitting in fittings {
+        expect ann.get(fitting).json_at("untried_mm") == `{"shoulder width":-10}`
+        deny(ann, fitting, ["narrow shoulders"])
+      }
+    }
+  })
+}
+
 test "an old session needs the password to delete the account" with scenarios {
   with_server(() => {
     ann = sign_up("ann")
