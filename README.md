@@ -67,18 +67,23 @@ names its field. Every list of millimeters has one value for each size.
   `either`. A `zone` is shoulders, neck, back, bust, arms, waist, hips, crotch, legs or hem.
 
 ## What's proved, and what's tested
-These follow the rules in NOTES.md. The proofs are about calls that return.
+These follow the rules in NOTES.md, by their numbers. The proofs are about calls that return, and
+they stop at the record that a reply is made from. It's only tested that each route passes on what
+it was sent, saves the changed fitting, and sends that record as JSON.
 
 | | Proved | Only tested |
 |-|-|-|
-| Seams | The lengths that the alteration list gives for a seam's edges differ by exactly its ease | That every edge is listed, and changes by the right amount |
-| Untried cures | An answer alters nothing while the symptom's remedy, or a cure that the publisher lists for it, is untried. No answer changes an untried alteration | That a try-on is then called for, and what a try-on or an undo leaves untried |
-| Limits | No alteration's total is ever outside the publisher's limits | The prompt, and which size is picked at the start |
-| Suggested size | A part is on record as fitting from when a symptom of it is denied or tolerated, through every try-on, until that answer is undone or the size is changed. What counts is the alteration past its limit, at the amount needed, and just those parts and the alterations on record, at their totals | Which size is picked from what counts, and how far beyond the limits it's said to be. That undoing an answer takes back its alteration |
-| Order | Symptoms are sorted by zone, and an answer is only accepted for the next one | That the next one is accepted |
-| Fabric | The layout has each rectangle that it's given once, in a row with room for it. Rounding never shortens the rows' total | The rectangles' sizes and number, and the estimate that's made from them |
-| Privacy | A fitting is read and changed only for its owner, trusting sign-in and the store | That it outlasts its pattern, and that others can't tell that it exists |
+| 1. Seams | The alteration list has every piece, and each of its edges once. The lengths that it gives for a seam's edges differ by exactly its ease. An edge changes by its rounded share of each alteration that names it, or an edge grouped with it | That edges are grouped only if seams join them, and that a pattern is refused if it gives a group two percentages. The instructions, and the entries that break a piece's changes down by alteration |
+| 2. Untried cures | Asking to treat a symptom alters nothing, and calls for a try-on, just when its remedy or a cure that the publisher lists for it is untried. The reply names those. An alteration is untried from when it's made until that answer is undone, or a try-on or a change of size leaves nothing untried. No other answer changes it, and an undo changes only its own answer's remedy | The reply's list of answers, and its number of try-ons |
+| 3. Limits | No alteration's total is ever outside the publisher's limits. A remedy that needn't wait is made if it's within them, and otherwise the reply prompts another size, with the total needed and the limit that it passes. A fitting starts in the nearest size | That a body has just the chart's measurements, and that a change to any other size is accepted |
+| 4. Order | Every symptom that was entered is kept, sorted by zone. An answer is accepted just for the next one, unless a try-on or another size is called for. A fitting is done only when all are answered | The order of the zones, and the publisher's order within one |
+| 5. Fabric | Each piece is in the layout as often as it's cut, at its altered width and length, and opened out if it's on the fold. Every row has room for its pieces, and the length to buy is the rows' total, rounded up to 100 mm. An estimate is refused just if a piece is too wide. In a direction for which the publisher gives a piece no percentage, it never shrinks, or gains less than one of its edges that run that way | That no piece or edge can shrink to nothing, that no other breaks between rows would take less, and the unaltered length |
+| 6. Privacy | A fitting is read and changed only for its owner, trusting sign-in and the store. Looking one up by its id gives the same fitting or refusal whatever happens to other members' | That it outlasts its pattern, and that no list or other reply shows that it exists |
+| 7. Suggested size | A part is on record as fitting from when a symptom of it is denied or tolerated, through every try-on, until that answer is undone or the size is changed. What counts is the alteration past its limit, at the amount needed, and just those parts and the alterations on record, at their totals. The reply's size leaves the least of that beyond the limits, with ties as in NOTES.md, and its millimeters are what's left. There's no suggestion just if no size does better | That no two sizes have the same name |
+| 8. Undo | Any answer can be undone straight away, and the fitting then equals what it was before, with the same alterations on record and the same parts said to fit | Undoing several answers in a row |
 
-The tests compare whole fittings of generated patterns with a slow model, simulate crashes and
-races, and put a pattern of the largest size through the built server. Quotas, and who may publish
-or withdraw a pattern, are checked on every change.
+The tests compare whole fittings of generated patterns with a slow model: the starting size, each
+next step, the alteration list and the fabric. They also simulate crashes and races, and put a
+pattern of the largest size through the built server. Quotas, and who may publish or withdraw a
+pattern, are checked on every change. A publisher's percentages for a piece's width and length are
+taken on trust.
