@@ -381,7 +381,51 @@ test "not even the publisher can tell that Ann has a fitting" with scenarios {
   })
 }
 
-// `two_worlds` can miss a withdrawal that's refused in just one world, so this asks outright.
+// Has a new member named Pat publish the blouse, which Ann then fits this many times. Returns all
+// that Pat is told by every kind of write from then on, without the ids.
+fn what_pat_is_told(ann: TestClient, fitting_count: Int) -> List<(Int, Text)> {
+  pat = sign_up("pat")
+  (blouse, spare) = (publish_blouse(pat), publish_blouse(pat))
+  for _ in 0..fitting_count {
+    for id in [blouse, spare] { deny(ann, start_fitting(ann, id), ["wide shoulders"]) }
+  }
+
+  published = pat.post("/patterns", blouse_json())
+  body = `{"body_mm": {"bust": 880, "waist": 700, "hip": 930}}`
+  started = pat.post("/patterns/{blouse}/fittings", body)
+  fitting = "/fittings/{started.text_at("id")}"
+  replies: List<Reply> = [
+    published,
+    started,
+    answer(pat, fitting, "wide shoulders", true),
+    pat.post("{fitting}/undo", `{"symptom":"wide shoulders"}`),
+    pat.post("{fitting}/try-ons", ""),
+    pat.post("{fitting}/size", `{"size":"14"}`),
+    pat.delete("/patterns/{blouse}"),
+    pat.post("/patterns/{blouse}/fittings", body),
+    pat.delete(fitting),
+    pat.delete("/me"),
+  ]
+
+  replies.map(reply => {
+    (
+      reply.status(),
+      reply.body.replace(published.text_at("id"), "").replace(started.text_at("id"), ""),
+    )
+  })
+}
+
+// When a write is refused, `two_worlds` may delete the outsider's own rows until it works, and then
+// misses that the other world wouldn't have refused it. So this compares each write's first try.
+test "no write tells a publisher how many fittings others have" with scenarios {
+  with_server(() => {
+    ann = sign_up("ann")
+    unfitted = what_pat_is_told(ann, 0)
+    expect unfitted.map(told => told.0) == [201, 201, 200, 200, 200, 200, 204, 404, 204, 204]
+    for count in 1..=3 { expect what_pat_is_told(ann, count) == unfitted }
+  })
+}
+
 test "withdrawing a pattern tells nothing of its fittings, and they go on" with scenarios {
   with_server(() => {
     (pat, ann) = (sign_up("pat"), sign_up("ann"))
