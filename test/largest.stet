@@ -18,7 +18,13 @@ data Published is Json { id: Text }
 
 fn start() -> exec.Child {
   program = settings.program("PROGRAM") else panic("PROGRAM isn't set")
-  options = exec.Start { output: :pipe, error: :inherit, overrides: exec.any_environment() }
+  options = exec.Start {
+    output: :pipe,
+    error: :inherit,
+    settings: [exec.EnvVar { name: "STET_MEMORY", value: "256M" }],
+    overrides: exec.any_environment(),
+  }
+
   :started(server) = exec.start(program, options) else panic("the server didn't start")
   if Exec.stream(server, :output)?.next() is none { panic("the server didn't start") }
   server
@@ -88,15 +94,28 @@ fn check_earlier_answers_count(api: web.Client, id: Str) {
   if prompt.suggestion is not none { panic("the parts that fitted were forgotten") }
 }
 
-fn main() {
+fn join(name: Str) -> web.Client {
   url = settings.url("URL") else panic("URL isn't set")
-  var api = web.Client { site: web.site(url) }, server = start()
-  login = json.object().put("name", "ann").put("password", "a long password").finish()
+  var api = web.Client { site: web.site(url) }
+  login = json.object().put("name", name).put("password", "a long password").finish()
   api.auth = web.bearer_from_secret(api.post_json<Joined>("/join", login).token, url)
+  api
+}
 
+fn start_fitting(api: web.Client, pattern: Published) -> Text {
+  api.post_json<Progress>("/patterns/{pattern.id}/fittings", `{"body_mm": {"0": 900}}`).id
+}
+
+fn main() {
+  var server = start()
+  api = join("ann")
   pattern = api.post_json<Published>("/patterns", json.encode(largest_design()))
-  body = json.object().object("body_mm", json.object().put("0", 900)).finish()
-  id = api.post_json<Progress>("/patterns/{pattern.id}/fittings", body).id
+  id = start_fitting(api, pattern)
+
+  // Bo's whole quota of fittings has to leave room for Ann's answers, and for a restart.
+  bo = join("bo")
+  for _ in 0..200 { _ = start_fitting(bo, pattern) }
+
   for symptom in 0..100 { _ = report(api, id, symptom) }
 
   _ = exec.stop(server, :kill, 0s)
