@@ -71,6 +71,11 @@ These follow the rules in NOTES.md, by their numbers. The proofs are about calls
 they stop at the record that a reply is made from. It's only tested that each route passes on what
 it was sent, saves the changed fitting, and sends that record as JSON.
 
+A pattern's fittings share one stored copy of it. It's proved that a fitting which is saved, and then
+opened with the same pattern, is just what it was. It's checked on every change that the copy stays
+as it is for as long as it has fittings, and no longer. It's only tested that the routes pair each
+fitting with the right copy.
+
 | | Proved | Only tested |
 |-|-|-|
 | 1. Seams | The alteration list has every piece, and each of its edges once. The lengths that it gives for a seam's edges differ by exactly its ease. An edge changes by its rounded share of each alteration that names it, or an edge grouped with it | That edges are grouped only if seams join them, and that a pattern is refused if it gives a group two percentages. The instructions, and the entries that break a piece's changes down by alteration |
@@ -78,7 +83,7 @@ it was sent, saves the changed fitting, and sends that record as JSON.
 | 3. Limits | No alteration's total is ever outside the publisher's limits. A remedy that needn't wait is made if it's within them, and otherwise the reply prompts another size, with the total needed and the limit that it passes. A fitting starts in the nearest size | That a body has just the chart's measurements, and that a change to any other size is accepted |
 | 4. Order | Every symptom that was entered is kept, sorted by zone. An answer is accepted just for the next one, unless a try-on or another size is called for. A fitting is done only when all are answered | The order of the zones, and the publisher's order within one |
 | 5. Fabric | Each piece is in the layout as often as it's cut, at its altered width and length, and opened out if it's on the fold. Every row has room for its pieces, and the length to buy is the rows' total, rounded up to 100 mm. An estimate is refused just if a piece is too wide. In a direction for which the publisher gives a piece no percentage, it never shrinks, or gains less than one of its edges that run that way | That no piece or edge can shrink to nothing, that no other breaks between rows would take less, and the unaltered length |
-| 6. Privacy | A fitting is read and changed only for its owner, trusting sign-in and the store. Looking one up by its id gives the same fitting or refusal whatever happens to other members' | That it outlasts its pattern, and that no list or other reply shows that it exists |
+| 6. Privacy | A fitting is read and changed only for its owner, trusting sign-in and the store. Looking one up by its id gives the same fitting or refusal whatever happens to other members', given that the pattern's copy stays as it is | That it outlasts its pattern, and that no list or other reply shows that it exists |
 | 7. Suggested size | A part is on record as fitting from when a symptom of it is denied or tolerated, through every try-on, until that answer is undone or the size is changed. What counts is the alteration past its limit, at the amount needed, and just those parts and the alterations on record, at their totals. The reply's size leaves the least of that beyond the limits, with ties as in NOTES.md, and its millimeters are what's left. There's no suggestion just if no size does better | That no two sizes have the same name |
 | 8. Undo | Any answer can be undone straight away, and the fitting then equals what it was before, with the same alterations on record and the same parts said to fit | Undoing several answers in a row |
 

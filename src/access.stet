@@ -3,7 +3,7 @@ import error
 import server/http
 import server/private_rows { Private, Reader }
 import server/saved_state { Tx }
-import ./fitting { Fitting }
+import ./fitting { Fitting, SavedFitting }
 import ./state { Listing, State }
 
 pub fn permit_withdrawal(tx: Tx, listing: Listing) {
@@ -32,16 +32,20 @@ pub fn Viewer.id(self) -> Str { @reader.owner }
 
 pub fn Viewer.key(self, fitting_id: Str) -> (Text, Text) { (@id(), fitting_id) }
 
-pub fn read_fitting(viewer: Viewer, stored: Private<Fitting>) -> Fitting? {
+pub fn read_fitting(viewer: Viewer, stored: Private<SavedFitting>) -> SavedFitting? {
   claim if result is not none { stored.owner == viewer.reader.owner }
 
   stored.read(viewer.reader)
 }
 
 // Someone else's fitting gets 404, as if it didn't exist.
-pub fn fitting(state: State, viewer: Viewer, id: Str) -> Fitting {
+pub fn saved_fitting(state: State, viewer: Viewer, id: Str) -> SavedFitting {
   stored = error.found(state.fittings.get(viewer.key(id)))
   error.found(read_fitting(viewer, stored))
+}
+
+pub fn fitting(state: State, viewer: Viewer, id: Str) -> Fitting {
+  state.resume(saved_fitting(state, viewer, id))
 }
 
 type Lookup = found(Fitting) | refused(error.Error)
@@ -50,14 +54,15 @@ fn look_up(state: State, viewer: Viewer, id: Str) -> Lookup {
   :found(fitting(state, viewer, id) catch refusal { return :refused(refusal) })
 }
 
-// Whether another member starts, changes or deletes a fitting, the viewer gets the same fitting or
-// the same refusal. This is only here to be proved.
+// Whether another member's fitting is added, changed or removed, the viewer gets the same fitting
+// or the same refusal. `State.rules` guards the pattern that they share. This is only here to be
+// proved.
 pub fn hides_other_fittings(
   edit state: State,
   viewer: Viewer,
   id: Str,
   key: (Text, Text),
-  take row: Private<Fitting>?,
+  take row: Private<SavedFitting>?,
 ) -> ProofOnly<Bool> fails nothing {
   claim result
 

@@ -1,12 +1,13 @@
 // One sewist's progress in fitting one pattern. At each try-on they answer the pattern's questions
 // from the top, until the questions run out or an answer needs another try-on or another size.
+part saved_fitting
+
 import error
 import server/store
 import ./design { Change, Design, Direction, Length, Name, Symptom, mistake }
 import ./pattern { Amounts, Pattern }
 import ./sizing { BetterSize, Body, Needs }
 
-// It has its own copy of the pattern, so nothing that the publisher does later can disturb it.
 pub type Fitting {
   pub readonly pattern: Frozen<Pattern>,
   pub readonly body: Body,
@@ -31,7 +32,6 @@ pub type Fitting {
     identical(@tried, old @tried) or @try_on > old @try_on or @size != old @size
   }
 
-pub Fitting is store.Row
 pub Fitting is Equal
 
 spec fn are_within_limits(design: Design, amounts: Amounts) -> Bool {

@@ -33,7 +33,11 @@ fn start(caller: SignedIn<Text>, request: Request, id: Str, new: NewFitting) -> 
   database.write(request, caller, (state, tx) => {
     fitting = Fitting(error.found(state.catalog.get(id)).pattern, new.body_mm)
     fitting_id = tx.new_id()
-    state.fittings.insert(access.writer_for(tx).key(fitting_id), Private(tx.user_id, fitting))
+    row = Private(tx.user_id, fitting.to_saved(id))
+    state.fittings.insert(access.writer_for(tx).key(fitting_id), row)
+
+    // This is written even if it's there, so that a quick reply doesn't show that others fit it.
+    state.fitted_patterns.put(id, fitting.pattern)
     Created(Progress(fitting_id, fitting)).respond()
   })
 }
@@ -47,7 +51,7 @@ fn list(caller: SignedIn<Text>, request: Request, wanted: Paging) -> Summaries {
     viewer = access.viewer_for(caller)
     rows = state.fittings.all().under(viewer.id())
     page = rows.page(wanted.from, wanted.limit, ((_, id), stored) => {
-      fitting = try access.read_fitting(viewer, stored)
+      fitting = state.resume(try access.read_fitting(viewer, stored))
       Summary { id, pattern: fitting.pattern.design.name, size: fitting.size_name() }
     })
 
@@ -64,9 +68,7 @@ fn show(caller: SignedIn<Text>, request: Request, id: Str) -> Progress {
 
 fn delete(caller: SignedIn<Text>, request: Request, id: Str) -> Response {
   database.write(request, caller, (state, tx) => {
-    viewer = access.writer_for(tx)
-    _ = access.fitting(state, viewer, id)
-    state.fittings.remove(viewer.key(id))
+    state.remove_fitting(tx, id)
     http.empty(204)
   })
 }
@@ -80,9 +82,10 @@ fn advance(
 ) -> Response {
   database.write(request, caller, (state, tx) => {
     viewer = access.writer_for(tx)
-    var fitting = access.fitting(state, viewer, id)
+    saved = access.saved_fitting(state, viewer, id)
+    var fitting = state.resume(saved)
     step(edit fitting)
-    state.fittings.put(viewer.key(id), Private(tx.user_id, fitting))
+    state.fittings.put(viewer.key(id), Private(tx.user_id, fitting.to_saved(saved.pattern_id)))
     http.json_of(200, Progress(id, fitting))
   })
 }

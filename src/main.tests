@@ -321,6 +321,30 @@ test "when two devices send the same answer at once, it's treated once" with sce
   })
 }
 
+test "a fitting that starts as the last one is deleted and the pattern is withdrawn still opens"
+    with scenarios {
+  with_server(() => {
+    (pat, ann, bo) = (sign_up("pat"), sign_up("ann"), sign_up("bo"))
+    blouse = "/patterns/{publish_blouse(pat)}"
+    body = `{"body_mm": {"bust": 880, "waist": 700, "hip": 930}}`
+    anns = "/fittings/{ann.post("{blouse}/fittings", body).text_at("id")}"
+    replies = simulate(only: [], () => {
+      tasks.map_index(3, n => match n {
+        0 => bo.post("{blouse}/fittings", body)
+        1 => ann.delete(anns)
+        else => pat.delete(blouse)
+      })
+    })
+
+    expect replies[1].status() == 204 and replies[2].status() == 204
+    if replies[0].status() == 201 {
+      deny(bo, "/fittings/{replies[0].text_at("id")}", ["wide shoulders"])
+    } else {
+      expect replies[0].status() == 404 and scenarios.stored_rows("fitted_patterns").is_empty()
+    }
+  })
+}
+
 test "whatever fails, an acknowledged answer is kept and a retry doesn't alter twice"
     with scenarios {
   with_server(() => {

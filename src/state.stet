@@ -2,7 +2,8 @@
 import server/private_rows { Private }
 import server/saved_state { Tx }
 import server/store
-import ./fitting { Fitting }
+import ./access
+import ./fitting { Fitting, SavedFitting }
 import ./pattern { Pattern }
 
 const max_patterns = 500
@@ -17,27 +18,70 @@ pub ListingIndexes is store.Indexes<Text, Listing> {
   fn add_keys(edit self, _id: Text, listing: Listing) { @publisher.add(listing.publisher_id) }
 }
 
+pub data FittingIndexes { pattern: store.Index<Text> }
+
+pub FittingIndexes is store.Indexes<(Text, Text), Private<SavedFitting>> {
+  fn add_keys(edit self, _key: (Text, Text), stored: Private<SavedFitting>) {
+    if stored.read_for_index(@pattern).pattern_id is some(id) { @pattern.add(id) }
+  }
+}
+
 pub type State {
   pub catalog: store.Table<Text, Listing, store.InMemory, ListingIndexes> = store.Table(),
-  pub fittings: store.Table<(Text, Text), Private<Fitting>> = store.Table(),  // by sewist and id
+
+  // By sewist and id.
+  pub fittings: store.Table<(Text, Text), Private<SavedFitting>, store.InMemory, FittingIndexes> =
+    store.Table(),
+
+  // One copy of each pattern that has fittings, by its id. Withdrawing the pattern leaves this.
+  pub fitted_patterns: store.Table<Text, Frozen<Pattern>> = store.Table(),
 }
 
 pub State is store.Tables
 
 pub const database = saved_state.Database<State>.new()
 
+pub fn State.resume(self, saved: SavedFitting) -> Fitting {
+  id = saved.pattern_id else return saved.resume(none)
+  saved.resume(@fitted_patterns.get(id))
+}
+
+// Deletes one of the writer's fittings, and the copy of its pattern if no other fitting needs that.
+pub fn State.remove_fitting(edit self, tx: Tx, id: Str) {
+  viewer = access.writer_for(tx)
+  saved = access.saved_fitting(self, viewer, id)
+  @fittings.remove(viewer.key(id))
+  if saved.pattern_id is some(pattern_id) and not @is_fitted(pattern_id) {
+    @fitted_patterns.remove(pattern_id)
+  }
+}
+
+fn State.is_fitted(self, pattern_id: Text) -> Bool {
+  @fittings.count_by(it => it.pattern, pattern_id) > 0
+}
+
 // Deletes a removed member's rows. The library calls it as that member.
 pub fn State.remove_member(edit self, edit tx: Tx, _member_id: Str) {
-  State { catalog: _, fittings: _ } = self  // A new table won't compile until it's listed here.
+  // A new table won't compile until it's listed here.
+  State { catalog: _, fittings: _, fitted_patterns: _ } = self
   for id in @catalog.all_with_key(it => it.publisher, tx.user_id).keys() { @catalog.remove(id) }
-  _ = @fittings.remove_range(:under(tx.user_id))
+  for (_, id) in @fittings.all().under(tx.user_id).keys() { @remove_fitting(tx, id) }
+}
+
+fn State.keeps_just_if_fitted(self, pattern_id: Text) -> Bool {
+  @fitted_patterns.has(pattern_id) == @is_fitted(pattern_id)
+}
+
+fn pattern_id_of(tx: Tx, row: Private<SavedFitting>?) -> Text? {
+  access.read_fitting(access.writer_for(tx), try row)?.pattern_id
 }
 
 pub State is saved_state.Stored {
   keeps_members = true
 
   fn rules(before: State, after: State, edit tx: Tx) {
-    State { catalog, fittings } = after  // A new table won't compile until it's listed here.
+    // A new table won't compile until it's listed here.
+    State { catalog, fittings, fitted_patterns } = after
 
     only_own_patterns = catalog.all_old_rows(before.catalog, row => row.publisher_id == tx.user_id)
       and catalog.all_new_values(before.catalog, row => row.publisher_id, id => id == tx.user_id)
@@ -59,5 +103,21 @@ pub State is saved_state.Stored {
       fittings.count_under(tx.user_id) <= max_fittings,
       message: "You have too many fittings.",
     )
+
+    unedited = fitted_patterns.all_changes(before.fitted_patterns, (_, was, now) => {
+      was is none or now is none or was == now
+    })
+
+    tx.guard_rule("a pattern never changes under its fittings", unedited)
+
+    copies_agree = fitted_patterns.all_changes(before.fitted_patterns, (id, _, _) => {
+      after.keeps_just_if_fitted(id)
+    })
+
+    fittings_agree = fittings.all_changes(before.fittings, (_, was, now) => {
+      [was, now].filter_map(row => pattern_id_of(tx, row)).all(id => after.keeps_just_if_fitted(id))
+    })
+
+    tx.guard_rule("a pattern is kept just while it has fittings", copies_agree and fittings_agree)
   }
 }

@@ -23,8 +23,14 @@ fn new_fitting() -> Fitting {
 }
 
 fn add_fittings(edit state: State, sewist: Str, count: Int) {
-  row = Private(sewist, new_fitting())
+  state.fitted_patterns.put("blouse", new_fitting().pattern)
+  row = Private(sewist, new_fitting().to_saved("blouse"))
   for number in 0..count { state.fittings.put((sewist, "{number}"), row) }
+}
+
+fn remove_anns_fitting(edit state: State) {
+  state.fittings.remove(("ann", "0"))
+  state.fitted_patterns.remove("blouse")
 }
 
 test "a member can publish and withdraw only their own patterns" {
@@ -39,16 +45,34 @@ test "a member has at most 500 patterns" {
 }
 
 test "a sewist changes only their own fittings" {
-  expect is_allowed("ann", state => state.fittings.remove(("ann", "0")))
-  expect not is_allowed("bo", state => state.fittings.remove(("ann", "0")))
+  expect is_allowed("ann", state => remove_anns_fitting(edit state))
+  expect not is_allowed("bo", state => remove_anns_fitting(edit state))
   expect not is_allowed("bo", state => add_fittings(edit state, "ann", 2))
-  anns = Private("ann", new_fitting())
+  anns = Private("ann", new_fitting().to_saved("blouse"))
   expect not is_allowed("bo", state => state.fittings.insert(("bo", "0"), anns))
 }
 
 test "a member has at most 200 fittings" {
   expect is_allowed("ann", state => add_fittings(edit state, "ann", 200))
   expect not is_allowed("ann", state => add_fittings(edit state, "ann", 201))
+}
+
+test "a pattern's copy is kept unchanged, just while it has fittings" {
+  longer = Frozen.of(samples.blouse_with(`"max_mm": 100`, `"max_mm": 101`))
+  expect not is_allowed("ann", state => state.fitted_patterns.put("blouse", longer))
+  expect not is_allowed("ann", state => state.fitted_patterns.remove("blouse"))
+  expect not is_allowed("ann", state => state.fitted_patterns.put("unfitted", longer))
+  expect not is_allowed("ann", state => state.fittings.remove(("ann", "0")))
+  stray = Private("ann", new_fitting().to_saved("missing"))
+  expect not is_allowed("ann", state => state.fittings.insert(("ann", "1"), stray))
+}
+
+test "a fitting that was saved with its own pattern still opens, and can be deleted" {
+  var state = State {}, tx = saved_state.fake_tx("ann", Moment.epoch())
+  state.fittings.put(("ann", "0"), Private("ann", new_fitting().to_saved(none)))
+  expect access.fitting(state, access.writer_for(tx), "0") == new_fitting()
+  state.remove_fitting(tx, "0")
+  expect state.fittings.size() == 0
 }
 
 test "a removed member's rows are deleted, and nobody else's are" {

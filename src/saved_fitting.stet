@@ -1,0 +1,74 @@
+// A fitting as it's stored. A pattern can be far larger than the rest, so it's stored apart.
+part of fitting
+
+pub type SavedFitting {
+  pub readonly pattern_id: Text? = none,
+  own_pattern: Frozen<Pattern>?,  // In place of the id, if it began before patterns were shared.
+  body: Body,
+  size: Size,
+  try_on: Int = 1,
+  amounts: Amounts = Map(),
+  tried: Amounts = Map(),
+  outcomes: List<Outcome> = [],
+  fitted_earlier: Set<Name> = Set(),
+}
+
+pub SavedFitting is store.Row { own_pattern as "pattern" }
+pub SavedFitting is Equal
+
+pub fn Fitting.to_saved(self, take pattern_id: Text?) -> SavedFitting {
+  SavedFitting {
+    own_pattern: if pattern_id is none { @pattern } else { none },
+    pattern_id,
+    body: @body,
+    size: @size,
+    try_on: @try_on,
+    amounts: @amounts,
+    tried: @tried,
+    outcomes: @outcomes,
+    fitted_earlier: @fitted_earlier,
+  }
+}
+
+// `shared` is the pattern that's stored under its id.
+pub fn SavedFitting.resume(self, shared: Frozen<Pattern>?) -> Fitting {
+  pattern = @own_pattern else shared else panic("a pattern is kept while it has a fitting")
+  if not @suits(pattern.design) {
+    panic("a fitting is resumed with the pattern that it began with")
+  }
+
+  Fitting {
+    pattern,
+    body: @body,
+    size: @size,
+    try_on: @try_on,
+    amounts: @amounts,
+    tried: @tried,
+    outcomes: @outcomes,
+    fitted_earlier: @fitted_earlier,
+  }
+}
+
+// Whether it has all that a Fitting of this design claims.
+fn SavedFitting.suits(self, design: Design) -> Bool {
+  @size < design.sizes.size
+    and allows(design, @amounts)
+    and allows(design, @tried)
+    and @amounts.all((name, amount) => @tried.has(name) or amount != 0)
+    and @tried.all((name, _) => @amounts.has(name))
+}
+
+fn allows(design: Design, amounts: Amounts) -> Bool {
+  amounts.all((name, amount) => {
+    design.alterations.get(name) is some(limits) and limits.min_mm <= amount <= limits.max_mm
+  })
+}
+
+// Saving a fitting loses nothing, and it can always be resumed. This is only here to be proved.
+pub fn saving_keeps_all(fitting: Fitting, pattern_id: Text?) -> ProofOnly<Bool> {
+  claim result
+  claim never panics
+
+  shared: Frozen<Pattern>? = if pattern_id is none { none } else { fitting.pattern }
+  proof_only(identical(fitting.to_saved(pattern_id).resume(shared), fitting))
+}
