@@ -34,6 +34,8 @@ Each step's reply has the fitting's size, and `next.step` says what to do:
 
 ## Routes
 All lengths are whole millimeters. All routes but `/join`, `/login` and `/healthz` need a token.
+Send an `idempotency-key` header with a write that you may retry. Without one, a repeated try-on
+counts as another, and so whatever was altered in between counts as tried.
 
 | Route | Body or query | |
 |-|-|-|

@@ -359,6 +359,19 @@ test "whatever fails, an acknowledged answer is kept and a retry doesn't alter t
   })
 }
 
+test "a try-on that's sent again under its key doesn't count later alterations as tried"
+    with scenarios {
+  with_server(() => {
+    ann = sign_up("ann")
+    fitting = start_fitting(ann, publish_blouse(ann))
+    retrying = ann.with_header("idempotency-key", "first try-on")
+    try_on(retrying, fitting)
+    _ = report_narrow_shoulders(ann, fitting)
+    try_on(retrying, fitting)
+    expect answer(ann, fitting, "tight back", true).text_at("next.step") == "try_on"
+  })
+}
+
 // The tests that use this find each route by themselves, and copy the requests that it sends.
 fn set_up_customer(name: Str) -> Customer {
   (owner, spare) = (sign_up(name), log_in(name))
