@@ -377,6 +377,7 @@ fn set_up_customer(name: Str) -> Customer {
   (owner, spare) = (sign_up(name), log_in(name))
   named_blouse = blouse_json().replace("Move the shoulder", "{name} moves the shoulder")
   fitting = start_fitting(owner, owner.post("/patterns", named_blouse).text_at("id"))
+  expect owner.post("/patterns", samples.sampler_json()).status() == 201
   _ = owner.post("{fitting}/size", `{"size":"14"}`)
   _ = answer(owner, fitting, "wide shoulders", false)
   _ = owner.post("{fitting}/undo", `{"symptom":"wide shoulders"}`)

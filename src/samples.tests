@@ -1,6 +1,6 @@
 // The sample patterns that the tests share.
 import json
-import ./design { Design, Length }
+import ./design { Design, Edge, Length, Symptom, Zone }
 import ./pattern { Pattern }
 import ./sizing { Body }
 
@@ -17,6 +17,15 @@ pub fn blouse() -> Pattern { Pattern(json.decode_strict<Design>(blouse_json())) 
 pub fn blouse_with(from: Str, to: Str) -> Pattern {
   expect blouse_json().count(from) == 1
   Pattern(json.decode_strict<Design>(blouse_json().replace(from, to)))
+}
+
+// A sash with the options that the access test doesn't find in the blouse.
+pub fn sampler_json() -> Text {
+  var design = json.decode_strict<Design>(sash_json())
+  design.pieces["sash"].on_fold = true
+  design.edges["side"] = Edge { piece: "sash", runs: :down, length_mm: [1_500, 1_700] }
+  design.symptoms = Zone.all.map(zone => Symptom { ..design.symptoms[0], name: zone.name, zone })
+  json.encode(design)
 }
 
 pub fn body(bust: Length, waist: Length, hip: Length) -> Body {
