@@ -80,7 +80,7 @@ fitting with the right copy.
 
 | | Proved | Only tested |
 |-|-|-|
-| 1. Seams | The alteration list has every piece, and each of its edges once. The lengths that it gives for a seam's edges differ by exactly its ease. An edge changes by its rounded share of each alteration that names it, or an edge grouped with it | That edges are grouped only if seams join them, and that a pattern is refused if it gives a group two percentages. The instructions, and the entries that break a piece's changes down by alteration |
+| 1. Seams | The alteration list has every piece, and each of its edges once. The lengths that it gives for a seam's edges differ by exactly its ease. An edge changes by its rounded share of each alteration that names it, or an edge grouped with it. The list names the fitting's size, and has the publisher's instructions for just the alterations whose totals aren't 0 | That edges are grouped only if seams join them, and that a pattern is refused if it gives a group two percentages. The entries that break a piece's changes down by alteration |
 | 2. Untried cures | Asking to treat a symptom alters nothing, and calls for a try-on, just when its remedy or a cure that the publisher lists for it is untried. The reply names those. An alteration is untried from when it's made until that answer is undone, or a try-on or a change of size leaves nothing untried. No other answer changes it, and an undo changes only its own answer's remedy | The reply's list of answers, and its number of try-ons |
 | 3. Limits | No alteration's total is ever outside the publisher's limits. A remedy that needn't wait is made if it's within them, and otherwise the reply prompts another size, with the total needed and the limit that it passes. A fitting starts in the nearest size | That a body has just the chart's measurements, and that a change to any other size is accepted |
 | 4. Order | Every symptom that was entered is kept, sorted by zone. An answer is accepted just for the next one, unless a try-on or another size is called for. A fitting is done only when all are answered | The order of the zones, and the publisher's order within one |

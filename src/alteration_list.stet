@@ -38,6 +38,13 @@ pub fn AlterationList.new(fitting: Fitting) -> AlterationList {
     }
   }
 
+  // It says which size to trace, and how to make just the alterations that come to something.
+  claim result.size == fitting.pattern.design.sizes[fitting.size]
+  claim every name: Name { result.instructions.has(name) == (fitting.amount(name) != 0) }
+  claim every name, text in result.instructions {
+    fitting.pattern.design.alterations.get(name)?.instructions == text
+  }
+
   design = fitting.pattern.design
   made = fitting.amounts.filter((_, amount) => amount != 0)
   effects = made.map((name, amount) => Effect(fitting, name, amount))
