@@ -53,7 +53,10 @@ test "a fitting starts in the nearest size, and is its sewist's alone" with scen
     expect ann.get(fitting).text_at("size") == "12"
     expect ann.get(fitting).json_at("measurements.1")
       == `{"name":"waist","body_mm":700,"chart_mm":670}`
-    expect ann.get("/fittings").int_at("fittings.size") == 1
+    listed = ann.get("/fittings")
+    expect listed.int_at("fittings.size") == 1 and listed.text_at("fittings.0.size") == "12"
+    expect listed.text_at("fittings.0.pattern") == "Short-sleeved blouse"
+    expect "/fittings/{listed.text_at("fittings.0.id")}" == fitting
     expect pat.get(fitting).status() == 404 and pat.delete(fitting).status() == 404
     expect ann.delete(fitting).status() == 204 and ann.get(fitting).status() == 404
   })
