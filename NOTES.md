@@ -1,7 +1,18 @@
 # Notes
 
 ## Open questions
-None.
+1. Should a publisher's percentages for a piece's width and length be checked against its edges?
+   They're trusted today. With -100 in place of 100 for the blouse's sleeve, 40 mm more gives a hem
+   of 352 mm on a sleeve that's cut 312 mm wide, which defeats rule 5. The service could refuse a
+   piece that shrinks while its edge grows, or never count less than an edge gains. The first might
+   refuse a true pattern, since edges can curve, and the second would ask for more fabric.
+2. Should a member's patterns have a quota in bytes, or should publishing need approval? Anyone may
+   join, and 500 of the largest patterns take about 780 MB of memory for 125 MB uploaded, and more
+   once they're fitted. When memory is three quarters full, nobody can add anything. Replies that
+   are kept for a day for retries also take up to about 30 KB each, for 100,000 keys a member.
+3. Should a size chart be refused if it doesn't run from smallest to largest? The order is trusted
+   today, so in a chart that's entered backward, a tie goes to the smaller size. A check would have
+   to allow for a measurement that doesn't grow with the size.
 
 ## Rules that must always hold
 1. My seams still sew together: edges that join keep their intended difference in length, to the
@@ -45,12 +56,16 @@ None.
   piece to nothing.
 - Where an alteration gives no percentage for a piece's width or length, the fabric estimate adds
   all that the piece's edges gain in that direction, and takes nothing away.
-- The fabric estimate is generous. It lays rectangles in rows, longest first, on one layer and along
-  the grain, and rounds up to 100 mm. It allows nothing for shrinkage or for matching a print.
+- The fabric estimate is generous. It lays rectangles in rows, longest as printed first, on one
+  layer and along the grain, and rounds up to 100 mm. It allows nothing for shrinkage or for
+  matching a print.
 - Any member may publish, and every member may read and fit every published pattern.
 - A published pattern can't be edited. Its fittings go on unchanged, even if it's withdrawn, and a
   copy of it is kept until the last of them is deleted.
 - A member may have 500 patterns and 200 fittings. A pattern may take 256 KiB, with 40 sizes, 40
   measurements, 100 pieces, 500 edges, 500 seams, 100 alterations and 200 symptoms. An alteration
   names up to 50 edges, widths and lengths each, a piece is cut up to 20 times, and no length that's
-  entered is over 10 m.
+  entered is over 10 m. A name may take 100 bytes, and a question or instructions 2,000. A
+  percentage is from -1,000 to 1,000, and a weight from 0 to 100.
+- A pattern needs a measurement whose weight isn't 0, limits that allow each alteration to be 0, and
+  usual amounts that are within their remedies' limits and aren't 0.

@@ -91,6 +91,7 @@ fitting with the right copy.
 
 The tests compare whole fittings of generated patterns with a slow model: the starting size, each
 next step, the alteration list and the fabric. They also simulate crashes and races, and put a
-pattern of the largest size through the built server. Quotas, and who may publish or withdraw a
+pattern of the largest size through the built server, with a member's whole quota of fittings.
+Quotas, and who may publish or withdraw a
 pattern, are checked on every change. A publisher's percentages for a piece's width and length are
 taken on trust.
