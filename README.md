@@ -75,8 +75,8 @@ it was sent, saves the changed fitting, and sends that record as JSON.
 
 A pattern's fittings share one stored copy of it. It's proved that a fitting which is saved, and then
 opened with the same pattern, is just what it was. It's checked on every change that the copy stays
-as it is for as long as it has fittings, and no longer. It's only tested that the routes pair each
-fitting with the right copy.
+as it is for as long as it has fittings, and no longer, and on every opening that the fitting's size
+and totals suit the copy. It's only tested that the routes pair each fitting with the right one.
 
 | | Proved | Only tested |
 |-|-|-|
@@ -92,6 +92,5 @@ fitting with the right copy.
 The tests compare whole fittings of generated patterns with a slow model: the starting size, each
 next step, the alteration list and the fabric. They also simulate crashes and races, and put a
 pattern of the largest size through the built server, with a member's whole quota of fittings.
-Quotas, and who may publish or withdraw a
-pattern, are checked on every change. A publisher's percentages for a piece's width and length are
-taken on trust.
+Quotas, and who may publish or withdraw a pattern, are checked on every change. A publisher's
+percentages for a piece's width and length are taken on trust.
