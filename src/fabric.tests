@@ -1,3 +1,5 @@
+import ./design { Length }
+import ./pattern { Pattern }
 import ./samples
 
 fn size_12() -> Fitting {
@@ -29,4 +31,72 @@ test "a piece may fit across only once it's narrowed" {
   var fitting = Fitting(Frozen.of(pattern), samples.body(870, 670, 920))
   fitting.answer("wide shoulders", :present(10))
   expect estimate(fitting, 480).unaltered_length_mm is none
+}
+
+// A fitting in size 12 that has this symptom, and no other.
+fn treated(take blouse: Pattern, symptom: Str, amount_mm: Length) -> Fitting {
+  var fitting = Fitting(Frozen.of(blouse), samples.body(880, 700, 930))
+  while fitting.next() is :question(asked) {
+    fitting.answer(asked.name, if asked.name == symptom { :present(amount_mm) } else { :absent })
+  }
+
+  fitting
+}
+
+// The width and the length at which a piece is cut.
+fn Estimate.cut_of(self, piece: Str) -> (Int, Int)? {
+  all = @rows.flat_map(row => row.cuts)
+  cut = try all.first_where(other => other.piece == piece)
+  (cut.width_mm, cut.length_mm)
+}
+
+test "a piece whose edges grow across gains all that they do, if its percentage would narrow it" {
+  slipped = samples.blouse_with(`{"sleeve": 100}`, `{"sleeve": -100}`)
+  fitting = treated(slipped, "tight sleeve", 40)
+  found = estimate(fitting, 1_150)
+  expect found.cut_of("sleeve") == (412, 245) and found.length_mm == 1_100
+  expect slipped.edge_lengths(fitting.size, fitting.amounts)["sleeve hem"] == 352
+}
+
+test "a percentage doesn't shorten a piece whose side seam grows" {
+  slipped = samples.blouse_with(`{"front": 100, "back": 100}`, `{"front": -100, "back": -100}`)
+  found = estimate(treated(slipped, "short hem", 100), 1_150)
+  expect found.cut_of("front") == (280, 726) and found.cut_of("back") == (500, 716)
+  expect found.length_mm == 1_100
+}
+
+test "a percentage doesn't narrow a piece whose edge only follows by a seam" {
+  slipped = samples.blouse_with(`{"sleeve": 100}`, `{"sleeve": 100, "cuff": -100}`)
+  found = estimate(treated(slipped, "tight sleeve", 40), 1_150)
+  expect found.cut_of("sleeve") == (392, 245) and found.cut_of("cuff") == (352, 60)
+  expect found.length_mm == 1_000
+}
+
+test "a percentage doesn't narrow a piece whose edge grows by a negative total" {
+  var design = samples.blouse().design
+  edit shoulders = design.alterations["shoulder width"]
+  shoulders.edge_percent["back shoulder"] = -100
+  shoulders.width_percent = Map.of_pairs([("front", 100), ("back", 100)])
+  found = estimate(treated(Pattern(design), "wide shoulders", 10), 1_150)
+  expect found.cut_of("front") == (290, 626) and found.cut_of("back") == (520, 616)
+  expect found.length_mm == 1_000
+}
+
+test "a percentage is trusted if it's 0, or narrows a piece along with its edge" {
+  widened = treated(samples.blouse(), "narrow shoulders", 10)
+  expect estimate(widened, 1_150).cut_of("front") == (280, 626)
+
+  following = samples.blouse_with(`{"front": 0, "back": 0}`, `{"front": 100, "back": 100}`)
+  expect estimate(treated(following, "wide shoulders", 10), 1_150).cut_of("front") == (270, 626)
+}
+
+test "it's the rounded shares that say whether a piece would shrink, and whether its edge grows" {
+  slight_loss = samples.blouse_with(`{"sleeve": 100}`, `{"sleeve": -2}`)
+  expect estimate(treated(slight_loss, "tight sleeve", 24), 1_150).cut_of("sleeve") == (352, 245)
+  expect estimate(treated(slight_loss, "tight sleeve", 25), 1_150).cut_of("sleeve") == (389, 245)
+
+  // The front armhole gains 15%, which is 0 of 3 mm and 1 of 4.
+  slight_gain = samples.blouse_with(`{"front": 60}`, `{"front": -100}`)
+  expect estimate(treated(slight_gain, "tight bust", 3), 1_150).cut_of("front") == (283, 623)
+  expect estimate(treated(slight_gain, "tight bust", 4), 1_150).cut_of("front") == (284, 627)
 }
