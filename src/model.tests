@@ -232,7 +232,11 @@ fn Model.piece_gain(self, piece: Int, axis: Axis) -> Int {
       @sketch.remedies[n].lengthens
     }
 
-    if stated is some((named, percent)) and named == piece { return @share(n, percent) }
+    if stated is some((named, percent)) and named == piece {
+      is_set_aside = @share(n, percent) < 0 and edges.any(edge => @edge_gain(n, edge) > 0)
+      if not is_set_aside { return @share(n, percent) }
+    }
+
     edges.sum(edge => max(@edge_gain(n, edge), 0))
   })
 }
@@ -434,5 +438,28 @@ test "after every move, the fabric estimate is the model's" (sketch: Sketch, mov
     play(move, edit model, edit fitting)
     widest = model.cuts().sorted_by(cut => -cut.width_mm)[0].width_mm
     for width in [widest - 1, widest, 1_150, 2_000] { compare_fabric(model, fitting, width) }
+  }
+}
+
+// Few drawn remedies give a percentage to the piece that their edge is on, in its direction.
+test "the fabric estimate is the model's, whichever way a piece's and its edge's percentages go" (
+  drawn: Sketch,
+  pinch: Pinch,
+  piece_percent: Percent,
+) {
+  for (edge_sign, piece_sign) in [(1, 1), (1, -1), (-1, 1), (-1, -1)] {
+    var sketch = drawn
+    for edit remedy in sketch.remedies {
+      remedy.percent *= edge_sign
+      stated: (PieceNumber, Percent) = (remedy.edge / 2, piece_sign * piece_percent)
+      match drawn.runs[remedy.edge] {
+        :across => remedy.widens = stated
+        :down => remedy.lengthens = stated
+      }
+    }
+
+    var fitting = sketch.fitting(), model = Model(sketch)
+    report(pinch, edit model, edit fitting)
+    compare_fabric(model, fitting, 2_000)
   }
 }

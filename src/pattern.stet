@@ -330,6 +330,23 @@ pub proof fn no_edge_outgrows_its_piece(pattern: Pattern, amounts: Amounts) {
   }
 }
 
+// Whatever the publisher says, and whatever else is altered, an alteration that lengthens an edge
+// leaves its piece at least as large in that direction as it would be without it.
+pub proof fn no_piece_shrinks_as_its_edge_grows(
+  pattern: Pattern,
+  earlier: [MapEntry<Name, Change>],
+  one: Amounts,
+  later: [MapEntry<Name, Change>],
+) {
+  require one.size == 1
+  claim every name, edge in pattern.design.edges {
+    if pattern.edge_change(name, one) > 0 {
+      pattern.piece_change(edge.piece, edge.runs, earlier + one.entry_list() + later)
+        >= pattern.piece_change(edge.piece, edge.runs, earlier + later)
+    }
+  }
+}
+
 fn Pattern.check_joined_edges_agree(self) {
   for name, alteration in @design.alterations {
     percents = @group_percents(alteration)
