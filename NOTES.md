@@ -1,16 +1,11 @@
 # Notes
 
 ## Open questions
-1. Should a publisher's percentages for a piece's width and length be checked against its edges?
-   They're trusted today. With -100 in place of 100 for the blouse's sleeve, 40 mm more gives a hem
-   of 352 mm on a sleeve that's cut 312 mm wide, which defeats rule 5. The service could refuse a
-   piece that shrinks while its edge grows, or never count less than an edge gains. The first might
-   refuse a true pattern, since edges can curve, and the second would ask for more fabric.
-2. Should a member's patterns have a quota in bytes, or should publishing need approval? Anyone may
+1. Should a member's patterns have a quota in bytes, or should publishing need approval? Anyone may
    join, and 500 of the largest patterns take about 780 MB of memory for 125 MB uploaded, and more
    once they're fitted. When memory is three quarters full, nobody can add anything. Replies that
    are kept for a day for retries also take up to about 30 KB each, for 100,000 keys a member.
-3. Should a size chart be refused if it doesn't run from smallest to largest? The order is trusted
+2. Should a size chart be refused if it doesn't run from smallest to largest? The order is trusted
    today, so in a chart that's entered backward, a tie goes to the smaller size. A check would have
    to allow for a measurement that doesn't grow with the size.
 
@@ -20,7 +15,8 @@
 2. I'm never told to treat a symptom while an alteration that could cure it is still untried.
 3. I'm never told to alter past the publisher's limit. I'm prompted to start from another size.
 4. I'm asked about fit from the shoulders down, and no question is skipped.
-5. The fabric that I'm told to buy has room for every altered piece.
+5. The fabric that I'm told to buy has room for every altered piece. The estimate never counts an
+   alteration as making a piece smaller in a direction in which it makes one of its edges longer.
 6. Nobody else can see or change my measurements and fittings, not even by withdrawing the pattern.
 7. The size I'm told to start from, and how far beyond the limits it leaves me, allow for every part
    that I've said fits in this size, at whichever try-on I said it.
@@ -53,9 +49,12 @@
   notch. An edge may be in several seams.
 - A pattern is refused if a seam joins an edge to itself or doesn't match its ease as printed, if an
   alteration gives joined edges different percentages, or if its limits could shrink an edge or a
-  piece to nothing.
+  piece to nothing. That check counts every percentage as entered, even one that would be set aside.
 - Where an alteration gives no percentage for a piece's width or length, the fabric estimate adds
   all that the piece's edges gain in that direction, and takes nothing away.
+- A percentage is set aside, as if it weren't given, where it would take millimeters from a piece
+  while that alteration adds some to any of the piece's edges in that direction, named or following
+  by a seam. This goes by the rounded shares of the running total, of either sign.
 - The fabric estimate is generous. It lays rectangles in rows, longest as printed first, on one
   layer and along the grain, and rounds up to 100 mm. It allows nothing for shrinkage or for
   matching a print.

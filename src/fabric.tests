@@ -100,3 +100,10 @@ test "it's the rounded shares that say whether a piece would shrink, and whether
   expect estimate(treated(slight_gain, "tight bust", 3), 1_150).cut_of("front") == (283, 623)
   expect estimate(treated(slight_gain, "tight bust", 4), 1_150).cut_of("front") == (284, 627)
 }
+
+test "one edge that grows sets a percentage aside, though the piece's others shrink by more" {
+  var design = samples.blouse_with(`{"sleeve": 100}`, `{"sleeve": -100}`).design
+  design.alterations["sleeve width"].edge_percent["sleeve hem"] = -100
+  found = estimate(treated(Pattern(design), "tight sleeve", 40), 1_150)
+  expect found.cut_of("sleeve") == (352 + 10 + 10, 245)
+}

@@ -161,14 +161,8 @@ pub fn Pattern.edge_lengths(self, size: Size, amounts: Amounts) -> Map<Name, Int
 // The rectangle around a piece's paper.
 pub data Outline { width_mm: Int, length_mm: Int }
 
-fn Outline.grow(edit self, axis: Axis, gain: Int) {
-  match axis {
-    :across => @width_mm += gain
-    :down => @length_mm += gain
-  }
-}
-
-// What the publisher says that one alteration adds to a piece, or else all that its edges gain.
+// What the publisher says that one alteration adds to a piece. If they don't say, or would have it
+// shrink while one of its edges grows, it's all that its edges gain.
 spec fn Pattern.piece_gain(
   self,
   piece: Str,
@@ -177,10 +171,15 @@ spec fn Pattern.piece_gain(
   amount: Int,
 ) -> Int {
   stated = if axis is :across { alteration.width_percent } else { alteration.length_percent }
-  if stated.get(piece) is some(percent) { return rounded_share(amount, percent) }
-  @edge_gains(@design.edges.entry_list(), piece, axis, alteration, amount)
+  gained = @edge_gains(@design.edges.entry_list(), piece, axis, alteration, amount)
+  if stated.get(piece) is some(percent) and (rounded_share(amount, percent) >= 0 or gained == 0) {
+    return rounded_share(amount, percent)
+  }
+
+  gained
 }
 
+// An edge that shrinks counts as 0, so this is 0 only if none of them grows.
 spec fn Pattern.edge_gains(
   self,
   edges: [MapEntry<Name, Edge>],
@@ -262,48 +261,47 @@ fn Pattern.grow_outlines(
     (piece, axis) => @piece_gain(piece, axis, alteration, amount),
   )
 
-  grow_as_stated(edit outlines, :across, alteration.width_percent, amount)
-  grow_as_stated(edit outlines, :down, alteration.length_percent, amount)
-  spec stated = outlines
-  spec edges = @design.edges.entry_list()
-
-  // Where the publisher doesn't say, a piece gains all that its edges do, and loses nothing. That
-  // errs toward too much fabric.
-  percents = @group_percents(alteration)
-  for name, edge in @design.edges {
-    invariant have_grown(stated, outlines, (piece, axis) => {
-      if alteration.piece_percents(axis).has(piece) { return 0 }
-      @edge_gains(edges[..edges.size - _rest.size()], piece, axis, alteration, amount)
-    })
-
-    gain = share(amount, percents[@group(name)])
-    if gain > 0 and not alteration.piece_percents(edge.runs).has(edge.piece) {
-      outlines[edge.piece].grow(edge.runs, gain)
-    }
+  across = @edge_gains_by_piece(:across, alteration, amount)
+  down = @edge_gains_by_piece(:down, alteration, amount)
+  for name, edit outline in outlines {
+    outline.width_mm += growth(amount, alteration.width_percent.get(name), across.get(name) else 0)
+    outline.length_mm += growth(amount, alteration.length_percent.get(name), down.get(name) else 0)
   }
 }
 
-fn grow_as_stated(
-  edit outlines: Map<Name, Outline>,
+// All that each piece's edges gain in one direction. It leaves out a piece if none of them grows.
+fn Pattern.edge_gains_by_piece(
+  self,
   axis: Axis,
-  percents: Percents,
+  alteration: Alteration,
   amount: Change,
-) {
-  claim have_grown(old outlines, outlines, (piece, side) => {
-    if side == axis { stated_gain(percents, piece, amount) } else { 0 }
-  })
-
-  for name, percent in percents {
-    invariant have_grown(old outlines, outlines, (piece, side) => {
-      if side == axis and not _rest.has(piece) { stated_gain(percents, piece, amount) } else { 0 }
-    })
-
-    outlines[name].grow(axis, share(amount, percent))
+) -> Map<Name, Int> {
+  spec edges = @design.edges.entry_list()
+  claim every piece: Name {
+    (result.get(piece) else 0) == @edge_gains(edges, piece, axis, alteration, amount)
   }
+
+  percents = @group_percents(alteration)
+  var gains = Map<Name, Int>()
+  for name, edge in @design.edges {
+    invariant every piece: Name {
+      (gains.get(piece) else 0)
+        == @edge_gains(edges[..edges.size - _rest.size()], piece, axis, alteration, amount)
+    }
+
+    if edge.runs != axis { continue }
+    gain = share(amount, percents[@group(name)])
+    if gain > 0 { gains.get_or_insert(edge.piece, 0) += gain }
+  }
+
+  gains
 }
 
-spec fn stated_gain(percents: Percents, piece: Str, amount: Int) -> Int {
-  if percents.get(piece) is some(percent) { rounded_share(amount, percent) } else { 0 }
+// What an alteration adds to a piece's width or length. Going by the edges errs toward too much
+// fabric, so the publisher's percentage comes first, unless it shrinks a piece whose edges grow.
+fn growth(amount: Change, percent: Percent?, edges_gain: Int) -> Int {
+  stated = share(amount, percent else return edges_gain)
+  if stated < 0 and edges_gain > 0 { edges_gain } else { stated }
 }
 
 spec fn have_grown(
@@ -343,6 +341,12 @@ pub proof fn no_piece_shrinks_as_its_edge_grows(
     if pattern.edge_change(name, one) > 0 {
       pattern.piece_change(edge.piece, edge.runs, earlier + one.entry_list() + later)
         >= pattern.piece_change(edge.piece, edge.runs, earlier + later)
+    }
+  }
+
+  prove every name, edge in pattern.design.edges {
+    if pattern.edge_change(name, one) > 0 {
+      pattern.piece_change(edge.piece, edge.runs, one.entry_list()) >= 0
     }
   }
 }
