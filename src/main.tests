@@ -26,6 +26,36 @@ test "a member publishes a pattern, and is told where a bad one is wrong" with s
   })
 }
 
+test "a pattern isn't published if a measurement that picks the size falls" with scenarios {
+  backward_sash =
+    samples.sash_json().replace(`["S", "L"]`, `["L", "S"]`).replace("[700, 900]", "[900, 700]")
+  (entered, field) = each(
+    (blouse_json().replace("870, 920,", "870, 92,"), "measurements.bust.body_mm[2]"),
+    (backward_sash, "measurements.waist.body_mm[1]"),
+  )
+
+  with_server(() => {
+    pat = sign_up("pat")
+    refused = pat.post("/patterns", entered)
+    expect refused.status() == 400 and refused.text_at("field") == field
+    expect refused.text_at("message").contains("sizes go from smallest to largest")
+    expect pat.get("/patterns").int_at("patterns.size") == 0
+  })
+}
+
+test "a measurement may be equal in two sizes, and may fall if it has no weight" with scenarios {
+  with_server(() => {
+    pat = sign_up("pat")
+    for (row, weight) in [("[640,670,670,760]", 1), ("[640,670,660,760]", 0)] {
+      entered = blouse_json().replace("[640, 670, 710, 760]", "{row}, \"weight\": {weight}")
+      published = pat.post("/patterns", entered)
+      expect published.status() == 201
+      shown = pat.get("/patterns/{published.text_at("id")}")
+      expect shown.json_at("pattern.measurements.waist.body_mm") == row
+    }
+  })
+}
+
 test "every member can browse the catalog, but only a publisher withdraws a pattern"
     with scenarios {
   with_server(() => {
