@@ -135,6 +135,11 @@ fn Design.check_size_chart(self) {
   }
 }
 
+// Whether no measurement that picks the size falls as the sizes go up.
+pub fn Design.has_sizes_in_order(self) -> Bool {
+  @measurements.all((_, row) => row.weight == 0 or row.body_mm.is_sorted())
+}
+
 fn Design.check_pieces(self) {
   claim if succeeds { @has_edges_on_pieces() }
 

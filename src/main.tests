@@ -6,6 +6,7 @@ import server/request_search
 import server/scenarios { Reply, TestClient, anonymous, day, kill, start, wait }
 import server/two_worlds
 import ./clients { answer, deny, log_in, publish_blouse, sign_up, start_fitting, try_on, undo }
+import ./design { Length, Measurement, Weight }
 import ./samples { blouse_json }
 
 fn with_server(scenario: fn()) { scenarios.run(main, scenario) }
@@ -52,6 +53,33 @@ test "a measurement may be equal in two sizes, and may fall if it has no weight"
       expect published.status() == 201
       shown = pat.get("/patterns/{published.text_at("id")}")
       expect shown.json_at("pattern.measurements.waist.body_mm") == row
+    }
+  })
+}
+
+// There are few girths, so that a row often stays level.
+type Girth = Int where 800 <= it <= 802
+
+data ChartRow { girths: [Girth; 4], weight: Weight }
+
+test "a chart is refused just if a weighted row falls, and the reply names where one first does" (
+  waist: ChartRow,
+  hip: ChartRow,
+) with scenarios {
+  var design = samples.blouse().design, faults = List<Text>()
+  for (name, row) in [("waist", waist), ("hip", hip)] {
+    body_mm = List<Length>.filled_by(4, size => row.girths[size])
+    design.measurements[name] = Measurement { body_mm, weight: row.weight }
+    falls = [1, 2, 3].filter(size => row.weight > 0 and row.girths[size - 1] > row.girths[size])
+    if falls.first() is some(size) { faults.push("measurements.{name}.body_mm[{size}]") }
+  }
+
+  with_server(() => {
+    reply = sign_up("pat").post("/patterns", json.encode(design))
+    if faults.is_empty() {
+      expect reply.status() == 201
+    } else {
+      expect reply.status() == 400 and faults.has(reply.text_at("field"))
     }
   })
 }

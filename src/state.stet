@@ -93,6 +93,15 @@ pub State is saved_state.Stored {
       message: "You have too many patterns.",
     )
 
+    // This isn't a claim on Pattern, since those that were published before it have to open.
+    sizes_in_order = catalog.all_changes(before.catalog, (_, _, now) => {
+      listing = now else return true
+      listing.pattern.design.has_sizes_in_order()
+    })
+
+    kept_sizes_in_order = tx.keeps_rule("a new pattern's sizes are in order", sizes_in_order)
+    proved require kept_sizes_in_order
+
     only_own_fittings = fittings.all_changes(before.fittings, ((id, _), _, _) => id == tx.user_id)
       and fittings.all_new_values(before.fittings, row => row.owner, id => id == tx.user_id)
     kept_own_fittings = tx.keeps_rule("a sewist changes only their own fittings", only_own_fittings)

@@ -44,6 +44,13 @@ test "a member has at most 500 patterns" {
   expect not is_allowed("ann", state => add_patterns(edit state, "ann", 501))
 }
 
+test "a pattern can't enter the catalog with its sizes out of order" {
+  pattern = Frozen.of(samples.blouse_with("870, 920,", "870, 869,"))
+  listing = Listing { publisher_id: "ann", publisher_name: "ann", pattern }
+  expect not is_allowed("ann", state => state.catalog.put("ann-1", listing))
+  expect not is_allowed("ann", state => state.catalog.put("ann-0", listing))
+}
+
 test "a sewist changes only their own fittings" {
   expect is_allowed("ann", state => remove_anns_fitting(edit state))
   expect not is_allowed("bo", state => remove_anns_fitting(edit state))
