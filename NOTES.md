@@ -5,9 +5,6 @@
    join, and 500 of the largest patterns take about 780 MB of memory for 125 MB uploaded, and more
    once they're fitted. When memory is three quarters full, nobody can add anything. Replies that
    are kept for a day for retries also take up to about 30 KB each, for 100,000 keys a member.
-2. Should a size chart be refused if it doesn't run from smallest to largest? The order is trusted
-   today, so in a chart that's entered backward, a tie goes to the smaller size. A check would have
-   to allow for a measurement that doesn't grow with the size.
 
 ## Rules that must always hold
 1. My seams still sew together: edges that join keep their intended difference in length, to the
@@ -21,6 +18,7 @@
 7. The size I'm told to start from, and how far beyond the limits it leaves me, allow for every part
    that I've said fits in this size, at whichever try-on I said it.
 8. An answer that I took back has no effect on the suggestion.
+9. In a newly published pattern, no measurement that picks my size falls as the sizes go up.
 
 ## Other rules
 - The starting size has the smallest weighted sum of differences from the body. A tie goes to the

@@ -58,6 +58,8 @@ See examples/blouse.json, or examples/sash.json for a very small one. A mistake 
 names its field. Every list of millimeters has one value for each size.
 - `sizes` go from smallest to largest.
 - `measurements` is the size chart. A row's `weight` is how much it counts in picking a size.
+  Unless that's 0, no value may be smaller than the one before it, and the 400 names the first that
+  is. Equal values are allowed. The lists for pieces, edges, ease and grading may run in any order.
 - `pieces` have a width and a length with seam allowances, a number to `cut`, and `on_fold`.
 - `edges` are stretches of stitching line between corners or notches. Each `runs` `across` or `down`.
 - `seams` each join two edges. `edge` is longer than the one it `joins` by `ease_mm`.
@@ -94,6 +96,7 @@ and totals suit the copy. It's only tested that the routes pair each fitting wit
 | 6. Privacy | A fitting is read and changed only for its owner, trusting sign-in and the store. Looking one up by its id gives the same fitting or refusal whatever happens to other members', given that the pattern's copy stays as it is | That it outlasts its pattern, and that no list or other reply shows that it exists |
 | 7. Suggested size | A part is on record as fitting from when a symptom of it is denied or tolerated, through every try-on, until that answer is undone or the size is changed. What counts is the alteration past its limit, at the amount needed, and just those parts and the alterations on record, at their totals. The reply's size leaves the least of that beyond the limits, with ties as in NOTES.md, and its millimeters are what's left. There's no suggestion just if no size does better | That no two sizes have the same name |
 | 8. Undo | Any answer can be undone straight away, and the fitting then equals what it was before, with the same alterations on record and the same parts said to fit | Undoing several answers in a row |
+| 9. Size chart | No route can add a pattern to the catalog if a measurement whose weight isn't 0 falls from one size to the next. The check for that refuses no other chart | The 400's field and message |
 
 The tests compare whole fittings of generated patterns with a slow model: the starting size, each
 next step, the alteration list and the fabric. They also simulate crashes and races, and put a

@@ -28,6 +28,7 @@ fn summary(id: Str, listing: Listing) -> Summary {
 
 fn publish(caller: SignedIn<Text>, request: Request, entered: Design) -> Response {
   checked = request.compute(() => Frozen.of(Pattern(entered)))
+  checked.design.check_size_order()
   database.write(request, caller, (state, tx) => {
     publisher = error.found(tx.members.get(tx.user_id))
     listing = Listing { publisher_id: tx.user_id, publisher_name: publisher.name, pattern: checked }

@@ -140,6 +140,21 @@ pub fn Design.has_sizes_in_order(self) -> Bool {
   @measurements.all((_, row) => row.weight == 0 or row.body_mm.is_sorted())
 }
 
+// This is asked at publishing, and not of every Pattern, since an older one may fail it.
+pub fn Design.check_size_order(self) {
+  claim succeeds == @has_sizes_in_order()
+
+  for name, row in @measurements {
+    if row.weight == 0 { continue }
+    for size in 1..row.body_mm.size {
+      if row.body_mm[size] < row.body_mm[size - 1] {
+        path = "measurements.{name}.body_mm[{size}]"
+        fail mistake(path, "must be at least the one before, as sizes go from smallest to largest")
+      }
+    }
+  }
+}
+
 fn Design.check_pieces(self) {
   claim if succeeds { @has_edges_on_pieces() }
 

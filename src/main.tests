@@ -57,6 +57,21 @@ test "a measurement may be equal in two sizes, and may fall if it has no weight"
   })
 }
 
+test "the lists for pieces, edges, ease and grading may fall" with scenarios {
+  var design = samples.blouse().design
+  for _, edit piece in design.pieces {
+    piece.width_mm.reverse()
+    piece.length_mm.reverse()
+  }
+
+  for _, edit edge in design.edges { edge.length_mm.reverse() }
+  for edit seam in design.seams { seam.ease_mm.reverse() }
+  for _, edit alteration in design.alterations { alteration.graded_mm.reverse() }
+  with_server(() => {
+    expect sign_up("pat").post("/patterns", json.encode(design)).status() == 201
+  })
+}
+
 // There are few girths, so that a row often stays level.
 type Girth = Int where 800 <= it <= 802
 
