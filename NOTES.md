@@ -59,6 +59,8 @@
 - Any member may publish, and every member may read and fit every published pattern.
 - A published pattern can't be edited. Its fittings go on unchanged, even if it's withdrawn, and a
   copy of it is kept until the last of them is deleted.
+- A pattern that was published with a falling size chart can still be read, fitted and withdrawn.
+  Its sizes count as larger in the order that they were entered.
 - A member may have 500 patterns and 200 fittings. A pattern may take 256 KiB, with 40 sizes, 40
   measurements, 100 pieces, 500 edges, 500 seams, 100 alterations and 200 symptoms. An alteration
   names up to 50 edges, widths and lengths each, a piece is cut up to 20 times, and no length that's

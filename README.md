@@ -96,7 +96,7 @@ and totals suit the copy. It's only tested that the routes pair each fitting wit
 | 6. Privacy | A fitting is read and changed only for its owner, trusting sign-in and the store. Looking one up by its id gives the same fitting or refusal whatever happens to other members', given that the pattern's copy stays as it is | That it outlasts its pattern, and that no list or other reply shows that it exists |
 | 7. Suggested size | A part is on record as fitting from when a symptom of it is denied or tolerated, through every try-on, until that answer is undone or the size is changed. What counts is the alteration past its limit, at the amount needed, and just those parts and the alterations on record, at their totals. The reply's size leaves the least of that beyond the limits, with ties as in NOTES.md, and its millimeters are what's left. There's no suggestion just if no size does better | That no two sizes have the same name |
 | 8. Undo | Any answer can be undone straight away, and the fitting then equals what it was before, with the same alterations on record and the same parts said to fit | Undoing several answers in a row |
-| 9. Size chart | No route can add a pattern to the catalog if a measurement whose weight isn't 0 falls from one size to the next. The check for that refuses no other chart | The 400's field and message |
+| 9. Size chart | No route can add a pattern to the catalog if a measurement whose weight isn't 0 falls from one size to the next. The check for that refuses no other chart | The 400's field and message, and that a pattern which was published with a falling row can still be read, fitted and withdrawn |
 
 The tests compare whole fittings of generated patterns with a slow model: the starting size, each
 next step, the alteration list and the fabric. They also simulate crashes and races, and put a
