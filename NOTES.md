@@ -1,10 +1,7 @@
 # Notes
 
 ## Open questions
-1. Should a member's patterns have a quota in bytes, or should publishing need approval? Anyone may
-   join, and 500 of the largest patterns take about 780 MB of memory for 125 MB uploaded, and more
-   once they're fitted. When memory is three quarters full, nobody can add anything. Replies that
-   are kept for a day for retries also take up to about 30 KB each, for 100,000 keys a member.
+None.
 
 ## Rules that must always hold
 1. My seams still sew together: edges that join keep their intended difference in length, to the

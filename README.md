@@ -7,6 +7,17 @@ affects. The sewist ends with an alteration list for each piece, and a revised f
     stet build
     tmp/main    # listens on 127.0.0.1:8080 and saves in data/. HOST, PORT and DATA change those.
 
+**Anyone who can reach the service may join, and fill its memory.** Publishing needs no approval and
+has no quota in bytes. One member's 500 patterns can take about 780 MB, and the replies that are
+kept for a day for retries add to that. So limit who can reach it, if you can't trust everyone.
+
+Once three quarters of its memory is in use, every member's writes that add data get a 507 and save
+nothing. That includes publishing, starting a fitting and answering, and joining or logging in can
+fail too. Nothing that's saved is lost, and members who are signed in can still read and delete.
+The log warns of it, but `/healthz` may still say `ok`. A restart alone doesn't help: the data's
+owners have to delete some, or you have to give it more memory, as with `STET_MEMORY=2G`. Without
+that setting, its limit is the container's or the machine's memory.
+
 ## A fitting
 ```sh
 field() { python3 -c "import json, sys; print(json.load(sys.stdin)['$1'])"; }
