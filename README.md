@@ -82,10 +82,10 @@ names its field. Every list of millimeters has one value for each size.
   `either`. A `zone` is shoulders, neck, back, bust, arms, waist, hips, crotch, legs or hem.
 
 Edges can curve, so a `width_percent` or `length_percent` isn't refused for disagreeing with the
-piece's edges. But if one would take millimeters from a piece while the alteration adds some
-to any of its edges in that direction, the fabric estimate sets it aside, and the piece gains all
-that those edges do. **Every other percentage is trusted, even one that's 0 or less than an edge's,**
-so one that's too small can still have a sewist buy too little fabric.
+piece's edges. But if one would take millimeters from a piece while the alteration adds some to any
+of its edges in that direction, the fabric estimate sets it aside, and the piece gains all that
+those edges do. **Every other percentage is trusted, even one that's 0 or less than an edge's,** so
+one that's too small can still have a sewist buy too little fabric.
 
 ## What's proved, and what's tested
 These follow the rules in NOTES.md, by their numbers. The proofs are about calls that return, and
@@ -103,7 +103,7 @@ and totals suit the copy. It's only tested that the routes pair each fitting wit
 | 2. Untried cures | Asking to treat a symptom alters nothing, and calls for a try-on, just when its remedy or a cure that the publisher lists for it is untried. The reply names those. An alteration is untried from when it's made until that answer is undone, or a try-on or a change of size leaves nothing untried. No other answer changes it, and an undo changes only its own answer's remedy | The reply's list of answers, and its number of try-ons |
 | 3. Limits | No alteration's total is ever outside the publisher's limits. A remedy that needn't wait is made if it's within them, and otherwise the reply prompts another size, with the total needed and the limit that it passes. A fitting starts in the nearest size | That a body has just the chart's measurements, and that a change to any other size is accepted |
 | 4. Order | Every symptom that was entered is kept, sorted by zone. An answer is accepted just for the next one, unless a try-on or another size is called for. A fitting is done only when all are answered | The order of the zones, and the publisher's order within one |
-| 5. Fabric | Each piece is in the layout as often as it's cut, at its altered width and length, and opened out if it's on the fold. Every row has room for its pieces, and the length to buy is the rows' total, rounded up to 100 mm. An estimate is refused just if a piece is too wide. In a direction for which the publisher gives a piece no percentage, it never shrinks, or gains less than one of its edges that run that way. Whatever its percentage, no alteration makes a piece smaller in a direction in which it lengthens one of its edges: the piece then gains all that those edges do, unless its percentage takes nothing away | That no piece or edge can shrink to nothing, that no other breaks between rows would take less, and the unaltered length |
+| 5. Fabric | Each piece is in the layout as often as it's cut, at its altered width and length, and opened out if it's on the fold. Every row has room for its pieces, and the length to buy is the rows' total, rounded up to 100 mm. An estimate is refused just if a piece is too wide. In a direction for which the publisher gives a piece no percentage, it never shrinks, or gains less than one of its edges that run that way. Whatever its percentage, no alteration makes a piece smaller in a direction in which it lengthens one of its edges. A percentage that would do that is set aside for all that those edges gain, and any other is used as it is | That no piece or edge can shrink to nothing, that no other breaks between rows would take less, and the unaltered length |
 | 6. Privacy | A fitting is read and changed only for its owner, trusting sign-in and the store. Looking one up by its id gives the same fitting or refusal whatever happens to other members', given that the pattern's copy stays as it is | That it outlasts its pattern, and that no list or other reply shows that it exists |
 | 7. Suggested size | A part is on record as fitting from when a symptom of it is denied or tolerated, through every try-on, until that answer is undone or the size is changed. What counts is the alteration past its limit, at the amount needed, and just those parts and the alterations on record, at their totals. The reply's size leaves the least of that beyond the limits, with ties as in NOTES.md, and its millimeters are what's left. There's no suggestion just if no size does better | That no two sizes have the same name |
 | 8. Undo | Any answer can be undone straight away, and the fitting then equals what it was before, with the same alterations on record and the same parts said to fit | Undoing several answers in a row |
