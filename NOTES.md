@@ -15,11 +15,26 @@ None.
 7. The size I'm told to start from, and how far beyond the limits it leaves me, allow for every part
    that I've said fits in this size, at whichever try-on I said it.
 8. An answer that I took back has no effect on the suggestion.
-9. In a newly published pattern, no measurement that picks my size falls as the sizes go up.
+9. In a newly published pattern, no measurement that picks my size falls as the sizes go up. One
+   picks my size if its weight isn't 0, or if an alteration follows it.
+10. Changing size with `keep` loses nothing that I've learned: for each learned alteration, its need
+    plus the size's `graded_mm` stays the same.
+11. If I take a suggested size with `keep`, my leftovers, ignoring signs, add up to exactly what the
+    suggestion said.
+12. Paper alterations never pass a limit, spoil a seam or make a symptom wait.
 
 ## Other rules
-- The starting size has the smallest weighted sum of differences from the body. A tie goes to the
-  larger size, and a body beyond the chart gets the size at that end.
+- My difference in a size is my measurement less the chart's, or 0 if that's within the
+  measurement's tolerance, either way, inclusive.
+- An alteration is learned once a symptom that it remedies is absent, tolerated or treated, at any
+  try-on, or while it's the one now past its limit. An answer that was undone, or that only waited or
+  passed a limit at an earlier try-on, doesn't count.
+- A learned alteration needs its running total plus any leftover, or the amount needed if it's now
+  past its limit. In another size, that shifts by `graded_mm`. Any other that follows a measurement
+  needs its percentage of my difference in that size, and halves round away from 0. The rest don't
+  count.
+- The starting size leaves the least of my needs beyond the limits. Among equals, it has the
+  smallest weighted sum of distances from the body, with no tolerance, and then it's the larger.
 - A fitting needs every measurement in the size chart, and no others.
 - Symptoms in one zone are asked in the publisher's order. Each try-on starts again from the top.
 - A symptom also waits for its own remedy, if that was made in either direction and is untried.
@@ -29,14 +44,20 @@ None.
 - No last try-on is demanded. One is called for only when an untried alteration could explain a
   symptom. A finished fitting lists what's untried.
 - A sewist may report a try-on or change size at any time.
-- A new size starts as printed, with no alterations, and the questions start again.
-- The suggested size leaves the least beyond the limits, over all the alterations that count. A tie
-  goes to the nearest size, and then to the larger. If no size does better than the present one,
-  there's no suggestion.
-- The alteration that's now past its limit counts, at the amount needed. Another counts, at its
-  running total, if it has been made, or if a symptom that it remedies was absent or tolerated at any
-  try-on in the present size. An answer that was undone, or that only waited or passed a limit at an
-  earlier try-on, doesn't make one count. Changing size forgets all of this.
+- When a fitting starts or changes size, each need is made on the paper, as far as its limit allows.
+  That's part of the running total, counts as tried, and no undo removes it.
+- The rest of a need, with its sign, is the leftover. It ends when any symptom that its alteration
+  remedies is next absent, tolerated or treated, even one that pulls the other way, and returns if
+  that answer is undone. It doesn't stop the questions, and isn't added to the amount needed.
+- Changing size with `keep` leaves every learned alteration learned, at its need in the new size,
+  even if that's 0. Without `keep`, all that was learned is forgotten. Either way the rest go by my
+  measurements, and try-ons and questions start again. The present size is refused, even with `keep`.
+- The suggested size leaves the least of my needs beyond the limits. A tie goes to the nearest size,
+  and then to the larger. If no size does better than the present one, there's no suggestion.
+- An alteration follows its measurement even at 0 percent, so that row may not fall, and is never
+  listed as unmatched.
+- A pattern that was saved before alterations could follow measurements follows none, and has the
+  default tolerance. A fitting that was saved then has no paper alterations until it changes size.
 - A fitting that was saved without its earlier try-ons' answers counts what it has on record: its
   alterations, and its answers from the try-on that it was saved in onward.
 - An alteration's share for an edge is taken from its running total, and halves round away from 0.
@@ -62,6 +83,6 @@ None.
   measurements, 100 pieces, 500 edges, 500 seams, 100 alterations and 200 symptoms. An alteration
   names up to 50 edges, widths and lengths each, a piece is cut up to 20 times, and no length that's
   entered is over 10 m. A name may take 100 bytes, and a question or instructions 2,000. A
-  percentage is from -1,000 to 1,000, and a weight from 0 to 100.
+  percentage is from -1,000 to 1,000, a weight from 0 to 100, and a tolerance from 0 to 10,000.
 - A pattern needs a measurement whose weight isn't 0, limits that allow each alteration to be 0, and
   usual amounts that are within their remedies' limits and aren't 0.
