@@ -10,6 +10,7 @@ pub type Change = Int where -10_000 <= it <= 10_000
 pub type Percent = Int where -1_000 <= it <= 1_000
 pub type Copies = Int where 1 <= it <= 20
 pub type Weight = Int where 0 <= it <= 100
+pub type Tolerance = Int where 0 <= it <= 10_000
 
 pub type Sizes = List<Name> where 1 <= it.size <= 40
 pub type Measurements = Map<Name, Measurement> where it.size <= 40
@@ -37,8 +38,9 @@ pub Design is Json
 // The store knows a field by a short hash of its name, and those of `name` and `pieces` collide.
 pub Design is store.Row { name as "title" }
 
-// A row of the size chart. Its weight is how much it counts in picking a starting size.
-pub data Measurement { body_mm: List<Length>, weight: Weight = 1 }
+// A row of the size chart. Its weight is how much it counts in picking a starting size. A body
+// that's within the tolerance of a size's value, either way, counts as matching it.
+pub data Measurement { body_mm: List<Length>, weight: Weight = 1, tolerance_mm: Tolerance = 25 }
 
 // Its width and length are those of the rectangle around the paper, with seam allowances. The
 // length lies along the grain.
@@ -66,7 +68,12 @@ pub data Alteration {
   edge_percent: Percents = Map(),  // How much of the amount each of these edges gains.
   width_percent: Percents = Map(),  // The same, for pieces' widths and lengths.
   length_percent: Percents = Map(),
+  follows: Follows? = none,
 }
+
+// Until a try-on shows better, an alteration needs this much of the body's difference from the
+// chart.
+pub data Follows { measurement: Name, percent: Percent }
 
 pub fn Alteration.piece_percents(self, axis: Axis) -> read Percents {
   match axis {
@@ -135,9 +142,15 @@ fn Design.check_size_chart(self) {
   }
 }
 
+pub fn Design.is_followed(self, measurement: Str) -> Bool {
+  @alterations.any((_, alteration) => alteration.follows?.measurement == measurement)
+}
+
 // Whether no measurement that picks the size falls as the sizes go up.
 pub fn Design.has_sizes_in_order(self) -> Bool {
-  @measurements.all((_, row) => row.weight == 0 or row.body_mm.is_sorted())
+  @measurements.all((name, row) => {
+    (row.weight == 0 and not @is_followed(name)) or row.body_mm.is_sorted()
+  })
 }
 
 // This is asked at publishing, and not of every Pattern, since an older one may fail it.
@@ -145,7 +158,7 @@ pub fn Design.check_size_order(self) {
   claim succeeds == @has_sizes_in_order()
 
   for name, row in @measurements {
-    if row.weight == 0 { continue }
+    if row.weight == 0 and not @is_followed(name) { continue }
     for size in 1..row.body_mm.size {
       if row.body_mm[size] < row.body_mm[size - 1] {
         path = "measurements.{name}.body_mm[{size}]"
@@ -199,6 +212,10 @@ fn Design.check_alteration(self, path: Str, alteration: Alteration) {
   if alteration.min_mm > 0 { fail mistake("{path}.min_mm", "must be 0 or less") }
   if alteration.max_mm < 0 { fail mistake("{path}.max_mm", "must be 0 or more") }
   @check_one_per_size("{path}.graded_mm", alteration.graded_mm.size)
+  if alteration.follows is some(follows) and not @measurements.has(follows.measurement) {
+    fail mistake("{path}.follows.measurement", "must name a measurement")
+  }
+
   for edge, _ in alteration.edge_percent {
     if not @edges.has(edge) {
       fail mistake("{path}.edge_percent.{edge}", "must name an edge")

@@ -6,7 +6,7 @@ import server/request_search
 import server/scenarios { Reply, TestClient, anonymous, day, kill, start, wait }
 import server/two_worlds
 import ./clients { answer, deny, log_in, publish_blouse, sign_up, start_fitting, try_on, undo }
-import ./design { Length, Measurement, Weight }
+import ./design { Follows, Length, Measurement, Weight }
 import ./samples { blouse_json }
 
 fn with_server(scenario: fn()) { scenarios.run(main, scenario) }
@@ -75,17 +75,22 @@ test "the lists for pieces, edges, ease and grading may fall" with scenarios {
 // There are few girths, so that a row often stays level.
 type Girth = Int where 800 <= it <= 802
 
-data ChartRow { girths: [Girth; 4], weight: Weight }
+data ChartRow { girths: [Girth; 4], weight: Weight, is_followed: Bool }
 
-test "a chart is refused just if a weighted row falls, and the reply names where one first does" (
+test "a chart is refused just if a weighted or followed row falls, and the reply says where" (
   waist: ChartRow,
   hip: ChartRow,
 ) with scenarios {
   var design = samples.blouse().design, faults = List<Text>()
-  for (name, row) in [("waist", waist), ("hip", hip)] {
+  for (name, row, follower) in [("waist", waist, "back width"), ("hip", hip, "body length")] {
     body_mm = List<Length>.filled_by(4, size => row.girths[size])
     design.measurements[name] = Measurement { body_mm, weight: row.weight }
-    falls = [1, 2, 3].filter(size => row.weight > 0 and row.girths[size - 1] > row.girths[size])
+    if row.is_followed {
+      design.alterations[follower].follows = Follows { measurement: name, percent: 0 }
+    }
+
+    picks_size = row.weight > 0 or row.is_followed
+    falls = [1, 2, 3].filter(size => picks_size and row.girths[size - 1] > row.girths[size])
     if falls.first() is some(size) { faults.push("measurements.{name}.body_mm[{size}]") }
   }
 
