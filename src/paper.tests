@@ -4,7 +4,8 @@ import server/scenarios { Reply, TestClient }
 import ./clients { sign_up }
 import ./design { Design, Follows, Measurement }
 import ./main
-import ./samples { tunic }
+import ./samples { body, tunic }
+import ./sizing { Body }
 
 fn as_ann(scene: fn(TestClient)) { scenarios.run(main.main, () => scene(sign_up("ann"))) }
 
@@ -54,5 +55,25 @@ test "a tolerance is from 0 to 10,000, or 25 if it's left out" with scenarios {
         expect blamed(reply) == "measurements.bust.tolerance_mm"
       }
     }
+  })
+}
+
+// Publishes the design, and starts a fitting of it.
+fn fit(ann: TestClient, design: Design, measured: Body) -> Reply {
+  id = ann.post("/patterns", json.encode(design)).text_at("id")
+  ann.post("/patterns/{id}/fittings", json.object().put("body_mm", measured).finish())
+}
+
+test "differences that no alteration follows are listed, unless they're within the tolerance"
+    with scenarios {
+  as_ann(ann => {
+    in_centimeters = fit(ann, samples.blouse().design, body(88, 70, 93))
+    expect in_centimeters.text_at("size") == "10"
+    expect in_centimeters.json_at("unmatched_mm") == `{"bust":-742,"waist":-570,"hip":-787}`
+
+    expect fit(ann, tunic(), body(870, 696, 1_042)).json_at("unmatched_mm") == `{"waist":26}`
+    expect fit(ann, tunic(), body(870, 695, 1_042)).json_at("unmatched_mm") == `{}`
+    expect fit(ann, tunic(), body(870, 645, 1_042)).json_at("unmatched_mm") == `{}`
+    expect fit(ann, tunic(), body(870, 644, 1_042)).json_at("unmatched_mm") == `{"waist":-26}`
   })
 }

@@ -2,6 +2,7 @@
 import json { Json }
 import ./design { Name, Symptom, Zone }
 import ./fitting { Fitting, Outcome }
+import ./sizing
 
 pub data Progress {
   id: Text,
@@ -11,6 +12,7 @@ pub data Progress {
   next: Step,
   answers: List<Answered>,
   untried_mm: Map<Name, Int>,
+  unmatched_mm: Map<Name, Int>,
   measurements: List<Comparison>,
 }
 
@@ -46,6 +48,8 @@ pub fn Progress.new(id: Str, fitting: Fitting) -> Progress {
       and (result.untried_mm.get(alteration) else 0) == fitting.untried_mm(alteration)
   }
 
+  claim lists_unmatched(result.unmatched_mm, fitting)
+
   design = fitting.pattern.design
   Progress {
     id,
@@ -58,9 +62,36 @@ pub fn Progress.new(id: Str, fitting: Fitting) -> Progress {
     }),
     untried_mm: Map.of_pairs(fitting.amounts.map((name, _) => (name, fitting.untried_mm(name))))
       .filter((_, change) => change != 0),
+    unmatched_mm: unmatched(fitting),
     measurements: design.measurements.map((name, row) => {
       Comparison { name, body_mm: fitting.body[name], chart_mm: row.body_mm[fitting.size] }
     }),
+  }
+}
+
+// Where the body differs from this size in a way that no alteration allows for.
+fn unmatched(fitting: Fitting) -> Map<Name, Int> {
+  claim lists_unmatched(result, fitting)
+
+  design = fitting.pattern.design
+  var differences = Map<Name, Int>()
+  for name, _ in design.measurements {
+    difference = sizing.difference(design, fitting.body, name, fitting.size)
+    if difference != 0 and not design.is_followed(name) { differences[name] = difference }
+  }
+
+  differences
+}
+
+spec fn lists_unmatched(listed: Map<Name, Int>, fitting: Fitting) -> Bool {
+  design = fitting.pattern.design
+  every name: Name {
+    difference = sizing.difference_from_chart(design, fitting.body, name, fitting.size)
+    if difference == 0 or any _, each in design.alterations { each.follows?.measurement == name } {
+      not listed.has(name)
+    } else {
+      listed.get(name) is some(shown) and shown == difference
+    }
   }
 }
 

@@ -1,5 +1,5 @@
 // Choosing the size to start from.
-import ./design { Alteration, Design, Length, Name, mistake }
+import ./design { Alteration, Change, Design, Length, Name, mistake }
 
 // A sewist's measurements, by their names in the size chart.
 pub type Body = Map<Name, Length>
@@ -15,6 +15,21 @@ pub fn check_body(design: Design, body: Body) {
       fail mistake("body_mm.{name}", "isn't in the size chart")
     }
   }
+}
+
+// The body's measurement less the chart's in this size, or 0 if that's within the tolerance.
+pub fn difference(design: Design, body: Body, measurement: Str, size: Int) -> Change {
+  claim result == difference_from_chart(design, body, measurement, size)
+
+  row = design.measurements[measurement]
+  gap = body[measurement] - row.body_mm[size]
+  if gap.abs() <= row.tolerance_mm { 0 } else { gap }
+}
+
+pub spec fn difference_from_chart(design: Design, body: Body, measurement: Str, size: Int) -> Int {
+  row = design.measurements.get(measurement) else return 0
+  (mine, chart) = (body.get(measurement) else 0, row.body_mm.get(size) else 0)
+  if chart - row.tolerance_mm <= mine <= chart + row.tolerance_mm { 0 } else { mine - chart }
 }
 
 pub fn starting_size(design: Design, body: Body) -> Size {
