@@ -16,7 +16,7 @@ pub type Fitting {
   pub readonly amounts: Amounts = Map(),  // Every alteration so far.
   tried: Amounts = Map(),  // Those that the garment had when it was last tried on.
   pub readonly outcomes: List<Outcome> = [],  // For this try-on's answers, in the symptoms' order.
-  fitted_earlier: Set<Name> = Set(),  // What was said to fit at earlier try-ons in this size.
+  settled_earlier: Set<Name> = Set(),  // What earlier try-ons in this size settled.
 }
   claim @size < @pattern.design.sizes.size
   claim are_within_limits(@pattern.design, @amounts)
@@ -62,7 +62,7 @@ pub fn Fitting.new(take pattern: Frozen<Pattern>, take body: Body) -> Fitting {
 
   claim if succeeds { sizing.is_nearest(pattern.design, body, result.size) }
   claim if succeeds {
-    every alteration: Name { not result.is_said_to_fit(alteration) }
+    every alteration: Name { not result.is_settled(alteration) }
   }
 
   claim if succeeds {
@@ -158,28 +158,30 @@ spec fn Fitting.has_moved(self, alteration: Str, direction: Direction) -> Bool {
   }
 }
 
-// The remedies of the symptoms that were absent or tolerated at any try-on in this size.
-fn Fitting.said_to_fit(self) -> Set<Name> {
-  claim every alteration: Name { result.has(alteration) == @is_said_to_fit(alteration) }
+// The remedies of the symptoms that were absent, tolerated or treated at any try-on in this size.
+fn Fitting.settled(self) -> Set<Name> {
+  claim every alteration: Name { result.has(alteration) == @is_settled(alteration) }
 
-  var remedies = @fitted_earlier
+  var remedies = @settled_earlier
   for at, outcome in @outcomes {
-    if outcome is :absent | :tolerated { remedies.add(@pattern.design.symptoms[at].remedy) }
+    if outcome is :absent | :tolerated | :treated {
+      remedies.add(@pattern.design.symptoms[at].remedy)
+    }
   }
 
   remedies
 }
 
-// Whether the fitting has it on record that a symptom with this remedy is absent or tolerated.
-spec fn Fitting.is_said_to_fit(self, alteration: Str) -> Bool {
-  @fits_by(@outcomes.size, alteration)
+// Whether the fitting has it on record that a symptom with this remedy was dealt with in that way.
+spec fn Fitting.is_settled(self, alteration: Str) -> Bool {
+  @is_settled_by(@outcomes.size, alteration)
 }
 
 // The same, as it stood after this many of the present try-on's answers.
-spec fn Fitting.fits_by(self, answered: Int, alteration: Str) -> Bool {
-  @fitted_earlier.has(alteration) or any at, outcome in @outcomes {
+spec fn Fitting.is_settled_by(self, answered: Int, alteration: Str) -> Bool {
+  @settled_earlier.has(alteration) or any at, outcome in @outcomes {
     at < answered
-      and outcome is :absent | :tolerated
+      and outcome is :absent | :tolerated | :treated
       and @pattern.design.symptoms.get(at)?.remedy == alteration
   }
 }
@@ -231,19 +233,20 @@ pub fn Fitting.answer(edit self, name: Str, finding: Finding) {
     }
   }
 
-  // A part is said to fit by denying or tolerating a symptom, and no later answer unsays it.
+  // Denying, tolerating or treating a symptom settles its remedy, and no later answer unsettles it.
   claim if succeeds {
     every alteration: Name {
-      @is_said_to_fit(alteration)
-        == ((old self).is_said_to_fit(alteration)
-          or (finding is not :present(_) and asked?.remedy == alteration))
+      @is_settled(alteration)
+        == ((old self).is_settled(alteration)
+          or ((finding is not :present(_) or @outcomes.last() == :treated)
+            and asked?.remedy == alteration))
     }
   }
 
   // It leaves alone what an undo would go back to.
   claim every answered in 0..=(old @outcomes).size {
     every alteration: Name {
-      @fits_by(answered, alteration) == (old self).fits_by(answered, alteration)
+      @is_settled_by(answered, alteration) == (old self).is_settled_by(answered, alteration)
     }
   }
 
@@ -334,10 +337,10 @@ pub fn Fitting.undo(edit self, name: Str) {
     identical(@amounts, old @amounts)
   }
 
-  // What's said to fit goes back to what it was before that answer.
+  // What's settled goes back to what it was before that answer.
   claim if succeeds {
     every alteration: Name {
-      @is_said_to_fit(alteration) == (old self).fits_by((old @outcomes).size - 1, alteration)
+      @is_settled(alteration) == (old self).is_settled_by((old @outcomes).size - 1, alteration)
     }
   }
 
@@ -366,7 +369,7 @@ pub fn undo_restores(fitting: Fitting, name: Str, finding: Finding) -> Bool {
     changed.amounts.get(alteration) == fitting.amounts.get(alteration)
   }
 
-  prove identical(changed.fitted_earlier, fitting.fitted_earlier)
+  prove identical(changed.settled_earlier, fitting.settled_earlier)
   changed == fitting
 }
 
@@ -375,66 +378,57 @@ pub fn undo_restores(fitting: Fitting, name: Str, finding: Finding) -> Bool {
 pub fn Fitting.try_on_again(edit self) {
   claim identical(@amounts, old @amounts) and @outcomes.is_empty()
   claim @has_nothing_untried() and @size == old @size and @try_on == old @try_on + 1
-  claim every alteration: Name {
-    @is_said_to_fit(alteration) == (old self).is_said_to_fit(alteration)
-  }
+  claim every alteration: Name { @is_settled(alteration) == (old self).is_settled(alteration) }
 
   @tried = @amounts
-  @fitted_earlier = @said_to_fit()
+  @settled_earlier = @settled()
   @outcomes.clear()
   @try_on += 1
 }
 
-// The size to start from, now that this symptom's remedy needs more than its limit allows.
-pub fn Fitting.better_size(self, symptom: Symptom, needed_mm: Int) -> BetterSize? {
-  claim @is_best_size(result?.size else @size, symptom.remedy, needed_mm)
-  claim if result is some(better) {
-    better.size != @size
-      and better.excess_mm == @beyond_limits_in(better.size, symptom.remedy, needed_mm)
+// What the sewist has learned that an alteration needs in this size, or none if it isn't learned.
+pub spec fn Fitting.learned_need(self, alteration: Str) -> Int? {
+  if @outcomes.last() is some(:beyond_limit(needed_mm)) and @last_answered()?.remedy == alteration {
+    return needed_mm
   }
 
-  sizing.better_size(@pattern.design, @size, @needs(symptom.remedy, needed_mm))
+  if @is_settled(alteration) { @amounts.get(alteration) else 0 } else { none }
 }
 
-pub spec fn Fitting.is_best_size(self, best: Int, remedy: Str, needed_mm: Int) -> Bool {
-  sizing.is_best(
-    best,
-    @size,
-    @pattern.design.sizes.size,
-    size => @beyond_limits_in(size, remedy, needed_mm),
-  )
-}
-
-// How far beyond the limits a size would leave the sewist, when this remedy needs that total.
-pub spec fn Fitting.beyond_limits_in(self, size: Int, remedy: Str, needed_mm: Int) -> Int {
-  @pattern.design.alterations.entry_list().sum(each => {
-    if each.key == remedy {
-      sizing.beyond_limits(each.value, @size, size, needed_mm)
-    } else if @amounts.has(each.key) or @is_said_to_fit(each.key) {
-      sizing.beyond_limits(each.value, @size, size, @amounts.get(each.key) else 0)
-    } else {
-      0
-    }
-  })
-}
-
-// What counts toward a suggested size, when this remedy needs that total.
-fn Fitting.needs(self, remedy: Name, needed_mm: Int) -> Needs {
-  claim result.get(remedy) == needed_mm
-  claim every other: Name {
-    if other != remedy {
-      result.has(other) == (@amounts.has(other) or @is_said_to_fit(other))
-        and (result.get(other) else 0) == (@amounts.get(other) else 0)
-    }
-  }
+fn Fitting.learned(self) -> Needs {
+  claim every alteration: Name { result.get(alteration) == @learned_need(alteration) }
 
   var needs: Needs = Map()
 
   // A part that fits as printed counts too, since it would have to be altered in another size.
-  for name in @said_to_fit() { needs[name] = 0 }
-  for name, amount in @amounts { needs[name] = amount }
-  needs[remedy] = needed_mm
+  for name in @settled() { needs[name] = @amount(name) }
+  if @next() is :change_size(symptom, needed_mm) { needs[symptom.remedy] = needed_mm }
   needs
+}
+
+// The size to start over in, if one would leave less beyond the limits than this one does.
+pub fn Fitting.better_size(self) -> BetterSize? {
+  claim @is_best_size(result?.size else @size)
+  claim if result is some(better) {
+    better.size != @size and better.excess_mm == @beyond_limits_in(better.size)
+  }
+
+  sizing.better_size(@pattern.design, @size, @learned())
+}
+
+pub spec fn Fitting.is_best_size(self, best: Int) -> Bool {
+  sizing.is_best(best, @size, @pattern.design.sizes.size, size => @beyond_limits_in(size))
+}
+
+// How far beyond the limits a size would leave the sewist.
+pub spec fn Fitting.beyond_limits_in(self, size: Int) -> Int {
+  @pattern.design.alterations.entry_list().sum(each => {
+    if @learned_need(each.key) is some(need) {
+      sizing.beyond_limits(each.value, @size, size, need)
+    } else {
+      0
+    }
+  })
 }
 
 // Starts over with a trial garment that's cut in another size, as printed.
@@ -444,7 +438,7 @@ pub fn Fitting.change_size(edit self, name: Str) {
   }
 
   claim if succeeds {
-    every alteration: Name { not @is_said_to_fit(alteration) }
+    every alteration: Name { not @is_settled(alteration) }
   }
 
   claim if fails { identical(self, old self) }
@@ -455,5 +449,5 @@ pub fn Fitting.change_size(edit self, name: Str) {
     fail error.conflict("the fitting is already in that size", code: "same_size")
   }
 
-  self = Fitting { pattern: @pattern, body: @body, size, fitted_earlier: Set() }
+  self = Fitting { pattern: @pattern, body: @body, size, settled_earlier: Set() }
 }

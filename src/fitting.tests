@@ -91,16 +91,16 @@ test "a suggested size allows for the parts that already fit" {
   expect fitting.report("tight back", 27) == :beyond_limit(27)
 
   // Size 16 would suit the back, but its shoulders would be 15 mm too wide to correct.
-  expect fitting.next() is :change_size(symptom, needed_mm)
-    and fitting.better_size(symptom, needed_mm) == BetterSize { size: 2, excess_mm: 1 }
+  expect fitting.next() is :change_size(_, _)
+    and fitting.better_size() == BetterSize { size: 2, excess_mm: 1 }
 }
 
 test "a symptom that only passed its limit at an earlier try-on doesn't count toward a size" {
   var fitting = size_12()
   expect fitting.report("tight bust", 31) == :beyond_limit(31)
   fitting.try_on_again()
-  expect fitting.needs("shoulder width", 20)
-    == Map.of_pairs([("shoulder width", 20), ("back width", 0)])
+  expect fitting.report("narrow shoulders", 20) == :beyond_limit(20)
+  expect fitting.learned() == Map.of_pairs([("shoulder width", 20), ("back width", 0)])
 }
 
 test "another size starts as printed" {
@@ -126,4 +126,20 @@ test "undoing an answer puts everything back" {
   fitting.undo("wide shoulders")
   expect fitting == before
   expect fitting.undo("wide shoulders") fails error.Error { status: 409, .. }
+}
+
+test "a row from before paper alterations has learned what it treated, as well as what fitted" {
+  treated: Amounts = Map.of_pairs([("back width", 10), ("body length", 0)])
+  row = SavedFitting {
+    own_pattern: size_12().pattern,
+    body: size_12().body,
+    size: 1,
+    try_on: 3,
+    amounts: treated,
+    tried: treated,
+    fitted_earlier: Set.of(["shoulder width"]),
+  }
+
+  expect row.resume(none).learned()
+    == Map.of_pairs([("shoulder width", 0), ("back width", 10), ("body length", 0)])
 }

@@ -119,7 +119,7 @@ spec fn Step.is_right(self, fitting: Fitting) -> Bool {
     :change_size(prompt) => fitting.outcomes.last() == :beyond_limit(prompt.needed_mm)
       and fitting.last_answered() is some(symptom)
       and prompt.names_limit(fitting, symptom)
-      and prompt.suggests_best_size(fitting)
+      and suggests_best_size(prompt.suggestion, fitting)
     :done => not fitting.is_halted() and fitting.unanswered() is none
   }
 }
@@ -132,14 +132,23 @@ spec fn ChangeSize.names_limit(self, fitting: Fitting, symptom: Symptom) -> Bool
     and (if @needed_mm < limits.min_mm { @limit_mm == limits.min_mm })
 }
 
-spec fn ChangeSize.suggests_best_size(self, fitting: Fitting) -> Bool {
-  suggested = @suggestion else return fitting.is_best_size(fitting.size, @alteration, @needed_mm)
+fn suggestion(fitting: Fitting) -> Suggestion? {
+  claim suggests_best_size(result, fitting)
+
+  better = try fitting.better_size()
+  Suggestion {
+    size: fitting.pattern.design.sizes[better.size],
+    still_beyond_limits_mm: better.excess_mm,
+  }
+}
+
+spec fn suggests_best_size(offer: Suggestion?, fitting: Fitting) -> Bool {
+  suggested = offer else return fitting.is_best_size(fitting.size)
   any size, name in fitting.pattern.design.sizes {
     name == suggested.size
       and size != fitting.size
-      and fitting.is_best_size(size, @alteration, @needed_mm)
-      and suggested.still_beyond_limits_mm
-        == fitting.beyond_limits_in(size, @alteration, @needed_mm)
+      and fitting.is_best_size(size)
+      and suggested.still_beyond_limits_mm == fitting.beyond_limits_in(size)
   }
 }
 
@@ -152,16 +161,13 @@ fn next_step(fitting: Fitting) -> Step {
     :try_on(symptom) =>
       :try_on(TryOn { symptom: symptom.name, could_be_cured_by: fitting.untried_cures(symptom) })
     :change_size(symptom, needed_mm) => {
-      design = fitting.pattern.design
-      remedy = design.alterations[symptom.remedy]
+      remedy = fitting.pattern.design.alterations[symptom.remedy]
       :change_size(ChangeSize {
         symptom: symptom.name,
         alteration: symptom.remedy,
         needed_mm,
         limit_mm: if needed_mm > 0 { remedy.max_mm } else { remedy.min_mm },
-        suggestion: fitting.better_size(symptom, needed_mm).map(better => {
-          Suggestion { size: design.sizes[better.size], still_beyond_limits_mm: better.excess_mm }
-        }),
+        suggestion: suggestion(fitting),
       })
     }
     :done => :done

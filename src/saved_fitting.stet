@@ -10,7 +10,8 @@ pub type SavedFitting {
   amounts: Amounts = Map(),
   tried: Amounts = Map(),
   outcomes: List<Outcome> = [],
-  fitted_earlier: Set<Name> = Set(),
+  settled_earlier: Set<Name>? = none,
+  fitted_earlier: Set<Name> = Set(),  // In place of that, if it was saved before paper alterations.
 }
 
 pub SavedFitting is store.Row { own_pattern as "pattern" }
@@ -26,7 +27,8 @@ pub fn Fitting.to_saved(self, take pattern_id: Text?) -> SavedFitting {
     amounts: @amounts,
     tried: @tried,
     outcomes: @outcomes,
-    fitted_earlier: @fitted_earlier,
+    settled_earlier: @settled_earlier,
+    fitted_earlier: Set(),
   }
 }
 
@@ -45,7 +47,8 @@ pub fn SavedFitting.resume(self, shared: Frozen<Pattern>?) -> Fitting {
     amounts: @amounts,
     tried: @tried,
     outcomes: @outcomes,
-    fitted_earlier: @fitted_earlier,
+    // An older row left out what was treated, but that's all that its garment could have had.
+    settled_earlier: @settled_earlier else @fitted_earlier.union(Set.of(@tried.keys())),
   }
 }
 
