@@ -4,9 +4,9 @@ part saved_fitting
 
 import error
 import server/store
-import ./design { Change, Design, Direction, Length, Name, Symptom, mistake }
+import ./design { Alteration, Change, Design, Direction, Length, Name, Symptom, mistake }
 import ./pattern { Amounts, Pattern }
-import ./sizing { BetterSize, Body, Needs }
+import ./sizing { BetterSize, Body, Known, Needs }
 
 pub type Fitting {
   pub readonly pattern: Frozen<Pattern>,
@@ -60,7 +60,7 @@ pub fn Fitting.new(take pattern: Frozen<Pattern>, take body: Body) -> Fitting {
     identical(result.pattern, pattern) and identical(result.body, body)
   }
 
-  claim if succeeds { sizing.is_nearest(pattern.design, body, result.size) }
+  claim if succeeds { sizing.is_best_start(pattern.design, body, result.size) }
   claim if succeeds {
     every alteration: Name { not result.is_settled(alteration) }
   }
@@ -406,6 +406,15 @@ fn Fitting.learned(self) -> Needs {
   needs
 }
 
+fn Fitting.known(self) -> Known { Known { body: @body, size: @size, learned: @learned() } }
+
+// What an alteration needs in any size: what's learned, or else what the measurements call for.
+pub spec fn Fitting.need_in(self, size: Int, name: Str, alteration: Alteration) -> Int {
+  need =
+    @learned_need(name) else return sizing.measured_need(@pattern.design, @body, alteration, size)
+  sizing.shifted(need, alteration, @size, size)
+}
+
 // The size to start over in, if one would leave less beyond the limits than this one does.
 pub fn Fitting.better_size(self) -> BetterSize? {
   claim @is_best_size(result?.size else @size)
@@ -413,7 +422,7 @@ pub fn Fitting.better_size(self) -> BetterSize? {
     better.size != @size and better.excess_mm == @beyond_limits_in(better.size)
   }
 
-  sizing.better_size(@pattern.design, @size, @learned())
+  sizing.better_size(@pattern.design, @known())
 }
 
 pub spec fn Fitting.is_best_size(self, best: Int) -> Bool {
@@ -423,11 +432,7 @@ pub spec fn Fitting.is_best_size(self, best: Int) -> Bool {
 // How far beyond the limits a size would leave the sewist.
 pub spec fn Fitting.beyond_limits_in(self, size: Int) -> Int {
   @pattern.design.alterations.entry_list().sum(each => {
-    if @learned_need(each.key) is some(need) {
-      sizing.beyond_limits(each.value, @size, size, need)
-    } else {
-      0
-    }
+    sizing.beyond_limits(each.value, @need_in(size, each.key, each.value))
   })
 }
 

@@ -3,8 +3,8 @@
 import error
 import ./alteration_list { AlterationList, Entry }
 import ./design {
-  Alteration, Axis, Design, Direction, Edge, Length, Measurement, Name, Percent, Piece, Seam,
-  Symptom, Weight, Zone,
+  Alteration, Axis, Design, Direction, Edge, Follows, Length, Measurement, Name, Percent, Piece,
+  Seam, Symptom, Weight, Zone,
 }
 import ./fabric
 import ./fitting { Fitting }
@@ -24,8 +24,10 @@ type Side = Int where 481 <= it <= 700
 
 // There are few girths, so that sizes often tie.
 type Girth = Int where 800 <= it <= 812
+type Slack = Int where 0 <= it <= 4
+type RowNumber = Int where 0 <= it < 2
 
-data ChartRow { girths: [Girth; size_count], weight: Weight, body: Girth }
+data ChartRow { girths: [Girth; size_count], weight: Weight, tolerance: Slack, body: Girth }
 data Shape { width: Side, length: Side, cut: Copies, on_fold: Bool }
 
 data Remedy {
@@ -34,6 +36,7 @@ data Remedy {
   widens: (PieceNumber, Percent)?,
   lengthens: (PieceNumber, Percent)?,
   grades: [Grade; size_count],
+  follows: (RowNumber, Percent)?,
 }
 
 data Wrinkle {
@@ -82,6 +85,7 @@ fn Sketch.design(self) -> Design {
     measurements: numbered(2, n => Measurement {
       body_mm: List.filled_by(size_count, size => @chart[n].girths[size]),
       weight: @weight(n),
+      tolerance_mm: @chart[n].tolerance,
     }),
     pieces: numbered(3, n => Piece {
       width_mm: List.filled_by(size_count, size => @shapes[n].width + 11 * size),
@@ -107,6 +111,10 @@ fn Sketch.design(self) -> Design {
       edge_percent: Map.of_pairs([("{@remedies[n].edge}", @remedies[n].percent)]),
       width_percent: percents(@remedies[n].widens),
       length_percent: percents(@remedies[n].lengthens),
+      follows: @remedies[n].follows.map(((row, percent)) => Follows {
+        measurement: "{row}",
+        percent,
+      }),
     }),
     symptoms: List.filled_by(4, n => Symptom {
       name: "{n}",
@@ -121,6 +129,24 @@ fn Sketch.design(self) -> Design {
 
 fn Sketch.fitting(self) -> Fitting {
   Fitting(Frozen.of(Pattern(@design())), numbered<Length>(2, n => @chart[n].body))
+}
+
+fn percent_of(amount: Int, percent: Int) -> Int {
+  hundredths = amount * percent
+  hundredths.sign() * ((hundredths.abs() + 50) / 100)
+}
+
+fn leftover_of(need: Int) -> Int { need - need.clamp(min_mm, max_mm) }
+
+fn Sketch.difference(self, row: Int, size: Int) -> Int {
+  gap = @chart[row].body - @chart[row].girths[size]
+  if -@chart[row].tolerance <= gap <= @chart[row].tolerance { 0 } else { gap }
+}
+
+// What the measurements call for, if the remedy follows one.
+fn Sketch.measured(self, remedy: Int, size: Int) -> Int? {
+  (row, percent) = try @remedies[remedy].follows
+  percent_of(@difference(row, size), percent)
 }
 
 fn numbered<T>(count: Int, make: fn(Int) -> T) -> Map<Name, T> {
@@ -155,7 +181,11 @@ fn Model.new(take sketch: Sketch) -> Model {
     [0, 1].sum(n => sketch.weight(n) * (sketch.chart[n].girths[size] - sketch.chart[n].body).abs())
   })
 
-  Model { sketch, size: [0, 1, 2, 3].sorted_by(size => (distances[size], -size))[0] }
+  excesses = List.filled_by(size_count, size => Model { sketch, size }.excess(size))
+  Model {
+    sketch,
+    size: [0, 1, 2, 3].sorted_by(size => (excesses[size], distances[size], -size))[0],
+  }
 }
 
 fn Model.order(self) -> List<Int> {
@@ -192,10 +222,7 @@ fn Model.report(edit self, wrinkle: Wrinkle, pinch: Int) {
   @today.push(DiaryEntry { remedy: wrinkle.remedy, verdict, wanted })
 }
 
-fn Model.share(self, remedy: Int, percent: Int) -> Int {
-  hundredths = @total(remedy) * percent
-  hundredths.sign() * ((hundredths.abs() + 50) / 100)
-}
+fn Model.share(self, remedy: Int, percent: Int) -> Int { percent_of(@total(remedy), percent) }
 
 fn Model.edge_gain(self, remedy: Int, edge: Int) -> Int {
   var reached: List<Int> = [@sketch.remedies[remedy].edge]
@@ -254,22 +281,37 @@ fn Model.cuts(self) -> List<Cut> {
   })
 }
 
-// How far beyond the limits a size would be, if this remedy needs that total in the present one.
-// Another remedy counts if the diary has any answer about it that didn't wait or pass a limit.
-fn Model.excess(self, size: Int, remedy: Int, needed: Int) -> Int {
-  diary = @earlier + @today
-  [0, 1, 2]
-    .filter(n => n == remedy or diary.any(entry => entry.remedy == n and not entry.halts()))
-    .sum(n => {
-      grades = @sketch.remedies[n].grades
-      total = if n == remedy { needed } else { @total(n) }
-      there = total + grades[@size] - grades[size]
-      (there - there.clamp(min_mm, max_mm)).abs()
-    })
+// Whether the diary has any answer about this remedy that didn't wait or pass a limit.
+fn Model.is_settled(self, remedy: Int) -> Bool {
+  (@earlier + @today).any(entry => entry.remedy == remedy and not entry.halts())
 }
 
-fn Model.suggestion(self, remedy: Int, needed: Int) -> Suggestion? {
-  excesses = List.filled_by(size_count, size => @excess(size, remedy, needed))
+// What a remedy needs in a size, if it's learned.
+fn Model.learned(self, remedy: Int, size: Int) -> Int? {
+  shift = @sketch.remedies[remedy].grades[@size] - @sketch.remedies[remedy].grades[size]
+  if @today.last() is some(last) and last.remedy == remedy and last.verdict is :beyond_limit {
+    return @total(remedy) + last.wanted + shift
+  }
+
+  if @is_settled(remedy) { @total(remedy) + shift } else { none }
+}
+
+// How far beyond the limits a size would be.
+fn Model.excess(self, size: Int) -> Int {
+  [0, 1, 2]
+    .filter_map(remedy => @learned(remedy, size) else @sketch.measured(remedy, size))
+    .sum(need => leftover_of(need).abs())
+}
+
+fn Model.unmatched(self) -> Map<Name, Int> {
+  rows = [0, 1].filter(row => @sketch.remedies.all(remedy => remedy.follows?.0 != row))
+  Map<Name, Int>
+    .of(rows, row => ("{row}", @sketch.difference(row, @size)))
+    .filter((_, mm) => mm != 0)
+}
+
+fn Model.suggestion(self) -> Suggestion? {
+  excesses = List.filled_by(size_count, size => @excess(size))
   best = [0, 1, 2, 3].sorted_by(size => (excesses[size], (size - @size).abs(), -size))[0]
   if best == @size { return none }
   Suggestion { size: "{best}", still_beyond_limits_mm: excesses[best] }
@@ -298,7 +340,7 @@ fn Model.next(self) -> Step {
       alteration: "{last.remedy}",
       needed_mm,
       limit_mm: needed_mm.clamp(min_mm, max_mm),
-      suggestion: @suggestion(last.remedy, needed_mm),
+      suggestion: @suggestion(),
     })
   }
 }
@@ -369,6 +411,7 @@ fn compare_replies(model: Model, fitting: Fitting) {
   expect reply.size == "{model.size}" and reply.try_on == model.try_on
   expect reply.untried_mm
     == numbered(3, remedy => altered_by(model.today, remedy)).filter((_, change) => change != 0)
+  expect reply.unmatched_mm == model.unmatched()
   expect reply.answers == List.filled_by(model.today.size, at => {
     Answered { symptom: "{model.order()[at]}", outcome: model.today[at].verdict.name }
   })

@@ -95,13 +95,13 @@ spec fn Pattern.percent_for(self, group: Int?, named: [MapEntry<Name, Percent>])
 }
 
 // Halves round away from 0.
-spec fn rounded_share(amount_mm: Int, percent: Int) -> Int {
+pub spec fn rounded_share(amount_mm: Int, percent: Int) -> Int {
   hundredths = amount_mm * percent
   if hundredths >= 0 { (hundredths + 50) / 100 } else { -((50 - hundredths) / 100) }
 }
 
 // A percentage of an amount, to the nearest millimeter.
-fn share(amount_mm: Change, percent: Percent) -> Int {
+pub fn share(amount_mm: Change, percent: Percent) -> Int {
   claim result == rounded_share(amount_mm, percent)
 
   amount_mm.mul_div(percent, 100, :half_up) else panic("a share of a Change fits in an Int")

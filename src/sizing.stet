@@ -1,5 +1,6 @@
-// Choosing the size to start from.
+// What a sewist needs in each size, and which size to start from.
 import ./design { Alteration, Change, Design, Length, Name, mistake }
+import ./pattern
 
 // A sewist's measurements, by their names in the size chart.
 pub type Body = Map<Name, Length>
@@ -32,18 +33,76 @@ pub spec fn difference_from_chart(design: Design, body: Body, measurement: Str, 
   if chart - row.tolerance_mm <= mine <= chart + row.tolerance_mm { 0 } else { mine - chart }
 }
 
-pub fn starting_size(design: Design, body: Body) -> Size {
-  claim result < design.sizes.size and is_nearest(design, body, result)
+// An amount for each of some alterations, which may be beyond their limits.
+pub type Needs = Map<Name, Int>
 
-  last_smallest(List.filled_by(design.sizes.size, size => distance(design, body, size)))
+// What's known of a sewist: their measurements, and the needs that they've learned in one size.
+pub data Known { body: Body, size: Size = 0, learned: Needs = Map() }
+
+// What an alteration needs in any size. One that doesn't count needs 0, which is within its limits.
+pub fn Known.need(self, design: Design, name: Str, alteration: Alteration, size: Int) -> Int {
+  claim result == @need_in(design, name, alteration, size)
+
+  if @learned.get(name) is some(need) {
+    return need - (alteration.graded_mm[size] - alteration.graded_mm[@size])
+  }
+
+  follows = alteration.follows else return 0
+  pattern.share(difference(design, @body, follows.measurement, size), follows.percent)
 }
 
-// Whether no size is nearer to the body, and no larger one is as near.
-pub spec fn is_nearest(design: Design, body: Body, size: Int) -> Bool {
+pub spec fn Known.need_in(
+  self,
+  design: Design,
+  name: Str,
+  alteration: Alteration,
+  size: Int,
+) -> Int {
+  need = @learned.get(name) else return measured_need(design, @body, alteration, size)
+  shifted(need, alteration, @size, size)
+}
+
+// What a need in one size comes to in another.
+pub spec fn shifted(need: Int, alteration: Alteration, from: Int, to: Int) -> Int {
+  need + (alteration.graded_mm.get(from) else 0) - (alteration.graded_mm.get(to) else 0)
+}
+
+pub spec fn measured_need(design: Design, body: Body, alteration: Alteration, size: Int) -> Int {
+  follows = alteration.follows else return 0
+  pattern.rounded_share(
+    difference_from_chart(design, body, follows.measurement, size),
+    follows.percent,
+  )
+}
+
+pub fn starting_size(design: Design, body: Body) -> Size {
+  proved require design.allows_as_printed()
+  claim result < design.sizes.size and is_best_start(design, body, result)
+
+  known = Known { body }
+  last_smallest(List.filled_by(design.sizes.size, size => {
+    (excess(design, known, size), distance(design, body, size))
+  }))
+}
+
+// Whether no size leaves less beyond the limits, and this is the nearest of those that leave as
+// much.
+pub spec fn is_best_start(design: Design, body: Body, size: Int) -> Bool {
   every other in 0..design.sizes.size {
-    (here, there) = (misfit(design, body, size), misfit(design, body, other))
-    here < there or (here == there and size >= other)
+    (here, there) = (measured_beyond(design, body, size), measured_beyond(design, body, other))
+    here < there or (here == there and is_nearer(design, body, size, other))
   }
+}
+
+spec fn measured_beyond(design: Design, body: Body, size: Int) -> Int {
+  design.alterations.entry_list().sum(each => {
+    beyond_limits(each.value, measured_need(design, body, each.value, size))
+  })
+}
+
+spec fn is_nearer(design: Design, body: Body, size: Int, other: Int) -> Bool {
+  (here, there) = (misfit(design, body, size), misfit(design, body, other))
+  here < there or (here == there and size >= other)
 }
 
 spec fn misfit(design: Design, body: Body, size: Int) -> Int {
@@ -60,43 +119,41 @@ fn distance(design: Design, body: Body, size: Int) -> Int {
 }
 
 // A tie goes to the larger size, since cloth can be pinned out but not added.
-fn last_smallest(distances: [Int]) -> Size {
-  require not distances.is_empty()
-  claim result < distances.size
-  claim every distance in distances { distances[result] <= distance }
-  claim every later in result + 1..distances.size { distances[result] < distances[later] }
+fn last_smallest(scores: [(Int, Int)]) -> Size {
+  require not scores.is_empty()
+  claim result < scores.size
+  claim every score in scores { scores[result] <= score }
+  claim every later in result + 1..scores.size { scores[result] < scores[later] }
 
   var best: Size = 0
-  for at, distance in distances {
-    if distance <= distances[best] { best = at }
+  for at, score in scores {
+    if score <= scores[best] { best = at }
   }
 
   best
 }
 
-// The amounts that a sewist is known to need in their present size, which may be beyond the limits.
-pub type Needs = Map<Name, Int>
-
 // `excess_mm` is how far beyond the limits the needs would still be in that size, added together.
 pub data BetterSize { size: Size, excess_mm: Int }
 
 // Returns none if no other size would bring the needs any closer to the limits.
-pub fn better_size(design: Design, present: Size, needs: Needs) -> BetterSize? {
-  require present < design.sizes.size
+pub fn better_size(design: Design, known: Known) -> BetterSize? {
+  require known.size < design.sizes.size
   proved require design.allows_as_printed()
-  claim if result is some(better) { better.size != present and better.size < design.sizes.size }
-  claim is_best(
-    result?.size else present,
-    present,
-    design.sizes.size,
-    size => total_beyond(design, present, size, needs),
-  )
   claim if result is some(better) {
-    better.excess_mm == total_beyond(design, present, better.size, needs)
+    better.size != known.size and better.size < design.sizes.size
   }
 
-  excesses = List.filled_by(design.sizes.size, size => excess(design, present, size, needs))
-  size = try nearest_improvement(excesses, present)
+  claim is_best(
+    result?.size else known.size,
+    known.size,
+    design.sizes.size,
+    size => total_beyond(design, known, size),
+  )
+  claim if result is some(better) { better.excess_mm == total_beyond(design, known, better.size) }
+
+  excesses = List.filled_by(design.sizes.size, size => excess(design, known, size))
+  size = try nearest_improvement(excesses, known.size)
   BetterSize { size, excess_mm: excesses[size] }
 }
 
@@ -114,36 +171,25 @@ spec fn wins_tie(size: Int, other: Int, present: Int) -> Bool {
   near < far or (near == far and size >= other)
 }
 
-// How far beyond its limits an alteration would be in a size, if it needs this in the present one.
-pub spec fn beyond_limits(alteration: Alteration, present: Int, size: Int, need: Int) -> Int {
-  there =
-    need + (alteration.graded_mm.get(present) else 0) - (alteration.graded_mm.get(size) else 0)
-  if there > alteration.max_mm {
-    there - alteration.max_mm
-  } else {
-    max(alteration.min_mm - there, 0)
-  }
+// How far a need is beyond an alteration's limits.
+pub spec fn beyond_limits(alteration: Alteration, need: Int) -> Int {
+  if need > alteration.max_mm { need - alteration.max_mm } else { max(alteration.min_mm - need, 0) }
 }
 
-pub spec fn total_beyond(design: Design, present: Int, size: Int, needs: Needs) -> Int {
+pub spec fn total_beyond(design: Design, known: Known, size: Int) -> Int {
   design.alterations.entry_list().sum(each => {
-    if needs.get(each.key) is some(need) {
-      beyond_limits(each.value, present, size, need)
-    } else {
-      0
-    }
+    beyond_limits(each.value, known.need_in(design, each.key, each.value, size))
   })
 }
 
-fn excess(design: Design, present: Int, size: Int, needs: Needs) -> Int {
+fn excess(design: Design, known: Known, size: Int) -> Int {
   proved require design.allows_as_printed()
-  claim result == total_beyond(design, present, size, needs)
+  claim result == total_beyond(design, known, size)
 
   var total = 0
   for name, alteration in design.alterations {
-    need = needs.get(name) else continue
-    left = need - (alteration.graded_mm[size] - alteration.graded_mm[present])
-    total += max(left - alteration.max_mm, 0) + max(alteration.min_mm - left, 0)
+    need = known.need(design, name, alteration, size)
+    total += max(need - alteration.max_mm, 0) + max(alteration.min_mm - need, 0)
   }
 
   total

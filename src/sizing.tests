@@ -29,7 +29,8 @@ test "a body has just the chart's measurements" {
 }
 
 fn instead_of(size: Size, take needs: List<(Name, Int)>) -> BetterSize? {
-  better_size(samples.blouse().design, size, Map.of_pairs(needs))
+  known = Known { body: body(870, 670, 920), size, learned: Map.of_pairs(needs) }
+  better_size(samples.blouse().design, known)
 }
 
 test "the nearest size that brings a change within its limit is suggested" {
@@ -51,4 +52,20 @@ test "a size isn't suggested if it would put another alteration further beyond i
 test "there's no size beyond either end of the range" {
   expect instead_of(3, [("back width", 21)]) is none
   expect instead_of(0, [("back width", -16)]) is none
+}
+
+test "the nearest size is passed over if another leaves less beyond the limits" {
+  expect size_for(870, 720, 1_110) == "12"
+  expect starting_size(samples.tunic(), body(870, 720, 1_110)) == 2
+
+  // A quarter of 161 mm is still within the hips' limit of 40, but a quarter of 162 rounds to 41.
+  expect starting_size(samples.tunic(), body(870, 670, 1_081)) == 1
+  expect starting_size(samples.tunic(), body(870, 670, 1_082)) == 2
+}
+
+test "a suggestion goes by the measurements only for what isn't learned" {
+  var known = Known { body: body(870, 800, 1_150), size: 1 }
+  expect better_size(samples.tunic(), known) == BetterSize { size: 2, excess_mm: 5 }
+  known.learned["hip width"] = 40
+  expect better_size(samples.tunic(), known) is none
 }
