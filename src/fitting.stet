@@ -13,14 +13,19 @@ pub type Fitting {
   pub readonly body: Body,
   pub readonly size: Size,
   pub readonly try_on: Int = 1,
-  pub readonly amounts: Amounts = Map(),  // Every alteration so far.
-  tried: Amounts = Map(),  // Those that the garment had when it was last tried on.
+  pub readonly amounts: Amounts = Map(),  // Every alteration so far, with those on paper.
+  tried: Amounts = Map(),  // Those that the garment had when it was cut or last tried on.
   pub readonly outcomes: List<Outcome> = [],  // For this try-on's answers, in the symptoms' order.
   settled_earlier: Set<Name> = Set(),  // What earlier try-ons in this size settled.
+  pub readonly paper: Amounts = Map(),  // What was made before the garment was cut.
+  cut_leftovers: Needs = Map(),  // What the limits kept from being made then, even if it has ended.
 }
   claim @size < @pattern.design.sizes.size
   claim are_within_limits(@pattern.design, @amounts)
   claim are_within_limits(@pattern.design, @tried)
+  claim are_within_limits(@pattern.design, @paper)
+  claim every _, amount in @paper { amount != 0 }
+  claim every _, leftover in @cut_leftovers { leftover != 0 }
   // An alteration is on record only if it was on the garment at the last try-on, or is untried.
   claim every name, amount in @amounts { @tried.has(name) or amount != 0 }
   claim every name, _ in @tried { @amounts.has(name) }
@@ -30,6 +35,11 @@ pub type Fitting {
   // Nothing comes to count as tried without a try-on or a new garment.
   claim every method {
     identical(@tried, old @tried) or @try_on > old @try_on or @size != old @size
+  }
+  // What the garment was cut with stays on record until there's a new garment.
+  claim every method {
+    (identical(@paper, old @paper) and identical(@cut_leftovers, old @cut_leftovers))
+      or @size != old @size
   }
 
 pub Fitting is Equal
@@ -61,17 +71,68 @@ pub fn Fitting.new(take pattern: Frozen<Pattern>, take body: Body) -> Fitting {
   }
 
   claim if succeeds { sizing.is_best_start(pattern.design, body, result.size) }
+  claim if succeeds { result.is_freshly_cut() and result.has_learned_nothing() }
   claim if succeeds {
-    every alteration: Name { not result.is_settled(alteration) }
-  }
-
-  claim if succeeds {
-    result.amounts.is_empty() and result.outcomes.is_empty() and result.has_nothing_untried()
+    result.is_cut_for((_, each) => sizing.measured_need(pattern.design, body, each, result.size))
   }
 
   sizing.check_body(pattern.design, body)
   size = sizing.starting_size(pattern.design, body)
-  Fitting { pattern, body, size }
+  cut_garment(pattern, size, Known { body })
+}
+
+// Makes each need on the paper, as far as its limit allows, and starts on a trial garment.
+fn cut_garment(take pattern: Frozen<Pattern>, size: Size, known: Known) -> Fitting {
+  proved require size < pattern.design.sizes.size
+  claim identical(result.pattern, pattern) and identical(result.body, known.body)
+  claim result.size == size and result.is_freshly_cut()
+  claim result.is_cut_for((name, each) => known.need_in(pattern.design, name, each, size))
+
+  var paper: Amounts = Map(), cut_leftovers: Needs = Map()
+  for name, alteration in pattern.design.alterations {
+    need = known.need(pattern.design, name, alteration, size)
+    made = need.clamp(alteration.min_mm, alteration.max_mm)
+    if made != 0 { paper[name] = made }
+    if made != need { cut_leftovers[name] = need - made }
+  }
+
+  Fitting {
+    pattern,
+    body: known.body,
+    size,
+    amounts: paper,
+    tried: paper,
+    settled_earlier: Set(),
+    paper,
+    cut_leftovers,
+  }
+}
+
+// Whether the garment has just its paper alterations, all tried, and the questions are yet to
+// start.
+spec fn Fitting.is_freshly_cut(self) -> Bool {
+  identical(@amounts, @paper)
+    and identical(@tried, @paper)
+    and @has_nothing_untried()
+    and @try_on == 1
+    and @outcomes.is_empty()
+    and every alteration: Name { not @is_settled(alteration) }
+}
+
+// Whether each need is split into what's on paper and a leftover, which is only what's past a
+// limit.
+spec fn Fitting.is_cut_for(self, need: fn(Name, Alteration) -> Int) -> Bool {
+  (every name, _ in @cut_leftovers { @pattern.design.alterations.has(name) })
+    and every name, alteration in @pattern.design.alterations {
+      (made, leftover) = (@paper.get(name) else 0, @leftover(name))
+      made + leftover == need(name, alteration)
+        and (if leftover > 0 { made == alteration.max_mm })
+        and (if leftover < 0 { made == alteration.min_mm })
+    }
+}
+
+spec fn Fitting.has_learned_nothing(self) -> Bool {
+  every alteration: Name { @learned_need(alteration) is none }
 }
 
 pub fn Fitting.size_name(self) -> Str { @pattern.design.sizes[@size] }
@@ -184,6 +245,25 @@ spec fn Fitting.is_settled_by(self, answered: Int, alteration: Str) -> Bool {
       and outcome is :absent | :tolerated | :treated
       and @pattern.design.symptoms.get(at)?.remedy == alteration
   }
+}
+
+// What the limits left unmade, of the alterations that no answer has settled since.
+pub fn Fitting.leftovers(self) -> Needs {
+  claim @are_leftovers(result)
+
+  settled = @settled()
+  @cut_leftovers.filter((name, _) => not settled.has(name))
+}
+
+pub spec fn Fitting.are_leftovers(self, listed: Needs) -> Bool {
+  every alteration: Name {
+    listed.has(alteration) == (@leftover(alteration) != 0)
+      and (listed.get(alteration) else 0) == @leftover(alteration)
+  }
+}
+
+spec fn Fitting.leftover(self, alteration: Str) -> Int {
+  if @is_settled(alteration) { 0 } else { @cut_leftovers.get(alteration) else 0 }
 }
 
 // Answers the current question, which has to be about the symptom of this name.
@@ -436,14 +516,14 @@ pub spec fn Fitting.beyond_limits_in(self, size: Int) -> Int {
   })
 }
 
-// Starts over with a trial garment that's cut in another size, as printed.
+// Starts over with a trial garment that's cut in another size.
 pub fn Fitting.change_size(edit self, name: Str) {
   claim if succeeds {
-    @size_name() == name and @amounts.is_empty() and @outcomes.is_empty() and @has_nothing_untried()
+    @size_name() == name and @is_freshly_cut() and @has_learned_nothing()
   }
 
   claim if succeeds {
-    every alteration: Name { not @is_settled(alteration) }
+    @is_cut_for((_, each) => sizing.measured_need(@pattern.design, @body, each, @size))
   }
 
   claim if fails { identical(self, old self) }
@@ -454,5 +534,5 @@ pub fn Fitting.change_size(edit self, name: Str) {
     fail error.conflict("the fitting is already in that size", code: "same_size")
   }
 
-  self = Fitting { pattern: @pattern, body: @body, size, settled_earlier: Set() }
+  self = cut_garment(@pattern, size, Known { body: @body })
 }

@@ -103,7 +103,7 @@ test "a symptom that only passed its limit at an earlier try-on doesn't count to
   expect fitting.learned() == Map.of_pairs([("shoulder width", 20), ("back width", 0)])
 }
 
-test "another size starts as printed" {
+test "another size starts as printed, if no alteration follows a measurement" {
   var fitting = size_12()
   expect fitting.report("tight back") == :treated
   fitting.try_on_again()

@@ -456,7 +456,9 @@ test "a try-on that's sent again under its key doesn't count later alterations a
 // The tests that use this find each route by themselves, and copy the requests that it sends.
 fn set_up_customer(name: Str) -> Customer {
   (owner, spare) = (sign_up(name), log_in(name))
-  named_blouse = blouse_json().replace("Move the shoulder", "{name} moves the shoulder")
+  named_blouse = blouse_json()
+    .replace("Move the shoulder", "{name} moves the shoulder")
+    .replace("Short-sleeved blouse", "{name} blouse")
   fitting = start_fitting(owner, owner.post("/patterns", named_blouse).text_at("id"))
   expect owner.post("/patterns", samples.sampler_json()).status() == 201
   _ = owner.post("{fitting}/size", `{"size":"14"}`)

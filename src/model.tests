@@ -3,8 +3,8 @@
 import error
 import ./alteration_list { AlterationList, Entry }
 import ./design {
-  Alteration, Axis, Design, Direction, Edge, Follows, Length, Measurement, Name, Percent, Piece,
-  Seam, Symptom, Weight, Zone,
+  Alteration, Axis, Change, Design, Direction, Edge, Follows, Length, Measurement, Name, Percent,
+  Piece, Seam, Symptom, Weight, Zone,
 }
 import ./fabric
 import ./fitting { Fitting }
@@ -171,6 +171,7 @@ fn altered_by(diary: [DiaryEntry], remedy: Int) -> Int {
 type Model {
   sketch: Sketch,
   size: Int,
+  cut_for: List<Int> = [0, 0, 0],  // What each remedy needed when the garment was cut.
   try_on: Int = 1,
   earlier: List<DiaryEntry> = [],
   today: List<DiaryEntry> = [],
@@ -182,10 +183,11 @@ fn Model.new(take sketch: Sketch) -> Model {
   })
 
   excesses = List.filled_by(size_count, size => Model { sketch, size }.excess(size))
-  Model {
-    sketch,
-    size: [0, 1, 2, 3].sorted_by(size => (excesses[size], distances[size], -size))[0],
-  }
+  sketch.cut([0, 1, 2, 3].sorted_by(size => (excesses[size], distances[size], -size))[0])
+}
+
+fn Sketch.cut(self, size: Int) -> Model {
+  Model { sketch: self, size, cut_for: [0, 1, 2].map(remedy => @measured(remedy, size) else 0) }
 }
 
 fn Model.order(self) -> List<Int> {
@@ -196,7 +198,13 @@ fn Model.question(self) -> Int? {
   if @today.any(entry => entry.halts()) { none } else { @order().get(@today.size) }
 }
 
-fn Model.total(self, remedy: Int) -> Int { altered_by(@earlier + @today, remedy) }
+fn Model.paper(self, remedy: Int) -> Int { @cut_for[remedy] - leftover_of(@cut_for[remedy]) }
+
+fn Model.leftover(self, remedy: Int) -> Int {
+  if @is_settled(remedy) { 0 } else { leftover_of(@cut_for[remedy]) }
+}
+
+fn Model.total(self, remedy: Int) -> Int { @paper(remedy) + altered_by(@earlier + @today, remedy) }
 
 // Which of today's alterations could explain this wrinkle.
 fn Model.cures(self, wrinkle: Wrinkle) -> List<Int> {
@@ -372,7 +380,7 @@ fn play(move: Move, edit model: Model, edit fitting: Fitting) {
       model.try_on += 1
     }
     :next_size => {
-      model = Model { sketch: model.sketch, size: (model.size + 1) % size_count }
+      model = model.sketch.cut((model.size + 1) % size_count)
       fitting.change_size("{model.size}")
     }
   }
@@ -411,6 +419,10 @@ fn compare_replies(model: Model, fitting: Fitting) {
   expect reply.size == "{model.size}" and reply.try_on == model.try_on
   expect reply.untried_mm
     == numbered(3, remedy => altered_by(model.today, remedy)).filter((_, change) => change != 0)
+  expect reply.paper_mm == numbered<Change>(3, n => model.paper(n)).filter((_, made) => made != 0)
+  leftovers = numbered(3, remedy => model.leftover(remedy)).filter((_, left) => left != 0)
+  expect reply.beyond_limits_mm == leftovers
+  expect reply.suggestion == if leftovers.is_empty() { none } else { model.suggestion() }
   expect reply.unmatched_mm == model.unmatched()
   expect reply.answers == List.filled_by(model.today.size, at => {
     Answered { symptom: "{model.order()[at]}", outcome: model.today[at].verdict.name }

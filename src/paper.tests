@@ -1,7 +1,7 @@
 // Paper alterations, through the real server. Bodies are bust, waist and hip.
 import json
 import server/scenarios { Reply, TestClient }
-import ./clients { sign_up }
+import ./clients { deny, sign_up, undo }
 import ./design { Design, Follows, Measurement }
 import ./main
 import ./samples { body, tunic }
@@ -75,5 +75,113 @@ test "differences that no alteration follows are listed, unless they're within t
     expect fit(ann, tunic(), body(870, 695, 1_042)).json_at("unmatched_mm") == `{}`
     expect fit(ann, tunic(), body(870, 645, 1_042)).json_at("unmatched_mm") == `{}`
     expect fit(ann, tunic(), body(870, 644, 1_042)).json_at("unmatched_mm") == `{"waist":-26}`
+  })
+}
+
+fn path_of(reply: Reply) -> Text { "/fittings/{reply.text_at("id")}" }
+
+// Denies each symptom until this one, and then reports it.
+fn report(ann: TestClient, fitting: Str, symptom: Str, amount_mm: Int) -> Reply {
+  deny_until(ann, fitting, symptom)
+  given = json.object().put("symptom", symptom).put("present", true).put("amount_mm", amount_mm)
+  ann.post("{fitting}/answers", given.finish())
+}
+
+fn deny_until(ann: TestClient, fitting: Str, symptom: Str) {
+  loop {
+    asked = ann.get(fitting).text_at("next.symptom")
+    if asked == symptom { return }
+    deny(ann, fitting, [asked])
+  }
+}
+
+// The size, the paper alterations and the leftovers.
+fn cutting(reply: Reply) -> (Text, Text, Text) {
+  (reply.text_at("size"), reply.json_at("paper_mm"), reply.json_at("beyond_limits_mm"))
+}
+
+fn hip_total(ann: TestClient, fitting: Str) -> Int {
+  list = ann.get("{fitting}/alterations")
+  expect list.text_at("pieces.0.alterations.0.alteration") == "hip width"
+  list.int_at("pieces.0.alterations.0.amount_mm")
+}
+
+test "the paper is altered before the first try-on, and that reaches the seams and the fabric"
+    with scenarios {
+  as_ann(ann => {
+    started = fit(ann, tunic(), body(870, 700, 1_042))
+    expect cutting(started) == ("12", `{"hip width":31}`, `{}`)
+    expect started.int_at("try_on") == 1 and started.text_at("next.symptom") == "wide shoulders"
+    expect started.json_at("unmatched_mm") == `{"waist":30}`
+      and started.json_at("untried_mm") == `{}`
+
+    list = ann.get("{path_of(started)}/alterations")
+    expect list.json_at("pieces.0.edges.2")
+      == `{"edge":"front side","printed_mm":382,"change_mm":3,"altered_mm":385}`
+    expect list.json_at("pieces.1.edges.2")
+      == `{"edge":"back side","printed_mm":382,"change_mm":3,"altered_mm":385}`
+
+    fabric = ann.get("{path_of(started)}/fabric")
+    expect fabric.contains(`{"piece":"front","width_mm":311,"length_mm":629}`)
+    expect fabric.contains(`{"piece":"back","width_mm":562,"length_mm":619}`)
+    expect fabric.int_at("length_mm") == 1_600
+  })
+}
+
+test "a paper alteration holds up no symptom, outlasts an undo, and counts toward the limit"
+    with scenarios {
+  as_ann(ann => {
+    fitting = path_of(fit(ann, tunic(), body(870, 700, 1_042)))
+    treated = report(ann, fitting, "tight hips", 9)
+    expect treated.text_at("answers.5.outcome") == "treated" and hip_total(ann, fitting) == 40
+    expect treated.json_at("untried_mm") == `{"hip width":9}`
+    expect treated.json_at("paper_mm") == `{"hip width":31}`
+
+    undo(ann, fitting, ["tight hips"])
+    expect hip_total(ann, fitting) == 31
+
+    prompt = report(ann, fitting, "tight hips", 10)
+    expect prompt.text_at("next.step") == "change_size"
+    expect prompt.int_at("next.needed_mm") == 41 and prompt.int_at("next.limit_mm") == 40
+    expect prompt.json_at("next.suggestion") == `{"size":"14","still_beyond_limits_mm":0}`
+  })
+}
+
+test "a difference past the tolerance counts in full, and halves round away from 0" with scenarios {
+  var exacting = tunic()
+  exacting.measurements["hip"].tolerance_mm = 0
+  as_ann(ann => {
+    expect cutting(fit(ann, tunic(), body(870, 670, 945))) == ("12", `{}`, `{}`)
+    expect cutting(fit(ann, tunic(), body(870, 670, 946))) == ("12", `{"hip width":7}`, `{}`)
+    expect cutting(fit(ann, tunic(), body(870, 670, 894))) == ("12", `{"hip width":-7}`, `{}`)
+    expect cutting(fit(ann, exacting, body(870, 670, 945))) == ("12", `{"hip width":6}`, `{}`)
+  })
+}
+
+test "a fitting starts in a size that the paper can be altered to suit" with scenarios {
+  as_ann(ann => {
+    expect cutting(fit(ann, tunic(), body(870, 720, 1_110)))
+      == ("14", `{"bust fullness":-13,"hip width":35}`, `{}`)
+  })
+}
+
+test "a leftover brings a suggestion, until its symptom is absent" with scenarios {
+  as_ann(ann => {
+    started = fit(ann, tunic(), body(870, 800, 1_150))
+    expect cutting(started) == ("14", `{"bust fullness":-13,"hip width":40}`, `{"hip width":5}`)
+    expect started.json_at("unmatched_mm") == `{"waist":90}` and not started.contains("suggestion")
+
+    fitting = path_of(started)
+    smaller = ann.post("{fitting}/size", `{"size":"12"}`)
+    expect cutting(smaller) == ("12", `{"hip width":40}`, `{"hip width":18}`)
+    expect smaller.json_at("suggestion") == `{"size":"14","still_beyond_limits_mm":5}`
+
+    deny_until(ann, fitting, "short hem")
+    expect cutting(ann.get(fitting)) == ("12", `{"hip width":40}`, `{}`)
+    expect not ann.get(fitting).contains("suggestion")
+
+    undo(ann, fitting, ["tight hips"])
+    expect cutting(ann.get(fitting)) == cutting(smaller)
+    expect ann.get(fitting).json_at("suggestion") == smaller.json_at("suggestion")
   })
 }

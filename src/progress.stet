@@ -2,6 +2,7 @@
 import json { Json }
 import ./design { Name, Symptom, Zone }
 import ./fitting { Fitting, Outcome }
+import ./pattern { Amounts }
 import ./sizing
 
 pub data Progress {
@@ -12,6 +13,10 @@ pub data Progress {
   next: Step,
   answers: List<Answered>,
   untried_mm: Map<Name, Int>,
+  paper_mm: Amounts,
+  beyond_limits_mm: Map<Name, Int>,
+  // Left out unless there's a leftover, and another size would leave less.
+  suggestion: Suggestion?,
   unmatched_mm: Map<Name, Int>,
   measurements: List<Comparison>,
 }
@@ -48,9 +53,17 @@ pub fn Progress.new(id: Str, fitting: Fitting) -> Progress {
       and (result.untried_mm.get(alteration) else 0) == fitting.untried_mm(alteration)
   }
 
+  claim identical(result.paper_mm, fitting.paper) and fitting.are_leftovers(result.beyond_limits_mm)
+  claim if result.beyond_limits_mm.is_empty() {
+    result.suggestion is none
+  } else {
+    suggests_best_size(result.suggestion, fitting)
+  }
+
   claim lists_unmatched(result.unmatched_mm, fitting)
 
   design = fitting.pattern.design
+  leftovers = fitting.leftovers()
   Progress {
     id,
     pattern: design.name,
@@ -62,6 +75,9 @@ pub fn Progress.new(id: Str, fitting: Fitting) -> Progress {
     }),
     untried_mm: Map.of_pairs(fitting.amounts.map((name, _) => (name, fitting.untried_mm(name))))
       .filter((_, change) => change != 0),
+    paper_mm: fitting.paper,
+    beyond_limits_mm: leftovers,
+    suggestion: if leftovers.is_empty() { none } else { suggestion(fitting) },
     unmatched_mm: unmatched(fitting),
     measurements: design.measurements.map((name, row) => {
       Comparison { name, body_mm: fitting.body[name], chart_mm: row.body_mm[fitting.size] }

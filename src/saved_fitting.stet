@@ -12,6 +12,8 @@ pub type SavedFitting {
   outcomes: List<Outcome> = [],
   settled_earlier: Set<Name>? = none,
   fitted_earlier: Set<Name> = Set(),  // In place of that, if it was saved before paper alterations.
+  paper: Amounts = Map(),
+  cut_leftovers: Needs = Map(),
 }
 
 pub SavedFitting is store.Row { own_pattern as "pattern" }
@@ -29,6 +31,8 @@ pub fn Fitting.to_saved(self, take pattern_id: Text?) -> SavedFitting {
     outcomes: @outcomes,
     settled_earlier: @settled_earlier,
     fitted_earlier: Set(),
+    paper: @paper,
+    cut_leftovers: @cut_leftovers,
   }
 }
 
@@ -49,6 +53,8 @@ pub fn SavedFitting.resume(self, shared: Frozen<Pattern>?) -> Fitting {
     outcomes: @outcomes,
     // An older row left out what was treated, but that's all that its garment could have had.
     settled_earlier: @settled_earlier else @fitted_earlier.union(Set.of(@tried.keys())),
+    paper: @paper,
+    cut_leftovers: @cut_leftovers,
   }
 }
 
@@ -57,6 +63,9 @@ fn SavedFitting.suits(self, design: Design) -> Bool {
   @size < design.sizes.size
     and allows(design, @amounts)
     and allows(design, @tried)
+    and allows(design, @paper)
+    and @paper.all((_, amount) => amount != 0)
+    and @cut_leftovers.all((_, leftover) => leftover != 0)
     and @amounts.all((name, amount) => @tried.has(name) or amount != 0)
     and @tried.all((name, _) => @amounts.has(name))
 }
