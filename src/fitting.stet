@@ -19,6 +19,7 @@ pub type Fitting {
   settled_earlier: Set<Name> = Set(),  // What earlier try-ons in this size settled.
   pub readonly paper: Amounts = Map(),  // What was made before the garment was cut.
   cut_leftovers: Needs = Map(),  // What the limits kept from being made then, even if it has ended.
+  kept: Set<Name> = Set(),  // What was learned in other sizes.
 }
   claim @size < @pattern.design.sizes.size
   claim are_within_limits(@pattern.design, @amounts)
@@ -86,6 +87,7 @@ fn cut_garment(take pattern: Frozen<Pattern>, size: Size, known: Known) -> Fitti
   proved require size < pattern.design.sizes.size
   claim identical(result.pattern, pattern) and identical(result.body, known.body)
   claim result.size == size and result.is_freshly_cut()
+  claim every alteration: Name { result.kept.has(alteration) == known.learned.has(alteration) }
   claim result.is_cut_for((name, each) => known.need_in(pattern.design, name, each, size))
 
   var paper: Amounts = Map(), cut_leftovers: Needs = Map()
@@ -105,6 +107,7 @@ fn cut_garment(take pattern: Frozen<Pattern>, size: Size, known: Known) -> Fitti
     settled_earlier: Set(),
     paper,
     cut_leftovers,
+    kept: Set.of(known.learned.keys()),
   }
 }
 
@@ -472,16 +475,18 @@ pub spec fn Fitting.learned_need(self, alteration: Str) -> Int? {
     return needed_mm
   }
 
-  if @is_settled(alteration) { @amounts.get(alteration) else 0 } else { none }
+  if not (@is_settled(alteration) or @kept.has(alteration)) { return none }
+  (@amounts.get(alteration) else 0) + @leftover(alteration)
 }
 
 fn Fitting.learned(self) -> Needs {
   claim every alteration: Name { result.get(alteration) == @learned_need(alteration) }
 
   var needs: Needs = Map()
+  leftovers = @leftovers()
 
   // A part that fits as printed counts too, since it would have to be altered in another size.
-  for name in @settled() { needs[name] = @amount(name) }
+  for name in @settled().union(@kept) { needs[name] = @amount(name) + (leftovers.get(name) else 0) }
   if @next() is :change_size(symptom, needed_mm) { needs[symptom.remedy] = needed_mm }
   needs
 }
@@ -516,14 +521,36 @@ pub spec fn Fitting.beyond_limits_in(self, size: Int) -> Int {
   })
 }
 
-// Starts over with a trial garment that's cut in another size.
-pub fn Fitting.change_size(edit self, name: Str) {
-  claim if succeeds {
-    @size_name() == name and @is_freshly_cut() and @has_learned_nothing()
+// Starts over with a trial garment that's cut in another size. With `keep`, it's cut for what has
+// been learned, and otherwise by the measurements alone.
+pub fn Fitting.change_size(edit self, name: Str, keep: Bool = false) {
+  claim if succeeds { @size_name() == name and @is_freshly_cut() }
+  claim if succeeds and not keep {
+    @has_learned_nothing()
+      and @is_cut_for((_, each) => sizing.measured_need(@pattern.design, @body, each, @size))
   }
 
-  claim if succeeds {
-    @is_cut_for((_, each) => sizing.measured_need(@pattern.design, @body, each, @size))
+  claim if succeeds and keep {
+    @is_cut_for((alteration, each) => (old self).need_in(@size, alteration, each))
+  }
+
+  // Nothing that was learned is lost, and nothing else comes to count as learned.
+  claim if succeeds and keep {
+    every alteration, each in @pattern.design.alterations {
+      if (old self).learned_need(alteration) is some(before) {
+        @learned_need(alteration) is some(after)
+          and after + (each.graded_mm.get(@size) else 0)
+            == before + (each.graded_mm.get(old @size) else 0)
+      } else {
+        @learned_need(alteration) is none
+      }
+    }
+  }
+
+  // The leftovers come to just what a suggestion of this size would have said.
+  claim if succeeds and keep {
+    @pattern.design.alterations.entry_list().sum(each => @leftover(each.key).abs())
+      == (old self).beyond_limits_in(@size)
   }
 
   claim if fails { identical(self, old self) }
@@ -534,5 +561,6 @@ pub fn Fitting.change_size(edit self, name: Str) {
     fail error.conflict("the fitting is already in that size", code: "same_size")
   }
 
-  self = cut_garment(@pattern, size, Known { body: @body })
+  known = if keep { @known() } else { Known { body: @body } }
+  self = cut_garment(@pattern, size, known)
 }

@@ -143,3 +143,23 @@ test "a row from before paper alterations has learned what it treated, as well a
   expect row.resume(none).learned()
     == Map.of_pairs([("shoulder width", 0), ("back width", 10), ("body length", 0)])
 }
+
+test "an alteration that needs 0 stays learned, in place of what the measurements call for" {
+  var fitting = Fitting(Frozen.of(Pattern(samples.tunic())), samples.body(870, 670, 920))
+  expect fitting.report("tight bust", 12) == :treated
+  fitting.change_size("14", keep: true)
+  expect fitting.amount("bust fullness") == 0 and fitting.amount("hip width") == -13
+  fitting.change_size("16", keep: true)
+  expect fitting.amount("bust fullness") == -13 and fitting.amount("hip width") == -20
+}
+
+test "a need far past its limit is kept whole, and a waiting symptom doesn't end its leftover" {
+  var fitting = size_12()
+  expect fitting.report("tight back", 10_000) == :beyond_limit(10_000)
+  fitting.change_size("10", keep: true)
+  expect fitting.leftovers() == Map.of_pairs([("back width", 10_005 - 20)])
+
+  expect fitting.report("narrow shoulders") == :treated and fitting.report("tight back") == :waiting
+  fitting.try_on_again()
+  expect fitting.learned().get("back width") == 10_005
+}

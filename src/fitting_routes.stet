@@ -116,10 +116,10 @@ fn try_on(caller: SignedIn<Text>, request: Request, id: Str) -> Response {
   advance(caller, request, id, fitting => fitting.try_on_again())
 }
 
-data NewSize is Json { size: Name }
+data NewSize is Json { size: Name, keep: Bool = false }
 
 fn change_size(caller: SignedIn<Text>, request: Request, id: Str, new: NewSize) -> Response {
-  advance(caller, request, id, fitting => fitting.change_size(new.size))
+  advance(caller, request, id, fitting => fitting.change_size(new.size, new.keep))
 }
 
 fn alterations(caller: SignedIn<Text>, request: Request, id: Str) -> AlterationList {

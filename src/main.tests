@@ -461,7 +461,8 @@ fn set_up_customer(name: Str) -> Customer {
     .replace("Short-sleeved blouse", "{name} blouse")
   fitting = start_fitting(owner, owner.post("/patterns", named_blouse).text_at("id"))
   expect owner.post("/patterns", samples.sampler_json()).status() == 201
-  _ = owner.post("{fitting}/size", `{"size":"14"}`)
+  _ = owner.post("{fitting}/size", `{"size":"16","keep":true}`)
+  _ = owner.post("{fitting}/size", `{"size":"14","keep":false}`)
   _ = answer(owner, fitting, "wide shoulders", false)
   _ = owner.post("{fitting}/undo", `{"symptom":"wide shoulders"}`)
   _ = answer(owner, fitting, "wide shoulders", true)

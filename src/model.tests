@@ -25,6 +25,7 @@ type Side = Int where 481 <= it <= 700
 // There are few girths, so that sizes often tie.
 type Girth = Int where 800 <= it <= 812
 type Slack = Int where 0 <= it <= 4
+type Stride = Int where 1 <= it < size_count
 type RowNumber = Int where 0 <= it < 2
 
 data ChartRow { girths: [Girth; size_count], weight: Weight, tolerance: Slack, body: Girth }
@@ -59,7 +60,15 @@ data Sketch {
   wrinkles: [Wrinkle; 4],
 }
 
-type Move = deny | tolerate | report(Pinch) | report_unmeasured | undo | try_on | next_size
+type Move =
+  | deny
+  | tolerate
+  | report(Pinch)
+  | report_unmeasured
+  | undo
+  | try_on
+  | next_size
+  | keep_in(Stride)
 
 const min_mm = -14
 const max_mm = 16
@@ -172,6 +181,7 @@ type Model {
   sketch: Sketch,
   size: Int,
   cut_for: List<Int> = [0, 0, 0],  // What each remedy needed when the garment was cut.
+  kept: List<Int> = [],
   try_on: Int = 1,
   earlier: List<DiaryEntry> = [],
   today: List<DiaryEntry> = [],
@@ -301,7 +311,21 @@ fn Model.learned(self, remedy: Int, size: Int) -> Int? {
     return @total(remedy) + last.wanted + shift
   }
 
-  if @is_settled(remedy) { @total(remedy) + shift } else { none }
+  if @is_settled(remedy) or @kept.has(remedy) {
+    @total(remedy) + @leftover(remedy) + shift
+  } else {
+    none
+  }
+}
+
+fn Model.keep_in(self, size: Int) -> Model {
+  var next = @sketch.cut(size)
+  for remedy in 0..3 {
+    next.cut_for[remedy] = @learned(remedy, size) else continue
+    next.kept.push(remedy)
+  }
+
+  next
 }
 
 // How far beyond the limits a size would be.
@@ -383,6 +407,10 @@ fn play(move: Move, edit model: Model, edit fitting: Fitting) {
       model = model.sketch.cut((model.size + 1) % size_count)
       fitting.change_size("{model.size}")
     }
+    :keep_in(stride) => {
+      model = model.keep_in((model.size + stride) % size_count)
+      fitting.change_size("{model.size}", keep: true)
+    }
   }
 }
 
@@ -433,6 +461,17 @@ fn compare_replies(model: Model, fitting: Fitting) {
 fn compare_at_a_limit(take model: Model, take fitting: Fitting) {
   report(max_mm - min_mm + 1, edit model, edit fitting)
   compare_replies(model, fitting)
+  take_suggestion(model, fitting)
+}
+
+// If a size is suggested, takes it with `keep`, in copies of both.
+fn take_suggestion(take model: Model, take fitting: Fitting) {
+  suggested = model.suggestion() else return
+  model = model.keep_in(suggested.size.to_int() else panic("sizes are numbered"))
+  fitting.change_size(suggested.size, keep: true)
+  compare_replies(model, fitting)
+  expect Progress("id", fitting).beyond_limits_mm.values().sum(left => left.abs())
+    == suggested.still_beyond_limits_mm
 }
 
 test "after every move, the reply is the model's, and so is the one that passing a limit would get" (
@@ -443,6 +482,7 @@ test "after every move, the reply is the model's, and so is the one that passing
   for move in moves {
     play(move, edit model, edit fitting)
     compare_replies(model, fitting)
+    take_suggestion(model, fitting)
     compare_at_a_limit(model, fitting)
 
     // Few drawn fittings have a try-on just where it matters, so look beyond one each time.

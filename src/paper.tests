@@ -1,6 +1,6 @@
 // Paper alterations, through the real server. Bodies are bust, waist and hip.
 import json
-import server/scenarios { Reply, TestClient }
+import server/scenarios { Reply, TestClient, kill, start }
 import ./clients { deny, sign_up, undo }
 import ./design { Design, Follows, Measurement }
 import ./main
@@ -183,5 +183,43 @@ test "a leftover brings a suggestion, until its symptom is absent" with scenario
     undo(ann, fitting, ["tight hips"])
     expect cutting(ann.get(fitting)) == cutting(smaller)
     expect ann.get(fitting).json_at("suggestion") == smaller.json_at("suggestion")
+  })
+}
+
+fn keep_in(ann: TestClient, fitting: Str, size: Str) -> Reply {
+  ann.post("{fitting}/size", json.object().put("size", size).put("keep", true).finish())
+}
+
+test "what's learned is kept from size to size and through a restart, unless it's let go"
+    with scenarios {
+  as_ann(ann => {
+    fitting = path_of(fit(ann, samples.blouse().design, body(880, 700, 930)))
+    _ = report(ann, fitting, "wide shoulders", 10)
+    expect report(ann, fitting, "tight bust", 38).json_at("next.suggestion")
+      == `{"size":"14","still_beyond_limits_mm":0}`
+
+    larger = keep_in(ann, fitting, "14")
+    expect cutting(larger)
+      == ("14", `{"shoulder width":-13,"back width":-6,"bust fullness":26}`, `{}`)
+    expect larger.json_at("untried_mm") == `{}` and larger.int_at("answers.size") == 0
+
+    kill()
+    start([])
+    smaller = keep_in(ann, fitting, "12")
+    expect cutting(smaller)
+      == ("12", `{"shoulder width":-10,"bust fullness":30}`, `{"bust fullness":8}`)
+    expect smaller.json_at("suggestion") == `{"size":"14","still_beyond_limits_mm":0}`
+    expect keep_in(ann, fitting, "12").text_at("error") == "same_size"
+
+    expect cutting(ann.post("{fitting}/size", `{"size":"14"}`)) == ("14", `{}`, `{}`)
+  })
+}
+
+test "what isn't learned goes by the measurements in the new size, even with keep" with scenarios {
+  as_ann(ann => {
+    fitting = path_of(fit(ann, tunic(), body(870, 700, 1_042)))
+    _ = report(ann, fitting, "wide shoulders", 10)
+    expect cutting(keep_in(ann, fitting, "14"))
+      == ("14", `{"shoulder width":-13,"bust fullness":-13,"hip width":18}`, `{}`)
   })
 }

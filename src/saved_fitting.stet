@@ -14,6 +14,7 @@ pub type SavedFitting {
   fitted_earlier: Set<Name> = Set(),  // In place of that, if it was saved before paper alterations.
   paper: Amounts = Map(),
   cut_leftovers: Needs = Map(),
+  kept: Set<Name> = Set(),
 }
 
 pub SavedFitting is store.Row { own_pattern as "pattern" }
@@ -33,6 +34,7 @@ pub fn Fitting.to_saved(self, take pattern_id: Text?) -> SavedFitting {
     fitted_earlier: Set(),
     paper: @paper,
     cut_leftovers: @cut_leftovers,
+    kept: @kept,
   }
 }
 
@@ -55,6 +57,7 @@ pub fn SavedFitting.resume(self, shared: Frozen<Pattern>?) -> Fitting {
     settled_earlier: @settled_earlier else @fitted_earlier.union(Set.of(@tried.keys())),
     paper: @paper,
     cut_leftovers: @cut_leftovers,
+    kept: @kept,
   }
 }
 
