@@ -44,3 +44,12 @@ pub fn undo(sewist: TestClient, fitting: Str, symptoms: [Str]) {
 pub fn try_on(sewist: TestClient, fitting: Str) {
   expect sewist.post("{fitting}/try-ons", "").status() == 200
 }
+
+pub fn keep_in(sewist: TestClient, fitting: Str, size: Str) -> Reply {
+  sewist.post("{fitting}/size", json.object().put("size", size).put("keep", true).finish())
+}
+
+// The size, the paper alterations and the leftovers.
+pub fn cutting(reply: Reply) -> (Text, Text, Text) {
+  (reply.text_at("size"), reply.json_at("paper_mm"), reply.json_at("beyond_limits_mm"))
+}

@@ -1,7 +1,7 @@
 // Paper alterations, through the real server. Bodies are bust, waist and hip.
 import json
 import server/scenarios { Reply, TestClient, kill, start }
-import ./clients { deny, sign_up, undo }
+import ./clients { cutting, deny, keep_in, sign_up, undo }
 import ./design { Design, Follows, Measurement }
 import ./main
 import ./samples { body, tunic }
@@ -95,11 +95,6 @@ fn deny_until(ann: TestClient, fitting: Str, symptom: Str) {
   }
 }
 
-// The size, the paper alterations and the leftovers.
-fn cutting(reply: Reply) -> (Text, Text, Text) {
-  (reply.text_at("size"), reply.json_at("paper_mm"), reply.json_at("beyond_limits_mm"))
-}
-
 fn hip_total(ann: TestClient, fitting: Str) -> Int {
   list = ann.get("{fitting}/alterations")
   expect list.text_at("pieces.0.alterations.0.alteration") == "hip width"
@@ -184,10 +179,6 @@ test "a leftover brings a suggestion, until its symptom is absent" with scenario
     expect cutting(ann.get(fitting)) == cutting(smaller)
     expect ann.get(fitting).json_at("suggestion") == smaller.json_at("suggestion")
   })
-}
-
-fn keep_in(ann: TestClient, fitting: Str, size: Str) -> Reply {
-  ann.post("{fitting}/size", json.object().put("size", size).put("keep", true).finish())
 }
 
 test "what's learned is kept from size to size and through a restart, unless it's let go"

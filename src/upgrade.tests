@@ -6,20 +6,35 @@ import server/saved_state { Tx }
 import server/scenarios { kill, start }
 import server/store
 import server/verbs { Verbs }
-import ./clients { deny, sign_up, start_fitting }
-import ./design { Design }
-import ./fitting { Fitting, SavedFitting }
+import ./clients { cutting, deny, keep_in, sign_up, start_fitting }
+import ./design { Design, Name }
+import ./fitting { Fitting, Outcome }
 import ./main
-import ./pattern { Pattern }
+import ./pattern { Amounts, Pattern }
 import ./progress { Progress }
 import ./samples
-import ./state { FittingIndexes, Listing, ListingIndexes }
+import ./sizing { Body }
+import ./state { Listing, ListingIndexes }
+
+// The fields that a SavedFitting had before paper alterations.
+data OlderFitting {
+  pattern_id: Text? = none,
+  own_pattern: Frozen<Pattern>? = none,
+  body: Body,
+  size: Size,
+  try_on: Int = 1,
+  amounts: Amounts = Map(),
+  tried: Amounts = Map(),
+  outcomes: List<Outcome> = [],
+  fitted_earlier: Set<Name> = Set(),
+}
+
+OlderFitting is store.Row { own_pattern as "pattern" }
 
 // State's tables, without its rules.
 type LaxState {
   catalog: store.Table<Text, Listing, store.InMemory, ListingIndexes> = store.Table(),
-  fittings: store.Table<(Text, Text), Private<SavedFitting>, store.InMemory, FittingIndexes> =
-    store.Table(),
+  fittings: store.Table<(Text, Text), Private<OlderFitting>> = store.Table(),
   fitted_patterns: store.Table<Text, Frozen<Pattern>> = store.Table(),
 }
 
@@ -41,17 +56,35 @@ fn join(_: Anyone<NoLimit>, request: Request) -> Response {
 fn publish_and_fit(caller: SignedIn<Text>, request: Request, entered: Design) -> Response {
   pattern = Frozen.of(Pattern(entered))
   fitting = Fitting(pattern, samples.body(920, 710, 970))
+  row = OlderFitting { pattern_id: "old", body: fitting.body, size: fitting.size }
   lax_database.write(request, caller, (state, tx) => {
     state.catalog.put("old", Listing { publisher_id: tx.user_id, publisher_name: "pat", pattern })
-    state.fittings.put((tx.user_id, "old"), Private(tx.user_id, fitting.to_saved("old")))
+    state.fittings.put((tx.user_id, "old"), Private(tx.user_id, row))
     state.fitted_patterns.put("old", pattern)
     http.json_of(200, Progress("old", fitting))
+  })
+}
+
+// Saves a fitting of "old" in size 12, with shoulders 10 mm too wide and a bust 38 mm too tight.
+fn pass_a_limit(caller: SignedIn<Text>, request: Request) -> Response {
+  row = OlderFitting {
+    pattern_id: "old",
+    body: samples.body(880, 700, 930),
+    size: 1,
+    amounts: Map.of_pairs([("shoulder width", -10)]),
+    outcomes: [:treated, :absent, :absent, :beyond_limit(38)],
+  }
+
+  lax_database.write(request, caller, (state, tx) => {
+    state.fittings.put((tx.user_id, "halted"), Private(tx.user_id, row))
+    http.empty(204)
   })
 }
 
 fn add_lax_routes(edit router: http.Router<Text>) {
   router.with(members.slow, group => group.write("POST /join", join))
   router.write("POST /patterns", publish_and_fit)
+  router.write("POST /halted", pass_a_limit)
 }
 
 fn serve_lax() {
@@ -92,5 +125,30 @@ test "a pattern that was published with a falling row can still be read, fitted 
     expect pat.post("/patterns", samples.sash_json()).status() == 201
     expect pat.delete("/patterns/old").status() == 204
     deny(ann, anns, ["wide shoulders"])
+  })
+}
+
+test "a fitting from before paper alterations has none, and can change size with keep"
+    with scenarios {
+  scenarios.run(either_server, () => {
+    (ann, fitting) = (sign_up("ann"), "/fittings/halted")
+    expect ann.post("/patterns", samples.blouse_json()).status() == 200
+    expect ann.post("/halted", "").status() == 204
+
+    kill()
+    start(["SERVER=real"])
+    halted = ann.get(fitting)
+    expect cutting(halted) == ("12", `{}`, `{}`)
+    expect halted.json_at("next.suggestion") == `{"size":"14","still_beyond_limits_mm":0}`
+    expect cutting(keep_in(ann, fitting, "14"))
+      == ("14", `{"shoulder width":-13,"back width":-6,"bust fullness":26}`, `{}`)
+
+    kill()
+    start(["SERVER=real"])
+    smaller = keep_in(ann, fitting, "12")
+    expect cutting(smaller)
+      == ("12", `{"shoulder width":-10,"bust fullness":30}`, `{"bust fullness":8}`)
+    expect smaller.json_at("suggestion") == `{"size":"14","still_beyond_limits_mm":0}`
+    expect cutting(ann.post("{fitting}/size", `{"size":"14"}`)) == ("14", `{}`, `{}`)
   })
 }
