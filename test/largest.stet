@@ -1,12 +1,14 @@
 // Runs the built server on a pattern with the most pieces, edges, seams, alterations and symptoms
 // that it accepts, in enough sizes to nearly fill a request. It fits that, and kills the server.
+// Another has the most sizes and measurements, which all of its alterations follow.
 import exec
 import json { Json }
 import settings
 import web
 import /src/alteration_list { AlterationList }
 import /src/design {
-  Alteration, Design, Edge, Measurement, Name, Percent, Percents, Piece, Seam, Symptom,
+  Alteration, Design, Edge, Follows, Length, Measurement, Name, Percent, Percents, Piece, Seam,
+  Symptom,
 }
 import /src/fabric { Estimate }
 import /src/progress { Progress }
@@ -77,6 +79,32 @@ fn largest_design() -> Design {
   }
 }
 
+// Each size is 100 mm larger all over than the last, and every alteration may take up to 10.
+fn most_followed_design() -> Design {
+  Design {
+    name: "most followed",
+    sizes: numbered(40, n => n).keys(),
+    measurements: numbered(40, _ => Measurement {
+      body_mm: List<Length>.filled_by(40, size => 100 + 100 * size),
+    }),
+    pieces: numbered(1, _ => Piece {
+      width_mm: List.filled(40, 90),
+      length_mm: List.filled(40, 90),
+    }),
+    edges: Map(),
+    seams: [],
+    alterations: numbered(100, n => Alteration {
+      instructions: "Spread it.",
+      min_mm: 0,
+      max_mm: 10,
+      graded_mm: List.filled_by(40, size => 100 * size),
+      width_percent: numbered<Percent>(1, _ => 100),
+      follows: Follows { measurement: "{n % 40}", percent: 100 },
+    }),
+    symptoms: largest_design().symptoms,
+  }
+}
+
 fn report(api: web.Client, id: Str, symptom: Int, present: Bool = true) -> Progress {
   answer = json.object().put("symptom", "{symptom}").put("present", present).finish()
   api.post_json<Progress>("/fittings/{id}/answers", answer)
@@ -92,6 +120,21 @@ fn check_earlier_answers_count(api: web.Client, id: Str) {
   next = api.post_json<Progress>("/fittings/{id}/answers", too_much).next
   :change_size(prompt) = next else panic("a limit was passed")
   if prompt.suggestion is not none { panic("the parts that fitted were forgotten") }
+}
+
+// The body is 40 mm over size 20, so each alteration has 30 left over there, and 60 in size 21.
+fn check_paper_alterations(api: web.Client) {
+  pattern = api.post_json<Published>("/patterns", json.encode(most_followed_design()))
+  body = json.object().put("body_mm", numbered(40, _ => 2_140)).finish()
+  started = api.post_json<Progress>("/patterns/{pattern.id}/fittings", body)
+  if started.size != "20" or started.paper_mm.values().sum() != 100 * 10 {
+    panic("the paper wasn't altered")
+  }
+
+  for symptom in 0..50 { _ = report(api, started.id, symptom, present: false) }
+  moved = api.post_json<Progress>("/fittings/{started.id}/size", `{"size": "0", "keep": true}`)
+  if moved.beyond_limits_mm.values().sum() != 50 * 2_000 + 50 * 2_030 { panic("a need was lost") }
+  if moved.suggestion?.still_beyond_limits_mm != 50 * 30 { panic("the best size wasn't suggested") }
 }
 
 fn join(name: Str) -> web.Client {
@@ -131,5 +174,6 @@ fn main() {
   if estimate.rows.sum(row => row.cuts.size) != 2_000 { panic("a piece wasn't laid out") }
 
   check_earlier_answers_count(api, id)
+  check_paper_alterations(api)
   if exec.stop(server, :term, 10s) is not :exited(0) { panic("the server didn't stop cleanly") }
 }
