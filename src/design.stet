@@ -143,6 +143,9 @@ fn Design.check_size_chart(self) {
 }
 
 pub fn Design.is_followed(self, measurement: Str) -> Bool {
+  claim result
+    == any _, alteration in @alterations { alteration.follows?.measurement == measurement }
+
   @alterations.any((_, alteration) => alteration.follows?.measurement == measurement)
 }
 
@@ -158,6 +161,10 @@ pub fn Design.check_size_order(self) {
   claim succeeds == @has_sizes_in_order()
 
   for name, row in @measurements {
+    invariant every other, done in @measurements {
+      _rest.has(other) or (done.weight == 0 and not @is_followed(other)) or done.body_mm.is_sorted()
+    }
+
     if row.weight == 0 and not @is_followed(name) { continue }
     for size in 1..row.body_mm.size {
       if row.body_mm[size] < row.body_mm[size - 1] {

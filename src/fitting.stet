@@ -37,9 +37,9 @@ pub type Fitting {
   claim every method {
     identical(@tried, old @tried) or @try_on > old @try_on or @size != old @size
   }
-  // What the garment was cut with stays on record until there's a new garment.
+  // What the garment was cut with, and for, stays on record until there's a new garment.
   claim every method {
-    (identical(@paper, old @paper) and identical(@cut_leftovers, old @cut_leftovers))
+    identical((@paper, @cut_leftovers, @kept), (old @paper, old @cut_leftovers, old @kept))
       or @size != old @size
   }
 
@@ -92,6 +92,19 @@ fn cut_garment(take pattern: Frozen<Pattern>, size: Size, known: Known) -> Fitti
 
   var paper: Amounts = Map(), cut_leftovers: Needs = Map()
   for name, alteration in pattern.design.alterations {
+    invariant every other, each in pattern.design.alterations {
+      if _rest.has(other) {
+        not paper.has(other) and not cut_leftovers.has(other)
+      } else {
+        is_split(
+          known.need_in(pattern.design, other, each, size),
+          each,
+          paper.get(other) else 0,
+          cut_leftovers.get(other) else 0,
+        )
+      }
+    }
+
     need = known.need(pattern.design, name, alteration, size)
     made = need.clamp(alteration.min_mm, alteration.max_mm)
     if made != 0 { paper[name] = made }
@@ -122,16 +135,19 @@ spec fn Fitting.is_freshly_cut(self) -> Bool {
     and every alteration: Name { not @is_settled(alteration) }
 }
 
-// Whether each need is split into what's on paper and a leftover, which is only what's past a
-// limit.
+// Whether each need is split into what's on paper and a leftover.
 spec fn Fitting.is_cut_for(self, need: fn(Name, Alteration) -> Int) -> Bool {
   (every name, _ in @cut_leftovers { @pattern.design.alterations.has(name) })
     and every name, alteration in @pattern.design.alterations {
-      (made, leftover) = (@paper.get(name) else 0, @leftover(name))
-      made + leftover == need(name, alteration)
-        and (if leftover > 0 { made == alteration.max_mm })
-        and (if leftover < 0 { made == alteration.min_mm })
+      is_split(need(name, alteration), alteration, @paper.get(name) else 0, @leftover(name))
     }
+}
+
+// Whether the two parts make up the need, and there's a leftover only at the limit on its side.
+spec fn is_split(need: Int, limits: Alteration, made: Int, leftover: Int) -> Bool {
+  made + leftover == need
+    and (if leftover > 0 { made == limits.max_mm })
+    and (if leftover < 0 { made == limits.min_mm })
 }
 
 spec fn Fitting.has_learned_nothing(self) -> Bool {
@@ -483,10 +499,20 @@ fn Fitting.learned(self) -> Needs {
   claim every alteration: Name { result.get(alteration) == @learned_need(alteration) }
 
   var needs: Needs = Map()
-  leftovers = @leftovers()
+  (names, leftovers) = (@settled().union(@kept), @leftovers())
 
   // A part that fits as printed counts too, since it would have to be altered in another size.
-  for name in @settled().union(@kept) { needs[name] = @amount(name) + (leftovers.get(name) else 0) }
+  for name in names {
+    invariant every other: Name {
+      needs.has(other) == (names.has(other) and not _rest.has(other))
+        and if needs.get(other) is some(need) {
+          need == (@amounts.get(other) else 0) + (leftovers.get(other) else 0)
+        }
+    }
+
+    needs[name] = @amount(name) + (leftovers.get(name) else 0)
+  }
+
   if @next() is :change_size(symptom, needed_mm) { needs[symptom.remedy] = needed_mm }
   needs
 }
@@ -507,7 +533,12 @@ pub fn Fitting.better_size(self) -> BetterSize? {
     better.size != @size and better.excess_mm == @beyond_limits_in(better.size)
   }
 
-  sizing.better_size(@pattern.design, @known())
+  known = @known()
+  prove every size in 0..@pattern.design.sizes.size {
+    sizing.total_beyond(@pattern.design, known, size) == @beyond_limits_in(size)
+  }
+
+  sizing.better_size(@pattern.design, known)
 }
 
 pub spec fn Fitting.is_best_size(self, best: Int) -> Bool {
