@@ -1,8 +1,9 @@
 # Fitting a Sewing Pattern
 
-An HTTP service that guides a home sewist through fitting a pattern. It picks a starting size, asks
-about the trial garment from the shoulders down, and carries each alteration to every piece that it
-affects. The sewist ends with an alteration list for each piece, and a revised fabric estimate.
+An HTTP service that guides a home sewist through fitting a pattern. It picks a starting size, alters
+the paper for what's known of the sewist, asks about the trial garment from the shoulders down, and
+carries each alteration to every piece that it affects. The sewist ends with an alteration list for
+each piece, and a revised fabric estimate.
 
     stet build
     tmp/main    # listens on 127.0.0.1:8080 and saves in data/. HOST, PORT and DATA change those.
@@ -40,8 +41,35 @@ Each step's reply has the fitting's size, and `next.step` says what to do:
 |-|-|
 | `question` | Answer it. `amount_mm` is how much you pinched out or let out. Without it, the publisher's usual amount is used. To leave a symptom untreated, send `"tolerate": true` |
 | `try_on` | An untried alteration could cure that symptom. Make the changes in `untried_mm`, and report a try-on |
-| `change_size` | The remedy would pass the publisher's limit. Start over in the size in `suggestion`, or undo the answer and settle for less |
+| `change_size` | The remedy would pass the publisher's limit. Start over in the size in `next.suggestion`, or undo the answer and settle for less |
 | `done` | Read the alteration list and the fabric estimate |
+
+## Paper alterations
+The tunic's bust and hips follow the sewist's measurements, so its paper is altered before anything
+is cut. What its try-ons teach can be kept in another size.
+```sh
+P=/patterns/$(api /patterns --json @examples/tunic.json | field id)
+F=/fittings/$(api $P/fittings --json '{"body_mm": {"bust": 870, "waist": 700, "hip": 1042}}' | field id)
+
+api $F | field paper_mm  # {'hip width': 31}, in size 12
+api $F/alterations       # Make these, and then cut the trial garment.
+
+api $F/answers --json '{"symptom": "wide shoulders", "present": true, "amount_mm": 10}'
+api $F/size --json '{"size": "14", "keep": true}' | field paper_mm
+# {'shoulder width': -13, 'bust fullness': -13, 'hip width': 18}
+```
+The shoulders were learned, so they keep their fit in size 14. The other two go by the measurements.
+NOTES.md has the exact rules. Every reply that has `next` also has these maps, by name and without
+zeros:
+
+| Field | |
+|-|-|
+| `paper_mm` | What was made before this garment was cut. It's part of the running totals, and counts as tried |
+| `beyond_limits_mm` | The leftovers: what's needed beyond each limit, with its sign. One ends when a symptom that its alteration remedies is absent, tolerated or treated |
+| `unmatched_mm` | The body's difference from this size, in each measurement that no alteration follows and that's outside its tolerance. Nothing on the paper allows for these |
+
+While there's a leftover, the reply also has a top-level `suggestion` if another size would leave
+less. Its `still_beyond_limits_mm` is what that size would leave, if it's taken with `keep`.
 
 ## Routes
 All lengths are whole millimeters. All routes but `/join`, `/login` and `/healthz` need a token.
@@ -60,23 +88,27 @@ counts as another, and so whatever was altered in between counts as tried.
 | `POST /fittings/:id/answers` | `symptom`, `present`, `amount_mm`, `tolerate` | Answer the current question |
 | `POST /fittings/:id/undo` | `symptom` | Take back this try-on's last answer |
 | `POST /fittings/:id/try-ons` | | Say that you've altered the garment and put it on again |
-| `POST /fittings/:id/size` | `size` | Start over in another size |
+| `POST /fittings/:id/size` | `size`, `keep` | Start over in another size. Unless `keep` is true, all that was learned is forgotten |
 | `GET /fittings/:id/alterations` | | Each piece's alterations and edge lengths, counted from the pattern as printed |
 | `GET /fittings/:id/fabric` | `width_mm`, or 1150 | The length to buy, and a cutting layout |
 
 ## Entering a pattern
-See examples/blouse.json, or examples/sash.json for a very small one. A mistake gets a 400 that
+See examples/blouse.json or tunic.json, or sash.json for a very small one. A mistake gets a 400 that
 names its field. Every list of millimeters has one value for each size.
 - `sizes` go from smallest to largest.
 - `measurements` is the size chart. A row's `weight` is how much it counts in picking a size.
-  Unless that's 0, no value may be smaller than the one before it, and the 400 names the first that
-  is. Equal values are allowed. The lists for pieces, edges, ease and grading may run in any order.
+  Unless that's 0 and no alteration follows the row, no value may be smaller than the one before it,
+  and the 400 names the first that is. Equal values are allowed. The lists for pieces, edges, ease
+  and grading may run in any order. A body within a row's `tolerance_mm` of a value, or 25 if that's
+  left out, counts as not differing from it.
 - `pieces` have a width and a length with seam allowances, a number to `cut`, and `on_fold`.
 - `edges` are stretches of stitching line between corners or notches. Each `runs` `across` or `down`.
 - `seams` each join two edges. `edge` is longer than the one it `joins` by `ease_mm`.
 - `alterations` have `instructions` and limits. `edge_percent`, `width_percent` and `length_percent`
   say how much of the amount an edge or a piece gains. Name one side of a seam, and every edge joined
-  to it follows. `graded_mm` is how much of the alteration each size already has.
+  to it follows. `graded_mm` is how much of the alteration each size already has. With
+  `"follows": {"measurement": "hip", "percent": 25}`, it needs that much of the body's difference
+  from the chart, until a try-on shows better.
 - `symptoms` have a `question`, a `remedy`, and a `usual_mm` that's negative to take away.
   `also_cured_by` names other alterations that could explain one, when `adding`, `removing` or
   `either`. A `zone` is shoulders, neck, back, bust, arms, waist, hips, crotch, legs or hem.
@@ -100,16 +132,19 @@ and totals suit the copy. It's only tested that the routes pair each fitting wit
 | | Proved | Only tested |
 |-|-|-|
 | 1. Seams | The alteration list has every piece, and each of its edges once. The lengths that it gives for a seam's edges differ by exactly its ease. An edge changes by its rounded share of each alteration that names it, or an edge grouped with it. The list names the fitting's size, and has the publisher's instructions for just the alterations whose totals aren't 0 | That edges are grouped only if seams join them, and that a pattern is refused if it gives a group two percentages. The entries that break a piece's changes down by alteration |
-| 2. Untried cures | Asking to treat a symptom alters nothing, and calls for a try-on, just when its remedy or a cure that the publisher lists for it is untried. The reply names those. An alteration is untried from when it's made until that answer is undone, or a try-on or a change of size leaves nothing untried. No other answer changes it, and an undo changes only its own answer's remedy | The reply's list of answers, and its number of try-ons |
-| 3. Limits | No alteration's total is ever outside the publisher's limits. A remedy that needn't wait is made if it's within them, and otherwise the reply prompts another size, with the total needed and the limit that it passes. A fitting starts in the nearest size | That a body has just the chart's measurements, and that a change to any other size is accepted |
+| 2. Untried cures | Asking to treat a symptom alters nothing, and calls for a try-on, just when its remedy or a cure that the publisher lists for it is untried. The reply names those. An alteration is untried from when a symptom is treated with it until that answer is undone, or a try-on or a change of size leaves nothing untried. No other answer changes it, and an undo changes only its own answer's remedy | The reply's list of answers, and its number of try-ons |
+| 3. Limits | No alteration's total is ever outside the publisher's limits. A remedy that needn't wait is made if it's within them, and otherwise the reply prompts another size, with the total needed and the limit that it passes. A fitting starts in the size that leaves the least of its measured needs beyond the limits, and in the nearest of those | That a body has just the chart's measurements, and that a change to any other size is accepted |
 | 4. Order | Every symptom that was entered is kept, sorted by zone. An answer is accepted just for the next one, unless a try-on or another size is called for. A fitting is done only when all are answered | The order of the zones, and the publisher's order within one |
 | 5. Fabric | Each piece is in the layout as often as it's cut, at its altered width and length, and opened out if it's on the fold. Every row has room for its pieces, and the length to buy is the rows' total, rounded up to 100 mm. An estimate is refused just if a piece is too wide. In a direction for which the publisher gives a piece no percentage, it never shrinks, or gains less than one of its edges that run that way. Whatever its percentage, no alteration makes a piece smaller in a direction in which it lengthens one of its edges. A percentage that would do that is set aside for all that those edges gain, and any other is used as it is | That no piece or edge can shrink to nothing, that no other breaks between rows would take less, and the unaltered length |
 | 6. Privacy | A fitting is read and changed only for its owner, trusting sign-in and the store. Looking one up by its id gives the same fitting or refusal whatever happens to other members', given that the pattern's copy stays as it is | That it outlasts its pattern, and that no list or other reply shows that it exists |
-| 7. Suggested size | A part is on record as fitting from when a symptom of it is denied or tolerated, through every try-on, until that answer is undone or the size is changed. What counts is the alteration past its limit, at the amount needed, and just those parts and the alterations on record, at their totals. The reply's size leaves the least of that beyond the limits, with ties as in NOTES.md, and its millimeters are what's left. There's no suggestion just if no size does better | That no two sizes have the same name |
-| 8. Undo | Any answer can be undone straight away, and the fitting then equals what it was before, with the same alterations on record and the same parts said to fit | Undoing several answers in a row |
-| 9. Size chart | No route can add a pattern to the catalog if a measurement whose weight isn't 0 falls from one size to the next. The check for that refuses no other chart | The 400's field and message, and that a pattern which was published with a falling row can still be read, fitted and withdrawn |
+| 7. Suggested size | An alteration is learned from when a symptom of it is denied, tolerated or treated, through every try-on, until that answer is undone or the size is changed without `keep`. It counts at its total plus any leftover, and the one that's past its limit at the amount needed. Any other counts at its share of the body's difference, if it follows a measurement. The reply's size leaves the least of that beyond the limits, with ties as in NOTES.md, and its millimeters are what's left. At a limit, or while there's a leftover, there's no suggestion just if no size does better | That no two sizes have the same name, and what counts as learned in a fitting that was saved before paper alterations |
+| 8. Undo | Any answer can be undone straight away, and the fitting then equals what it was before, with the same alterations on record and the same ones learned and left over | Undoing several answers in a row |
+| 9. Size chart | No route can add a pattern to the catalog if a measurement that's followed, or whose weight isn't 0, falls from one size to the next. The check for that refuses no other chart | The 400's field and message, and that a pattern which was published with a falling row can still be read, fitted and withdrawn |
+| 10. Keeping | After a change of size with `keep`, just the same alterations are learned, and each one's need plus the size's `graded_mm` is what it was. Without `keep`, none is learned | |
+| 11. Taking a suggestion | After a change of size with `keep`, the leftovers, ignoring signs, add up to the figure that a suggestion of that size gives. The reply lists just the leftovers | That the suggestion's name leads to that size |
+| 12. Paper | When a fitting starts or changes size, each need is split into what's on paper and a leftover, and there's a leftover only at the limit on its side. The totals are then just what's on paper, and nothing is untried, so the proofs of 1, 2, 3 and 5 cover it. An undo goes back only to what was tried or cut. The reply's `paper_mm` is what was made, until the size changes, and its `unmatched_mm` is just the differences that nothing follows | That an alteration can follow only a measurement in the chart, and that a saved pattern follows none |
 
-The tests compare whole fittings of generated patterns with a slow model: the starting size, each
-next step, the alteration list and the fabric. They also simulate crashes and races, and put a
-pattern of the largest size through the built server, with a member's whole quota of fittings.
+The tests compare whole fittings of generated patterns with a slow model: the starting size, the
+paper, each next step, the alteration list and the fabric. They also simulate crashes and races, and
+put patterns of the largest size through the built server, with a member's whole quota of fittings.
 Quotas, and who may publish or withdraw a pattern, are checked on every change.

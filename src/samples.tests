@@ -1,11 +1,12 @@
 // The sample patterns that the tests share.
 import json
-import ./design { Alteration, Design, Edge, Follows, Length, Symptom, Zone }
+import ./design { Design, Edge, Follows, Length, Symptom, Zone }
 import ./pattern { Pattern }
 import ./sizing { Body }
 
 const blouse_file: [u8] = embed "../examples/blouse.json"
 const sash_file: [u8] = embed "../examples/sash.json"
+const tunic_file: [u8] = embed "../examples/tunic.json"
 
 pub fn sash_json() -> Text { sash_file.utf8_lossy() }
 
@@ -20,29 +21,7 @@ pub fn blouse_with(from: Str, to: Str) -> Pattern {
 }
 
 // The blouse, with a bust and hips that follow the sewist's measurements.
-pub fn tunic() -> Design {
-  var design = blouse().design
-  design.alterations["bust fullness"].follows = Follows { measurement: "bust", percent: 25 }
-  design.alterations["hip width"] = Alteration {
-    instructions: "Move the side seam out at the hip by the amount.",
-    min_mm: -20,
-    max_mm: 40,
-    graded_mm: [0, 10, 23, 35],
-    edge_percent: Map.of_pairs([("front side", 10)]),
-    width_percent: Map.of_pairs([("front", 100), ("back", 100)]),
-    follows: Follows { measurement: "hip", percent: 25 },
-  }
-
-  design.symptoms.push(Symptom {
-    name: "tight hips",
-    zone: :hips,
-    question: "Does the hem ride up, or pull across your hips?",
-    remedy: "hip width",
-    usual_mm: 10,
-  })
-
-  design
-}
+pub fn tunic() -> Design { json.decode_strict<Design>(tunic_file) }
 
 // A sash with the options that the access test doesn't find in the blouse.
 pub fn sampler_json() -> Text {
