@@ -27,8 +27,8 @@ None.
 - My difference in a size is my measurement less the chart's, or 0 if that's within the
   measurement's tolerance, either way, inclusive.
 - An alteration is learned once a symptom that it remedies is absent, tolerated or treated, at any
-  try-on, or while it's the one now past its limit. An answer that was undone, or that only waited or
-  passed a limit at an earlier try-on, doesn't count.
+  try-on, or while it's the one now past its limit. An answer that was undone, or that only waited
+  or passed a limit at an earlier try-on, doesn't count.
 - A learned alteration needs its running total plus any leftover, or the amount needed if it's now
   past its limit. In another size, that shifts by `graded_mm`. Any other that follows a measurement
   needs its percentage of my difference in that size, and halves round away from 0. The rest don't
@@ -51,7 +51,8 @@ None.
   that answer is undone. It doesn't stop the questions, and isn't added to the amount needed.
 - Changing size with `keep` leaves every learned alteration learned, at its need in the new size,
   even if that's 0. Without `keep`, all that was learned is forgotten. Either way the rest go by my
-  measurements, and try-ons and questions start again. The present size is refused, even with `keep`.
+  measurements, and try-ons and questions start again. The present size is refused, with or
+  without `keep`.
 - The suggested size leaves the least of my needs beyond the limits. A tie goes to the nearest size,
   and then to the larger. If no size does better than the present one, there's no suggestion.
 - An alteration follows its measurement even at 0 percent, so that row may not fall, and is never
