@@ -1,7 +1,12 @@
 # Notes
 
 ## Open questions
-None.
+- Should a correction wait for a try-on? The service can't tell whether the trial garment has been
+  cut, so by rule 2 what a correction changes is untried, even before the first answer. A sewist who
+  hasn't cut yet can report a try-on straight away.
+- Should denying or tolerating a symptom count while its remedy has an untried correction? It does,
+  as it does for any untried change. So the alteration is learned at its corrected total, which the
+  garment may not have had, and a second correction leaves it alone unless that answer is undone.
 
 ## Rules that must always hold
 1. My seams still sew together: edges that join keep their intended difference in length, to the
@@ -22,6 +27,8 @@ None.
 11. If I take a suggested size with `keep`, my leftovers, ignoring signs, add up to exactly what the
     suggestion said.
 12. Paper alterations never pass a limit, spoil a seam or make a symptom wait.
+13. A correction loses no answer, and changes no learned alteration.
+14. If I correct a figure and put it straight back, my alteration list is what it was.
 
 ## Other rules
 - My difference in a size is my measurement less the chart's, or 0 if that's within the
@@ -45,7 +52,7 @@ None.
   symptom. A finished fitting lists what's untried.
 - A sewist may report a try-on or change size at any time.
 - When a fitting starts or changes size, each need is made on the paper, as far as its limit allows.
-  That's part of the running total, counts as tried, and no undo removes it.
+  That starts the running total and counts as tried. Only a correction or a treatment moves it on.
 - The rest of a need, with its sign, is the leftover. It ends when any symptom that its alteration
   remedies is next absent, tolerated or treated, even one that pulls the other way, and returns if
   that answer is undone. It doesn't stop the questions, and isn't added to the amount needed.
@@ -57,6 +64,15 @@ None.
   and then to the larger. If no size does better than the present one, there's no suggestion.
 - An alteration follows its measurement even at 0 percent, so that row may not fall, and is never
   listed as unmatched.
+- I may correct measurements at any step. My size, my try-on number and my answers stay. Each
+  alteration that follows one, and isn't learned, is then made at its new need as far as its limit
+  allows, and the rest is its leftover. A correction with any mistake in it corrects nothing.
+- What a correction changes is untried until my next try-on or change of size, so a symptom that it
+  could cure waits. The paper alterations still say what the garment was cut with.
+- An alteration that stops being learned goes by my latest figures at once, and that change is
+  untried too. That happens when its answer is undone, or when a try-on ends its being past a limit.
+- A symptom that's waiting goes on waiting, even if a correction takes back all that it waited for.
+  I can undo that answer, or report a try-on.
 - A pattern that was saved before alterations could follow measurements follows none, and has the
   default tolerance. A fitting that was saved then has no paper alterations until it changes size.
 - A fitting that was saved without its earlier try-ons' answers counts what it has on record: its
