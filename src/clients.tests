@@ -1,7 +1,10 @@
 // The steps that the server's tests share.
 import json
 import server/scenarios { Reply, TestClient, anonymous, as_user }
+import ./design { Design }
+import ./main
 import ./samples
+import ./sizing { Body }
 
 pub fn sign_up(name: Str) -> TestClient {
   as_user(name).with_login(anonymous().post("/join", "name={name}&password={name}+password", :form))
@@ -52,4 +55,34 @@ pub fn keep_in(sewist: TestClient, fitting: Str, size: Str) -> Reply {
 // The size, the paper alterations and the leftovers.
 pub fn cutting(reply: Reply) -> (Text, Text, Text) {
   (reply.text_at("size"), reply.json_at("paper_mm"), reply.json_at("beyond_limits_mm"))
+}
+
+pub fn as_ann(scene: fn(TestClient)) { scenarios.run(main.main, () => scene(sign_up("ann"))) }
+
+pub fn blamed(reply: Reply) -> Text {
+  expect reply.status() == 400
+  reply.text_at("field")
+}
+
+// Publishes the design, and starts a fitting of it.
+pub fn fit(ann: TestClient, design: Design, measured: Body) -> Reply {
+  id = ann.post("/patterns", json.encode(design)).text_at("id")
+  ann.post("/patterns/{id}/fittings", json.object().put("body_mm", measured).finish())
+}
+
+pub fn path_of(reply: Reply) -> Text { "/fittings/{reply.text_at("id")}" }
+
+// Denies each symptom until this one, and then reports it.
+pub fn report(ann: TestClient, fitting: Str, symptom: Str, amount_mm: Int) -> Reply {
+  deny_until(ann, fitting, symptom)
+  given = json.object().put("symptom", symptom).put("present", true).put("amount_mm", amount_mm)
+  ann.post("{fitting}/answers", given.finish())
+}
+
+pub fn deny_until(ann: TestClient, fitting: Str, symptom: Str) {
+  loop {
+    asked = ann.get(fitting).text_at("next.symptom")
+    if asked == symptom { return }
+    deny(ann, fitting, [asked])
+  }
 }

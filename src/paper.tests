@@ -1,18 +1,9 @@
 // Paper alterations, through the real server. Bodies are bust, waist and hip.
 import json
-import server/scenarios { Reply, TestClient, kill, start }
-import ./clients { cutting, deny, keep_in, sign_up, undo }
-import ./design { Design, Follows, Measurement }
-import ./main
+import server/scenarios { TestClient, kill, start }
+import ./clients { as_ann, blamed, cutting, deny_until, fit, keep_in, path_of, report, undo }
+import ./design { Follows, Measurement }
 import ./samples { body, tunic }
-import ./sizing { Body }
-
-fn as_ann(scene: fn(TestClient)) { scenarios.run(main.main, () => scene(sign_up("ann"))) }
-
-fn blamed(reply: Reply) -> Text {
-  expect reply.status() == 400
-  reply.text_at("field")
-}
 
 test "an alteration follows a measurement in the chart, whose row can't fall even at weight 0"
     with scenarios {
@@ -58,12 +49,6 @@ test "a tolerance is from 0 to 10,000, or 25 if it's left out" with scenarios {
   })
 }
 
-// Publishes the design, and starts a fitting of it.
-fn fit(ann: TestClient, design: Design, measured: Body) -> Reply {
-  id = ann.post("/patterns", json.encode(design)).text_at("id")
-  ann.post("/patterns/{id}/fittings", json.object().put("body_mm", measured).finish())
-}
-
 test "differences that no alteration follows are listed, unless they're within the tolerance"
     with scenarios {
   as_ann(ann => {
@@ -76,23 +61,6 @@ test "differences that no alteration follows are listed, unless they're within t
     expect fit(ann, tunic(), body(870, 645, 1_042)).json_at("unmatched_mm") == `{}`
     expect fit(ann, tunic(), body(870, 644, 1_042)).json_at("unmatched_mm") == `{"waist":-26}`
   })
-}
-
-fn path_of(reply: Reply) -> Text { "/fittings/{reply.text_at("id")}" }
-
-// Denies each symptom until this one, and then reports it.
-fn report(ann: TestClient, fitting: Str, symptom: Str, amount_mm: Int) -> Reply {
-  deny_until(ann, fitting, symptom)
-  given = json.object().put("symptom", symptom).put("present", true).put("amount_mm", amount_mm)
-  ann.post("{fitting}/answers", given.finish())
-}
-
-fn deny_until(ann: TestClient, fitting: Str, symptom: Str) {
-  loop {
-    asked = ann.get(fitting).text_at("next.symptom")
-    if asked == symptom { return }
-    deny(ann, fitting, [asked])
-  }
 }
 
 fn hip_total(ann: TestClient, fitting: Str) -> Int {
