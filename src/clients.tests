@@ -86,3 +86,7 @@ pub fn deny_until(ann: TestClient, fitting: Str, symptom: Str) {
     deny(ann, fitting, [asked])
   }
 }
+
+pub fn correct(sewist: TestClient, fitting: Str, figures: Str) -> Reply {
+  sewist.post("{fitting}/measurements", "\{\"body_mm\": {figures}}")
+}

@@ -18,7 +18,7 @@ pub type Fitting {
   pub readonly outcomes: List<Outcome> = [],  // For this try-on's answers, in the symptoms' order.
   settled_earlier: Set<Name> = Set(),  // What earlier try-ons in this size settled.
   pub readonly paper: Amounts = Map(),  // What was made before the garment was cut.
-  cut_leftovers: Needs = Map(),  // What the limits kept from being made then, even if it has ended.
+  cut_leftovers: Needs = Map(),  // What the limits keep from being made, even if it has ended.
   kept: Set<Name> = Set(),  // What was learned in other sizes.
 }
   claim @size < @pattern.design.sizes.size
@@ -27,20 +27,21 @@ pub type Fitting {
   claim are_within_limits(@pattern.design, @paper)
   claim every _, amount in @paper { amount != 0 }
   claim every _, leftover in @cut_leftovers { leftover != 0 }
-  // An alteration is on record only if it was on the garment at the last try-on, or is untried.
+  // An alteration is on record only if it has a tried amount, which may be 0, or is untried.
   claim every name, amount in @amounts { @tried.has(name) or amount != 0 }
   claim every name, _ in @tried { @amounts.has(name) }
-  claim every method {
-    identical(@pattern, old @pattern) and identical(@body, old @body)
-  }
+  claim every method { identical(@pattern, old @pattern) }
+  claim every method except [correct] { identical(@body, old @body) }
   // Nothing comes to count as tried without a try-on or a new garment.
   claim every method {
-    identical(@tried, old @tried) or @try_on > old @try_on or @size != old @size
+    are_same_totals(@tried, old @tried) or @try_on > old @try_on or @size != old @size
   }
   // What the garment was cut with, and for, stays on record until there's a new garment.
   claim every method {
-    identical((@paper, @cut_leftovers, @kept), (old @paper, old @cut_leftovers, old @kept))
-      or @size != old @size
+    identical((@paper, @kept), (old @paper, old @kept)) or @size != old @size
+  }
+  claim every method except [correct, follow_body, make_need] {
+    identical(@cut_leftovers, old @cut_leftovers) or @size != old @size
   }
 
 pub Fitting is Equal
@@ -51,6 +52,10 @@ spec fn are_within_limits(design: Design, amounts: Amounts) -> Bool {
 
 spec fn is_within_limits(design: Design, name: Str, amount: Int) -> Bool {
   design.alterations.get(name) is some(limits) and limits.min_mm <= amount <= limits.max_mm
+}
+
+spec fn are_same_totals(amounts: Amounts, others: Amounts) -> Bool {
+  every name: Name { (amounts.get(name) else 0) == (others.get(name) else 0) }
 }
 
 // What the sewist sees. They may have measured how much it needs, by pinching or slashing. A
@@ -594,4 +599,32 @@ pub fn Fitting.change_size(edit self, name: Str, keep: Bool = false) {
 
   known = if keep { @known() } else { Known { body: @body } }
   self = cut_garment(@pattern, size, known)
+}
+
+// Replaces these measurements, and leaves the others.
+pub fn Fitting.correct(edit self, figures: Body) {
+  sizing.check_correction(@pattern.design, figures)
+  for name, figure in figures { @body[name] = figure }
+  @follow_body()
+}
+
+// Brings each alteration that follows a measurement, and isn't learned, into line with the body.
+fn Fitting.follow_body(edit self) {
+  (pattern, known) = (@pattern, @known())
+  for name, alteration in pattern.design.alterations {
+    if alteration.follows is none or known.learned.has(name) { continue }
+    @make_need(name, alteration, known.need(pattern.design, name, alteration, @size))
+  }
+}
+
+// Makes a need as far as its limit allows. The garment doesn't have the change, so it's untried.
+fn Fitting.make_need(edit self, name: Name, limits: Alteration, need: Int) {
+  made = need.clamp(limits.min_mm, limits.max_mm)
+  if made != @amount(name) {
+    // It stays on record even at 0, so that it keeps its place in the list if it's put back.
+    if not @tried.has(name) { @tried[name] = 0 }
+    @amounts[name] = made
+  }
+
+  if made == need { @cut_leftovers.swap_remove(name) } else { @cut_leftovers[name] = need - made }
 }

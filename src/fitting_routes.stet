@@ -23,6 +23,7 @@ pub fn add_routes(edit router: http.Router<Text>) {
   router.write("POST /fittings/:id/undo", undo)
   router.write("POST /fittings/:id/try-ons", try_on)
   router.write("POST /fittings/:id/size", change_size)
+  router.write("POST /fittings/:id/measurements", correct)
   router.read("GET /fittings/:id/alterations", alterations)
   router.read("GET /fittings/:id/fabric", estimate_fabric)
 }
@@ -120,6 +121,12 @@ data NewSize is Json { size: Name, keep: Bool = false }
 
 fn change_size(caller: SignedIn<Text>, request: Request, id: Str, new: NewSize) -> Response {
   advance(caller, request, id, fitting => fitting.change_size(new.size, new.keep))
+}
+
+data Correction is Json { body_mm: Body }
+
+fn correct(caller: SignedIn<Text>, request: Request, id: Str, given: Correction) -> Response {
+  advance(caller, request, id, fitting => fitting.correct(given.body_mm))
 }
 
 fn alterations(caller: SignedIn<Text>, request: Request, id: Str) -> AlterationList {

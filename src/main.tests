@@ -5,7 +5,9 @@ import server/access_test { Customer }
 import server/request_search
 import server/scenarios { Reply, TestClient, anonymous, day, kill, start, wait }
 import server/two_worlds
-import ./clients { answer, deny, log_in, publish_blouse, sign_up, start_fitting, try_on, undo }
+import ./clients {
+  answer, correct, deny, log_in, publish_blouse, sign_up, start_fitting, try_on, undo,
+}
 import ./design { Follows, Length, Measurement, Weight }
 import ./samples { blouse_json }
 
@@ -466,6 +468,7 @@ fn set_up_customer(name: Str) -> Customer {
   _ = answer(owner, fitting, "wide shoulders", false)
   _ = owner.post("{fitting}/undo", `{"symptom":"wide shoulders"}`)
   _ = answer(owner, fitting, "wide shoulders", true)
+  _ = correct(owner, fitting, `{"waist": 710, "hip": 940}`)
   _ = owner.get("{fitting}/fabric?width_mm=1400")
   Customer { people: [owner], leavers: [(spare, spare.new_request("POST", "/logout", ""))] }
 }
@@ -495,6 +498,7 @@ test "not even the publisher can tell that Ann has a fitting" with scenarios {
     _ = answer(pat, "/fittings/{pats}", "short", true)
     _ = pat.post("/fittings/{pats}/undo", `{"symptom":"short"}`)
     _ = pat.post("/fittings/{pats}/size", `{"size":"S"}`)
+    _ = correct(pat, "/fittings/{pats}", `{"waist": 800}`)
     _ = worlds.secretly(
       owner: ann,
       outsiders: [pat, anonymous()],
@@ -523,6 +527,7 @@ fn what_pat_is_told(ann: TestClient, fitting_count: Int) -> List<(Int, Text)> {
     pat.post("{fitting}/undo", `{"symptom":"wide shoulders"}`),
     pat.post("{fitting}/try-ons", ""),
     pat.post("{fitting}/size", `{"size":"14"}`),
+    correct(pat, fitting, `{"hip": 940}`),
     pat.delete("/patterns/{blouse}"),
     pat.post("/patterns/{blouse}/fittings", body),
     pat.delete(fitting),
@@ -543,7 +548,7 @@ test "no write tells a publisher how many fittings others have" with scenarios {
   with_server(() => {
     ann = sign_up("ann")
     unfitted = what_pat_is_told(ann, 0)
-    expect unfitted.map(told => told.0) == [201, 201, 200, 200, 200, 200, 204, 404, 204, 204]
+    expect unfitted.map(told => told.0) == [201, 201, 200, 200, 200, 200, 200, 204, 404, 204, 204]
     for count in 1..=3 { expect what_pat_is_told(ann, count) == unfitted }
   })
 }

@@ -11,6 +11,19 @@ pub fn check_body(design: Design, body: Body) {
     if not body.has(name) { fail mistake("body_mm.{name}", "is needed") }
   }
 
+  check_in_chart(design, body)
+}
+
+// Fails with a 400 unless there's a figure to correct, and each is one of the size chart's.
+pub fn check_correction(design: Design, figures: Body) {
+  if figures.is_empty() {
+    fail mistake("body_mm", "must have a measurement to correct")
+  }
+
+  check_in_chart(design, figures)
+}
+
+fn check_in_chart(design: Design, body: Body) {
   for name, _ in body {
     if not design.measurements.has(name) {
       fail mistake("body_mm.{name}", "isn't in the size chart")

@@ -1,0 +1,200 @@
+// Correcting a measurement, through the real server. Bodies are bust, waist and hip.
+import json
+import tasks
+import server/scenarios { TestClient, kill, start }
+import ./alteration_list { AlterationList }
+import ./clients {
+  answer, as_ann, blamed, correct, cutting, deny, deny_until, fit, keep_in, path_of, report, try_on,
+  undo,
+}
+import ./design { Name }
+import ./samples { body, tunic }
+
+// Starts a tunic in size 12, with a hip of 1002 and so a hip width of 21. Returns its path.
+fn mistyped(ann: TestClient) -> Text { path_of(fit(ann, tunic(), body(870, 700, 1_002))) }
+
+// Each alteration that any piece's list has, with its amount, as JSON.
+fn listed(ann: TestClient, fitting: Str) -> Text {
+  list = json.decode<AlterationList>(ann.get("{fitting}/alterations").body)
+  entries = list.pieces.flat_map(piece => piece.alterations).sorted_by(each => each.alteration[..])
+  json.encode(Map<Name, Int>.of(entries, each => (each.alteration, each.amount_mm)))
+}
+
+// The altered lengths of the front side and the back side.
+fn sides(ann: TestClient, fitting: Str) -> (Int, Int) {
+  list = ann.get("{fitting}/alterations")
+  (list.int_at("pieces.0.edges.2.altered_mm"), list.int_at("pieces.1.edges.2.altered_mm"))
+}
+
+test "a correction reaches the list and the fabric at once, and can be put back" with scenarios {
+  as_ann(ann => {
+    fitting = mistyped(ann)
+    first_list = ann.get("{fitting}/alterations").body
+    expect listed(ann, fitting) == `{"hip width":21}` and sides(ann, fitting) == (384, 384)
+
+    corrected = correct(ann, fitting, `{"hip": 1042}`)
+    expect corrected.text_at("size") == "12" and corrected.body == ann.get(fitting).body
+    expect corrected.json_at("measurements.2") == `{"name":"hip","body_mm":1042,"chart_mm":920}`
+    expect corrected.int_at("measurements.1.body_mm") == 700
+    expect listed(ann, fitting) == `{"hip width":31}` and sides(ann, fitting) == (385, 385)
+
+    fabric = ann.get("{fitting}/fabric")
+    expect fabric.contains(`{"piece":"front","width_mm":311,"length_mm":629}`)
+    expect fabric.contains(`{"piece":"back","width_mm":562,"length_mm":619}`)
+    expect fabric.int_at("length_mm") == 1_600
+
+    expect correct(ann, fitting, `{"hip": 1042}`).body == corrected.body
+    expect listed(ann, fitting) == `{"hip width":31}`
+    expect correct(ann, fitting, `{"hip": 1002}`).json_at("untried_mm") == `{}`
+    expect ann.get("{fitting}/alterations").body == first_list
+  })
+}
+
+test "a correction keeps the answers, and outlasts a restart and a change of size" with scenarios {
+  as_ann(ann => {
+    fitting = mistyped(ann)
+    _ = report(ann, fitting, "wide shoulders", 10)
+    answers = answer(ann, fitting, "narrow shoulders", false).json_at("answers")
+    corrected = correct(ann, fitting, `{"hip": 1042}`)
+    expect corrected.int_at("try_on") == 1 and corrected.json_at("answers") == answers
+    expect corrected.text_at("next.symptom") == "tight back"
+    expect listed(ann, fitting) == `{"hip width":31,"shoulder width":-10}`
+
+    kill()
+    start([])
+    expect ann.get(fitting).body == corrected.body
+    expect listed(ann, fitting) == `{"hip width":31,"shoulder width":-10}`
+    expect cutting(keep_in(ann, fitting, "14"))
+      == ("14", `{"shoulder width":-13,"bust fullness":-13,"hip width":18}`, `{}`)
+  })
+}
+
+test "a learned alteration stays as it is, until it's let go" with scenarios {
+  as_ann(ann => {
+    fitting = mistyped(ann)
+    deny(ann, fitting, tunic().symptoms.map(symptom => symptom.name[..]))
+    expect correct(ann, fitting, `{"hip": 1042}`).text_at("next.step") == "done"
+    expect listed(ann, fitting) == `{"hip width":21}`
+    expect keep_in(ann, fitting, "14").int_at("paper_mm.hip width") == 8
+    expect cutting(ann.post("{fitting}/size", `{"size":"12"}`)) == ("12", `{"hip width":31}`, `{}`)
+  })
+}
+
+test "several figures are corrected at once, and may come within the tolerance" with scenarios {
+  as_ann(ann => {
+    fitting = path_of(fit(ann, tunic(), body(870, 700, 1_042)))
+    expect correct(ann, fitting, `{"waist": 680, "hip": 945}`).json_at("unmatched_mm") == `{}`
+    expect listed(ann, fitting) == `{}`
+  })
+}
+
+test "the size stays, even if another is now nearer" with scenarios {
+  as_ann(ann => {
+    fitting = path_of(fit(ann, samples.blouse().design, body(880, 700, 930)))
+    corrected = correct(ann, fitting, `{"bust": 970}`)
+    expect corrected.text_at("size") == "12" and listed(ann, fitting) == `{}`
+    expect corrected.json_at("unmatched_mm") == `{"bust":100,"waist":30}`
+  })
+}
+
+test "the suggestion at a limit goes by the corrected figure" with scenarios {
+  as_ann(ann => {
+    fitting = mistyped(ann)
+    expect report(ann, fitting, "tight bust", 38).json_at("next.suggestion")
+      == `{"size":"14","still_beyond_limits_mm":0}`
+
+    corrected = correct(ann, fitting, `{"hip": 850}`)
+    expect listed(ann, fitting) == `{"hip width":-18}`
+    expect corrected.text_at("next.step") == "change_size"
+    expect corrected.int_at("next.needed_mm") == 38 and not corrected.contains("suggestion")
+  })
+}
+
+test "a correction with a mistake names its field, and corrects nothing" with scenarios {
+  as_ann(ann => {
+    fitting = mistyped(ann)
+    before = ann.get(fitting).body
+    for (sent, field) in [
+      (`{"body_mm": {"hip": 1042, "thigh": 600}}`, "body_mm.thigh"),
+      (`{"body_mm": {"hip": 10001}}`, "body_mm.hip"),
+      (`{"body_mm": {"hip": 1042, "waist": 0}}`, "body_mm.waist"),
+      (`{"body_mm": {"hip": 1042.5}}`, "body_mm.hip"),
+      (`{"body_mm": {"hip": null}}`, "body_mm.hip"),
+      (`{"body_mm": {}}`, "body_mm"),
+      (`{"body_mm": null}`, "body_mm"),
+      (`{}`, "body_mm"),
+    ] {
+      expect blamed(ann.post("{fitting}/measurements", sent)) == field
+      expect ann.get(fitting).body == before and listed(ann, fitting) == `{"hip width":21}`
+    }
+  })
+}
+
+test "a correction stops at the limit, and the rest is a leftover" with scenarios {
+  as_ann(ann => {
+    fitting = mistyped(ann)
+    corrected = correct(ann, fitting, `{"hip": 1110}`)
+    expect listed(ann, fitting) == `{"hip width":40}`
+    expect corrected.json_at("beyond_limits_mm") == `{"hip width":8}`
+    expect corrected.json_at("suggestion") == `{"size":"14","still_beyond_limits_mm":0}`
+    expect correct(ann, fitting, `{"hip": 1042}`).json_at("beyond_limits_mm") == `{}`
+  })
+}
+
+// The garment has 21. Adding the 10 that it's short of to the 31 would count them twice.
+test "a symptom that a correction could cure waits until that has been tried" with scenarios {
+  as_ann(ann => {
+    fitting = mistyped(ann)
+    deny_until(ann, fitting, "tight hips")
+    corrected = correct(ann, fitting, `{"hip": 1042}`)
+    expect corrected.json_at("paper_mm") == `{"hip width":21}`
+    expect corrected.json_at("untried_mm") == `{"hip width":10}`
+    expect report(ann, fitting, "tight hips", 10).json_at("next")
+      == `{"step":"try_on","symptom":"tight hips","could_be_cured_by":["hip width"]}`
+
+    try_on(ann, fitting)
+    expect report(ann, fitting, "tight hips", 4).json_at("untried_mm") == `{"hip width":4}`
+    undo(ann, fitting, ["tight hips"])
+    expect listed(ann, fitting) == `{"hip width":31}`
+  })
+}
+
+test "a waiting answer stands if the correction that it waited for is put back" with scenarios {
+  as_ann(ann => {
+    fitting = mistyped(ann)
+    _ = correct(ann, fitting, `{"hip": 1042}`)
+    _ = report(ann, fitting, "tight hips", 10)
+    expect correct(ann, fitting, `{"hip": 1002}`).json_at("next")
+      == `{"step":"try_on","symptom":"tight hips","could_be_cured_by":[]}`
+
+    undo(ann, fitting, ["tight hips"])
+    expect report(ann, fitting, "tight hips", 10).json_at("untried_mm") == `{"hip width":10}`
+  })
+}
+
+test "an alteration that's corrected away and put back keeps its place in the list" with scenarios {
+  as_ann(ann => {
+    fitting = path_of(fit(ann, tunic(), body(870, 670, 920)))
+    _ = correct(ann, fitting, `{"hip": 1042}`)
+    _ = report(ann, fitting, "wide shoulders", 10)
+    before = ann.get("{fitting}/alterations").body
+    for hip in [920, 1_042] { _ = correct(ann, fitting, "\{\"hip\": {hip}}") }
+    expect ann.get("{fitting}/alterations").body == before
+  })
+}
+
+test "two corrections and an answer that arrive at once are all kept" with scenarios {
+  as_ann(ann => {
+    fitting = mistyped(ann)
+    replies = simulate(only: [], () => {
+      tasks.map_index(3, n => match n {
+        0 => correct(ann, fitting, `{"hip": 1042}`)
+        1 => correct(ann, fitting, `{"bust": 910}`)
+        else => answer(ann, fitting, "wide shoulders", true)
+      })
+    })
+
+    expect replies.all(reply => reply.status() == 200)
+    expect listed(ann, fitting) == `{"bust fullness":10,"hip width":31,"shoulder width":-10}`
+  })
+}
