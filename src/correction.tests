@@ -198,3 +198,39 @@ test "two corrections and an answer that arrive at once are all kept" with scena
     expect listed(ann, fitting) == `{"bust fullness":10,"hip width":31,"shoulder width":-10}`
   })
 }
+
+test "an alteration goes by the corrected figure once its answer is undone" with scenarios {
+  pinch: Int? = each(none, 5, 30)  // It's absent, treated or past the limit.
+  as_ann(ann => {
+    fitting = mistyped(ann)
+    deny_until(ann, fitting, "tight hips")
+    match pinch {
+      some(amount_mm) => _ = report(ann, fitting, "tight hips", amount_mm)
+      none => deny(ann, fitting, ["tight hips"])
+    }
+
+    learned = listed(ann, fitting)
+    _ = correct(ann, fitting, `{"hip": 1110}`)
+    expect listed(ann, fitting) == learned and ann.get(fitting).json_at("beyond_limits_mm") == `{}`
+
+    undo(ann, fitting, ["tight hips"])
+    undone = ann.get(fitting)
+    expect listed(ann, fitting) == `{"hip width":40}`
+    expect undone.json_at("untried_mm") == `{"hip width":19}`
+    expect undone.json_at("beyond_limits_mm") == `{"hip width":8}`
+  })
+}
+
+test "an alteration that was past its limit goes by the corrected figure after a try-on"
+    with scenarios {
+  as_ann(ann => {
+    fitting = mistyped(ann)
+    _ = report(ann, fitting, "tight hips", 30)
+    expect correct(ann, fitting, `{"hip": 1042}`).int_at("next.needed_mm") == 51
+    expect listed(ann, fitting) == `{"hip width":21}`
+
+    // She hadn't been told of the change when she put the garment on.
+    expect ann.post("{fitting}/try-ons", "").json_at("untried_mm") == `{"hip width":10}`
+    expect listed(ann, fitting) == `{"hip width":31}`
+  })
+}

@@ -40,7 +40,7 @@ pub type Fitting {
   claim every method {
     identical((@paper, @kept), (old @paper, old @kept)) or @size != old @size
   }
-  claim every method except [correct, follow_body, make_need] {
+  claim every method except [correct, undo, try_on_again, follow_body, make_need] {
     identical(@cut_leftovers, old @cut_leftovers) or @size != old @size
   }
 
@@ -448,7 +448,7 @@ pub fn Fitting.undo(edit self, name: Str) {
     }
   }
 
-  last = @pattern.design.symptoms.get(@outcomes.size - 1)
+  last: read Symptom? = @pattern.design.symptoms.get(@outcomes.size - 1)
   if last is some(symptom) and symptom.name == name {
     // A remedy is made at most once in a try-on, so its untried part all came from this answer.
     if @outcomes.pop() == :treated {
@@ -457,6 +457,8 @@ pub fn Fitting.undo(edit self, name: Str) {
         none => @amounts.retain((alteration, _) => alteration != symptom.remedy)
       }
     }
+
+    @follow_body()  // The remedy may have been learned when its measurement was corrected.
   } else {
     fail error.conflict("only this try-on's last answer can be undone", code: "not_last_answer")
   }
@@ -488,6 +490,7 @@ pub fn Fitting.try_on_again(edit self) {
   @settled_earlier = @settled()
   @outcomes.clear()
   @try_on += 1
+  @follow_body()  // A remedy that was past its limit may no longer be learned.
 }
 
 // What the sewist has learned that an alteration needs in this size, or none if it isn't learned.
