@@ -1,6 +1,7 @@
 // Whole fittings of generated patterns, compared with a slow model that keeps a diary of changes.
 // Seams may form chains and loops, and join a piece to itself.
 import error
+import json
 import ./alteration_list { AlterationList, Entry }
 import ./design {
   Alteration, Axis, Change, Design, Direction, Edge, Follows, Length, Measurement, Name, Percent,
@@ -69,6 +70,7 @@ type Move =
   | try_on
   | next_size
   | keep_in(Stride)
+  | correct(RowNumber, Girth)
 
 const min_mm = -14
 const max_mm = 16
@@ -166,8 +168,9 @@ fn numbered<T>(count: Int, make: fn(Int) -> T) -> Map<Name, T> {
 
 type Verdict = absent | tolerated | treated | waiting | beyond_limit
 
-// One answer, with the change that it asked for.
-data DiaryEntry { remedy: Int, verdict: Verdict, wanted: Int = 0 }
+// One answer, with the change that it asked for, and what the tape then said that its remedy
+// needed.
+data DiaryEntry { remedy: Int, verdict: Verdict, wanted: Int = 0, by_tape: Int }
 
 fn DiaryEntry.halts(self) -> Bool { @verdict is :waiting | :beyond_limit }
 
@@ -182,6 +185,7 @@ type Model {
   size: Int,
   cut_for: List<Int> = [0, 0, 0],  // What each remedy needed when the garment was cut.
   kept: List<Int> = [],
+  worn: List<Int>? = none,  // The totals at the last try-on, if that isn't the first.
   try_on: Int = 1,
   earlier: List<DiaryEntry> = [],
   today: List<DiaryEntry> = [],
@@ -210,21 +214,39 @@ fn Model.question(self) -> Int? {
 
 fn Model.paper(self, remedy: Int) -> Int { @cut_for[remedy] - leftover_of(@cut_for[remedy]) }
 
-fn Model.leftover(self, remedy: Int) -> Int {
-  if @is_settled(remedy) { 0 } else { leftover_of(@cut_for[remedy]) }
+fn Model.by_tape(self, remedy: Int) -> Int { @sketch.measured(remedy, @size) else 0 }
+
+// What a remedy needs before any treatment. It goes by the tape until it's learned.
+fn Model.base(self, remedy: Int) -> Int {
+  if @kept.has(remedy) { return @cut_for[remedy] }
+  lessons = @earlier.filter(entry => not entry.halts())
+    + @today.filter(entry => entry.verdict is not :waiting)
+  lessons.first_where(entry => entry.remedy == remedy)?.by_tape else @by_tape(remedy)
 }
 
-fn Model.total(self, remedy: Int) -> Int { @paper(remedy) + altered_by(@earlier + @today, remedy) }
+fn Model.leftover(self, remedy: Int) -> Int {
+  if @is_settled(remedy) { 0 } else { leftover_of(@base(remedy)) }
+}
 
-// Which of today's alterations could explain this wrinkle.
+fn Model.total(self, remedy: Int) -> Int {
+  @base(remedy) - leftover_of(@base(remedy)) + altered_by(@earlier + @today, remedy)
+}
+
+fn Model.untried(self, remedy: Int) -> Int {
+  @total(remedy) - if @worn is some(totals) { totals[remedy] } else { @paper(remedy) }
+}
+
+// Which untried alterations could explain this wrinkle.
 fn Model.cures(self, wrinkle: Wrinkle) -> List<Int> {
-  [0, 1, 2].filter(remedy => @today.any(entry => {
-    wrong_way: Direction = if entry.wanted > 0 { :removing } else { :adding }
+  [0, 1, 2].filter(remedy => {
+    wrong_way: Direction = if @untried(remedy) > 0 { :removing } else { :adding }
     could_cure = remedy == wrinkle.cure and wrinkle.direction != wrong_way
-    entry.remedy == remedy
-      and entry.verdict is :treated
-      and (could_cure or remedy == wrinkle.remedy)
-  }))
+    @untried(remedy) != 0 and (could_cure or remedy == wrinkle.remedy)
+  })
+}
+
+fn Model.note(edit self, remedy: Int, verdict: Verdict, wanted: Int = 0) {
+  @today.push(DiaryEntry { remedy, verdict, wanted, by_tape: @by_tape(remedy) })
 }
 
 fn Model.report(edit self, wrinkle: Wrinkle, pinch: Int) {
@@ -237,7 +259,7 @@ fn Model.report(edit self, wrinkle: Wrinkle, pinch: Int) {
     :beyond_limit
   }
 
-  @today.push(DiaryEntry { remedy: wrinkle.remedy, verdict, wanted })
+  @note(wrinkle.remedy, verdict, wanted)
 }
 
 fn Model.share(self, remedy: Int, percent: Int) -> Int { percent_of(@total(remedy), percent) }
@@ -390,16 +412,15 @@ fn play(move: Move, edit model: Model, edit fitting: Fitting) {
     :deny | :tolerate => {
       asked = model.question() else return
       fitting.answer("{asked}", if move is :deny { :absent } else { :tolerated })
-      model.today.push(DiaryEntry {
-        remedy: model.sketch.wrinkles[asked].remedy,
-        verdict: if move is :deny { :absent } else { :tolerated },
-      })
+      verdict: Verdict = if move is :deny { :absent } else { :tolerated }
+      model.note(model.sketch.wrinkles[asked].remedy, verdict)
     }
     :report(pinch) => report(pinch, edit model, edit fitting)
     :report_unmeasured => report(none, edit model, edit fitting)
     :undo => if model.today.pop() is not none { fitting.undo("{model.order()[model.today.size]}") }
     :try_on => {
       fitting.try_on_again()
+      model.worn = List.filled_by(3, remedy => model.total(remedy))
       model.earlier += replace(edit model.today, [])
       model.try_on += 1
     }
@@ -410,6 +431,10 @@ fn play(move: Move, edit model: Model, edit fitting: Fitting) {
     :keep_in(stride) => {
       model = model.keep_in((model.size + stride) % size_count)
       fitting.change_size("{model.size}", keep: true)
+    }
+    :correct(row, girth) => {
+      model.sketch.chart[row].body = girth
+      fitting.correct(Map.of_pairs([("{row}", girth)]))
     }
   }
 }
@@ -446,7 +471,7 @@ fn compare_replies(model: Model, fitting: Fitting) {
   expect reply.next == model.next()
   expect reply.size == "{model.size}" and reply.try_on == model.try_on
   expect reply.untried_mm
-    == numbered(3, remedy => altered_by(model.today, remedy)).filter((_, change) => change != 0)
+    == numbered(3, remedy => model.untried(remedy)).filter((_, change) => change != 0)
   expect reply.paper_mm == numbered<Change>(3, n => model.paper(n)).filter((_, made) => made != 0)
   leftovers = numbered(3, remedy => model.leftover(remedy)).filter((_, left) => left != 0)
   expect reply.beyond_limits_mm == leftovers
@@ -492,6 +517,44 @@ test "after every move, the reply is the model's, and so is the one that passing
   }
 }
 
+// Few drawn fittings have a correction just before the answer that blocks it is undone or dropped.
+test "after every move, a correction gets the model's reply, and so do a later undo and try-on" (
+  sketch: Sketch,
+  moves: List<Move>,
+  row: RowNumber,
+  girth: Girth,
+) {
+  var fitting = sketch.fitting(), model = Model(sketch)
+  for move in moves {
+    play(move, edit model, edit fitting)
+    for then in [Move.undo, :try_on] {
+      var later_model = copy model, later_fitting = copy fitting
+      for step in [:correct(row, girth), then] {
+        play(step, edit later_model, edit later_fitting)
+        compare_replies(later_model, later_fitting)
+      }
+    }
+  }
+}
+
+test "after every move, a figure that's put straight back leaves the list as it was, in order" (
+  sketch: Sketch,
+  moves: List<Move>,
+  girths: [Girth; 2],
+) {
+  var fitting = sketch.fitting(), model = Model(sketch)
+  for move in moves {
+    play(move, edit model, edit fitting)
+    var corrected = copy fitting
+    corrected.correct(fitting.body)
+    expect corrected == fitting
+
+    corrected.correct(numbered<Length>(2, row => girths[row]))
+    corrected.correct(fitting.body)
+    expect json.encode(AlterationList(corrected)) == json.encode(AlterationList(fitting))
+  }
+}
+
 // Tries every way of breaking the cuts into rows. Returns none if one is too wide.
 fn least_fabric(cuts: [Cut], width: Int) -> Int? {
   if cuts.is_empty() { return 0 }
@@ -517,7 +580,7 @@ fn compare_fabric(model: Model, fitting: Fitting, width: Int) {
   }
 
   estimate = fabric.estimate(fitting, width)
-  unaltered = Model { sketch: model.sketch, size: model.size }
+  unaltered = Model { sketch: model.sketch, size: model.size, kept: [0, 1, 2] }
   expect estimate.rows.flat_map(row => row.cuts) == model.cuts()
   expect estimate.width_mm == width and estimate.length_mm == length
   expect estimate.unaltered_length_mm == unaltered.length_to_buy(width)
