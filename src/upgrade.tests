@@ -6,7 +6,7 @@ import server/saved_state { Tx }
 import server/scenarios { kill, start }
 import server/store
 import server/verbs { Verbs }
-import ./clients { cutting, deny, keep_in, sign_up, start_fitting }
+import ./clients { correct, cutting, deny, keep_in, sign_up, start_fitting }
 import ./design { Design, Name }
 import ./fitting { Fitting, Outcome }
 import ./main
@@ -81,10 +81,20 @@ fn pass_a_limit(caller: SignedIn<Text>, request: Request) -> Response {
   })
 }
 
+// Saves a fitting of "old" in size 12, with no answers.
+fn start_in_12(caller: SignedIn<Text>, request: Request) -> Response {
+  row = OlderFitting { pattern_id: "old", body: samples.body(880, 700, 930), size: 1 }
+  lax_database.write(request, caller, (state, tx) => {
+    state.fittings.put((tx.user_id, "unanswered"), Private(tx.user_id, row))
+    http.empty(204)
+  })
+}
+
 fn add_lax_routes(edit router: http.Router<Text>) {
   router.with(members.slow, group => group.write("POST /join", join))
   router.write("POST /patterns", publish_and_fit)
   router.write("POST /halted", pass_a_limit)
+  router.write("POST /unanswered", start_in_12)
 }
 
 fn serve_lax() {
@@ -150,5 +160,26 @@ test "a fitting from before paper alterations has none, and can change size with
       == ("12", `{"shoulder width":-10,"bust fullness":30}`, `{"bust fullness":8}`)
     expect smaller.json_at("suggestion") == `{"size":"14","still_beyond_limits_mm":0}`
     expect cutting(ann.post("{fitting}/size", `{"size":"14"}`)) == ("14", `{}`, `{}`)
+  })
+}
+
+test "a fitting that an earlier build saved can be corrected" with scenarios {
+  scenarios.run(either_server, () => {
+    ann = sign_up("ann")
+    expect ann.post("/patterns", samples.blouse_json()).status() == 200
+    expect ann.post("/halted", "").status() == 204
+    expect ann.post("/unanswered", "").status() == 204
+
+    kill()
+    start(["SERVER=real"])
+    for path in ["/fittings/unanswered", "/fittings/halted"] {
+      (before, list) = (ann.get(path), ann.get("{path}/alterations").body)
+      corrected = correct(ann, path, `{"bust": 970}`)
+      expect corrected.text_at("size") == "12" and ann.get("{path}/alterations").body == list
+      expect corrected.json_at("unmatched_mm") == `{"bust":100,"waist":30}`
+      expect corrected.json_at("answers") == before.json_at("answers")
+    }
+
+    expect not ann.get("/fittings/unanswered/alterations").contains("amount_mm")
   })
 }

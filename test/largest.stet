@@ -135,6 +135,15 @@ fn check_paper_alterations(api: web.Client) {
   moved = api.post_json<Progress>("/fittings/{started.id}/size", `{"size": "0", "keep": true}`)
   if moved.beyond_limits_mm.values().sum() != 50 * 2_000 + 50 * 2_030 { panic("a need was lost") }
   if moved.suggestion?.still_beyond_limits_mm != 50 * 30 { panic("the best size wasn't suggested") }
+  check_correction(api, started.id)
+}
+
+// In size 0, the 50 that aren't learned go from their limit of 10 to nothing.
+fn check_correction(api: web.Client, id: Str) {
+  figures = json.object().put("body_mm", numbered(40, _ => 100)).finish()
+  corrected = api.post_json<Progress>("/fittings/{id}/measurements", figures)
+  if corrected.untried_mm.values().sum() != 50 * -10 { panic("a correction wasn't followed") }
+  if corrected.beyond_limits_mm.values().sum() != 50 * 2_000 { panic("a learned need was changed") }
 }
 
 fn join(name: Str) -> web.Client {
