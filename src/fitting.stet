@@ -43,6 +43,10 @@ pub type Fitting {
   claim every method except [correct, undo, try_on_again, follow_body, make_need] {
     identical(@cut_leftovers, old @cut_leftovers) or @size != old @size
   }
+  // A fitting starts out with this, and no step loses it.
+  claim every pub method {
+    if (old self).is_true_to_body() { @is_true_to_body() }
+  }
 
 pub Fitting is Equal
 
@@ -78,6 +82,7 @@ pub fn Fitting.new(take pattern: Frozen<Pattern>, take body: Body) -> Fitting {
 
   claim if succeeds { sizing.is_best_start(pattern.design, body, result.size) }
   claim if succeeds { result.is_freshly_cut() and result.has_learned_nothing() }
+  claim if succeeds { result.is_true_to_body() }
   claim if succeeds {
     result.is_cut_for((_, each) => sizing.measured_need(pattern.design, body, each, result.size))
   }
@@ -91,7 +96,7 @@ pub fn Fitting.new(take pattern: Frozen<Pattern>, take body: Body) -> Fitting {
 fn cut_garment(take pattern: Frozen<Pattern>, size: Size, known: Known) -> Fitting {
   proved require size < pattern.design.sizes.size
   claim identical(result.pattern, pattern) and identical(result.body, known.body)
-  claim result.size == size and result.is_freshly_cut()
+  claim result.size == size and result.is_freshly_cut() and result.is_true_to_body()
   claim every alteration: Name { result.kept.has(alteration) == known.learned.has(alteration) }
   claim result.is_cut_for((name, each) => known.need_in(pattern.design, name, each, size))
 
@@ -157,6 +162,34 @@ spec fn is_split(need: Int, limits: Alteration, made: Int, leftover: Int) -> Boo
 
 spec fn Fitting.has_learned_nothing(self) -> Bool {
   every alteration: Name { @learned_need(alteration) is none }
+}
+
+// Whether an alteration follows a measurement, and isn't learned.
+spec fn Fitting.goes_by_body(self, alteration: Str) -> Bool {
+  @pattern.design.alterations.get(alteration)?.follows is not none
+    and @learned_need(alteration) is none
+}
+
+// Whether each of those has just what the present figures call for, made or left over.
+spec fn Fitting.is_true_to_body(self) -> Bool {
+  every alteration: Name { @is_true_for(alteration) }
+}
+
+spec fn Fitting.is_true_for(self, alteration: Str) -> Bool {
+  if @goes_by_body(alteration) { @has_measured_need(alteration) }
+}
+
+spec fn Fitting.has_measured_need(self, name: Str) -> Bool {
+  @is_measured_split(name, @amounts.get(name) else 0, @cut_leftovers.get(name) else 0)
+}
+
+spec fn Fitting.is_measured_split(self, name: Str, made: Int, leftover: Int) -> Bool {
+  limits = @pattern.design.alterations.get(name) else return false
+  is_split(sizing.measured_need(@pattern.design, @body, limits, @size), limits, made, leftover)
+}
+
+spec fn Fitting.has_need(self, name: Str, limits: Alteration, need: Int) -> Bool {
+  is_split(need, limits, @amounts.get(name) else 0, @cut_leftovers.get(name) else 0)
 }
 
 pub fn Fitting.size_name(self) -> Str { @pattern.design.sizes[@size] }
@@ -431,14 +464,29 @@ pub fn Fitting.undo(edit self, name: Str) {
   claim succeeds == (answered?.name == name)
   claim if fails { identical(self, old self) }
   claim if succeeds { @outcomes == (old @outcomes)[..(old @outcomes).size - 1] }
-  claim identical(@tried, old @tried)
+  claim are_same_totals(@tried, old @tried)
 
-  // The answer's alteration goes back to what was tried, and every other stays as it is.
-  claim if succeeds and answered is some(symptom) and (old @outcomes).last() == :treated {
-    @amounts.get(symptom.remedy) == @tried.get(symptom.remedy)
-      and agree_except(@amounts, old @amounts, symptom.remedy)
-  } else {
-    identical(@amounts, old @amounts)
+  // The answer's alteration goes back to what was tried, and every other stays as it is, unless
+  // that isn't what the body now calls for.
+  claim if succeeds {
+    @is_true_to_body() and every alteration: Name {
+      back = (old self).total_taken_back(alteration)
+      if not @goes_by_body(alteration)
+          or @is_measured_split(
+            alteration,
+            back else 0,
+            (old @cut_leftovers).get(alteration) else 0,
+          ) {
+        @amounts.get(alteration) == back
+          and @tried.get(alteration) == (old @tried).get(alteration)
+          and @cut_leftovers.get(alteration) == (old @cut_leftovers).get(alteration)
+      }
+    }
+  }
+
+  // That can only be so of the answer's own.
+  claim if (old self).is_true_to_body() and answered is some(symptom) {
+    agree_except(@amounts, old @amounts, symptom.remedy)
   }
 
   // What's settled goes back to what it was before that answer.
@@ -464,26 +512,54 @@ pub fn Fitting.undo(edit self, name: Str) {
   }
 }
 
+spec fn Fitting.total_taken_back(self, alteration: Str) -> Change? {
+  was_treated = @outcomes.last() == :treated and @last_answered()?.remedy == alteration
+  if was_treated { @tried.get(alteration) } else { @amounts.get(alteration) }
+}
+
 // Any answer can be undone, and then leaves no trace. This is only here to be proved.
 pub fn undo_restores(fitting: Fitting, name: Str, finding: Finding) -> Bool {
-  claim succeeds and result
+  claim succeeds
+  claim if succeeds and fitting.is_true_to_body() { result }
 
   var changed = copy fitting
   changed.answer(name, finding) catch _ { return true }
   changed.undo(name)
+  prove changed.has_answers_of(fitting)
   prove every alteration: Name {
-    changed.amounts.get(alteration) == fitting.amounts.get(alteration)
+    changed.goes_by_body(alteration) == fitting.goes_by_body(alteration)
   }
 
-  prove identical(changed.settled_earlier, fitting.settled_earlier)
+  prove every alteration: Name {
+    if fitting.is_true_for(alteration) { changed.agrees_on(fitting, alteration) }
+  }
+
+  prove if fitting.is_true_to_body() { changed.amounts == fitting.amounts }
+  prove if fitting.is_true_to_body() { changed.tried == fitting.tried }
+  prove if fitting.is_true_to_body() { changed.cut_leftovers == fitting.cut_leftovers }
+  prove identical(
+    (changed.pattern, changed.body, changed.paper, changed.kept),
+    (fitting.pattern, fitting.body, fitting.paper, fitting.kept),
+  )
+  prove if fitting.is_true_to_body() { changed == fitting }
   changed == fitting
 }
 
 // The sewist has made every alteration and put the garment on again. The questions start over,
 // since an alteration can cause a symptom as well as cure one.
 pub fn Fitting.try_on_again(edit self) {
-  claim identical(@amounts, old @amounts) and @outcomes.is_empty()
-  claim @has_nothing_untried() and @size == old @size and @try_on == old @try_on + 1
+  claim are_same_totals(@tried, old @amounts) and @outcomes.is_empty()
+  claim @is_true_to_body() and @size == old @size and @try_on == old @try_on + 1
+
+  // Nothing is altered or left untried, but for a correction that a passed limit had held back.
+  claim if (old self).is_true_to_body() {
+    every alteration: Name {
+      ((old self).is_past_limit(alteration) and @goes_by_body(alteration))
+        or (@amount(alteration) == (old self).amount(alteration)
+          and not @has_moved(alteration, :either))
+    }
+  }
+
   claim every alteration: Name { @is_settled(alteration) == (old self).is_settled(alteration) }
 
   @tried = @amounts
@@ -491,6 +567,10 @@ pub fn Fitting.try_on_again(edit self) {
   @outcomes.clear()
   @try_on += 1
   @follow_body()  // A remedy that was past its limit may no longer be learned.
+}
+
+spec fn Fitting.is_past_limit(self, alteration: Str) -> Bool {
+  @outcomes.last() is some(:beyond_limit(_)) and @last_answered()?.remedy == alteration
 }
 
 // What the sewist has learned that an alteration needs in this size, or none if it isn't learned.
@@ -606,15 +686,84 @@ pub fn Fitting.change_size(edit self, name: Str, keep: Bool = false) {
 
 // Replaces these measurements, and leaves the others.
 pub fn Fitting.correct(edit self, figures: Body) {
+  claim succeeds == sizing.is_correction(@pattern.design, figures)
+  claim if fails { identical(self, old self) }
+  claim if succeeds {
+    @is_true_to_body() and every name: Name {
+      @body.get(name) == (figures.get(name) else (old @body).get(name))
+    }
+  }
+
+  // No answer is lost, and no learned alteration is changed.
+  claim @has_progress_of(old self)
+
+  // The garment doesn't have what this changes, so none of that counts as tried.
+  claim every alteration: Name {
+    @untried_mm(alteration) - (old self).untried_mm(alteration)
+      == @amount(alteration) - (old self).amount(alteration)
+  }
+
   sizing.check_correction(@pattern.design, figures)
   for name, figure in figures { @body[name] = figure }
   @follow_body()
 }
 
+// Whether it has the same size and answers, and differs only in alterations that go by the body.
+spec fn Fitting.has_progress_of(self, before: Fitting) -> Bool {
+  @has_answers_of(before) and every name: Name {
+    @learned_need(name) == before.learned_need(name)
+      and (before.goes_by_body(name) or @agrees_on(before, name))
+  }
+}
+
+spec fn Fitting.has_answers_of(self, other: Fitting) -> Bool {
+  identical(
+    (@size, @try_on, @outcomes, @settled_earlier),
+    (other.size, other.try_on, other.outcomes, other.settled_earlier),
+  )
+}
+
+spec fn Fitting.agrees_on(self, other: Fitting, alteration: Str) -> Bool {
+  @amounts.get(alteration) == other.amounts.get(alteration)
+    and @tried.get(alteration) == other.tried.get(alteration)
+    and @cut_leftovers.get(alteration) == other.cut_leftovers.get(alteration)
+}
+
+// Correcting any figures, and putting them straight back, leaves every total as it was. This is
+// only here to be proved.
+pub fn putting_back_restores(fitting: Fitting, figures: Body, originals: Body) -> ProofOnly<Bool> {
+  claim if succeeds and fitting.is_true_to_body() { result }
+
+  var changed = copy fitting
+  changed.correct(figures)
+  changed.correct(originals)
+  proof_only(
+    if changed.body == fitting.body {
+      changed.size == fitting.size and are_same_totals(changed.amounts, fitting.amounts)
+    }
+  )
+}
+
 // Brings each alteration that follows a measurement, and isn't learned, into line with the body.
 fn Fitting.follow_body(edit self) {
+  claim @is_true_to_body() and @has_progress_of(old self)
+  claim every name: Name {
+    if (old self).is_true_for(name) { @agrees_on(old self, name) }
+  }
+
   (pattern, known) = (@pattern, @known())
   for name, alteration in pattern.design.alterations {
+    invariant @has_answers_of(old self)
+    invariant identical((@pattern, @body, @paper, @kept), old (@pattern, @body, @paper, @kept))
+    invariant are_same_totals(@tried, old @tried)
+    invariant every other: Name {
+      if _rest.has(other) or (old self).is_true_for(other) {
+        @agrees_on(old self, other)
+      } else {
+        @has_measured_need(other)
+      }
+    }
+
     if alteration.follows is none or known.learned.has(name) { continue }
     @make_need(name, alteration, known.need(pattern.design, name, alteration, @size))
   }
@@ -622,6 +771,12 @@ fn Fitting.follow_body(edit self) {
 
 // Makes a need as far as its limit allows. The garment doesn't have the change, so it's untried.
 fn Fitting.make_need(edit self, name: Name, limits: Alteration, need: Int) {
+  proved require identical(@pattern.design.alterations.get(name), some(limits))
+  claim @has_need(name, limits, need) and @has_answers_of(old self)
+  claim every other: Name {
+    if other != name or (old self).has_need(name, limits, need) { @agrees_on(old self, other) }
+  }
+
   made = need.clamp(limits.min_mm, limits.max_mm)
   if made != @amount(name) {
     // It stays on record even at 0, so that it keeps its place in the list if it's put back.

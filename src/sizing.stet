@@ -16,6 +16,8 @@ pub fn check_body(design: Design, body: Body) {
 
 // Fails with a 400 unless there's a figure to correct, and each is one of the size chart's.
 pub fn check_correction(design: Design, figures: Body) {
+  claim succeeds == is_correction(design, figures)
+
   if figures.is_empty() {
     fail mistake("body_mm", "must have a measurement to correct")
   }
@@ -23,7 +25,13 @@ pub fn check_correction(design: Design, figures: Body) {
   check_in_chart(design, figures)
 }
 
+pub spec fn is_correction(design: Design, figures: Body) -> Bool {
+  not figures.is_empty() and every name, _ in figures { design.measurements.has(name) }
+}
+
 fn check_in_chart(design: Design, body: Body) {
+  claim succeeds == every name, _ in body { design.measurements.has(name) }
+
   for name, _ in body {
     if not design.measurements.has(name) {
       fail mistake("body_mm.{name}", "isn't in the size chart")
