@@ -64,12 +64,26 @@ zeros:
 
 | Field | |
 |-|-|
-| `paper_mm` | What was made before this garment was cut. It's part of the running totals, and counts as tried |
+| `paper_mm` | What was made before this garment was cut. The running totals start from it, and it counts as tried. A correction doesn't change it |
 | `beyond_limits_mm` | The leftovers: what's needed beyond each limit, with its sign. One ends when a symptom that its alteration remedies is absent, tolerated or treated |
 | `unmatched_mm` | The body's difference from this size, in each measurement that no alteration follows and that's outside its tolerance. Nothing on the paper allows for these |
 
 While there's a leftover, the reply also has a top-level `suggestion` if another size would leave
 less. Its `still_beyond_limits_mm` is what that size would leave, if it's taken with `keep`.
+
+## Correcting a measurement
+A figure can be corrected at any step. The size, the try-on number and the answers stay.
+```sh
+F=/fittings/$(api $P/fittings --json '{"body_mm": {"bust": 870, "waist": 700, "hip": 1002}}' | field id)
+api $F/answers --json '{"symptom": "wide shoulders", "present": true, "amount_mm": 10}'
+
+api $F/measurements --json '{"body_mm": {"hip": 1042}}' | field untried_mm
+# {'hip width': 10, 'shoulder width': -10}
+api $F/alterations  # Hip width was 21, and is now 31.
+```
+The trial garment was cut with 21, so the other 10 are untried, and tight hips would wait for a
+try-on. If you hadn't cut it yet, cut it from the new list and report a try-on. An alteration that's
+already learned stays as it is, since the garment knows better than the tape.
 
 ## Routes
 All lengths are whole millimeters. All routes but `/join`, `/login` and `/healthz` need a token.
@@ -89,6 +103,7 @@ counts as another, and so whatever was altered in between counts as tried.
 | `POST /fittings/:id/undo` | `symptom` | Take back this try-on's last answer |
 | `POST /fittings/:id/try-ons` | | Say that you've altered the garment and put it on again |
 | `POST /fittings/:id/size` | `size`, `keep` | Start over in another size. Unless `keep` is true, all that was learned is forgotten |
+| `POST /fittings/:id/measurements` | `body_mm` | Correct the measurements that it names, and leave the others |
 | `GET /fittings/:id/alterations` | | Each piece's alterations and edge lengths, counted from the pattern as printed |
 | `GET /fittings/:id/fabric` | `width_mm`, or 1150 | The length to buy, and a cutting layout |
 
@@ -129,10 +144,14 @@ opened with the same pattern, is just what it was. It's checked on every change 
 as it is for as long as it has fittings, and no longer, and on every opening that the fitting's size
 and totals suit the copy. It's only tested that the routes pair each fitting with the right one.
 
+It's proved that when a fitting starts, and after every step, each unlearned alteration that follows
+a measurement has just what the present figures call for, made or left over. The proofs of 2, 8 and
+14 rely on that. For a fitting that was saved before corrections, it was only checked by hand.
+
 | | Proved | Only tested |
 |-|-|-|
 | 1. Seams | The alteration list has every piece, and each of its edges once. The lengths that it gives for a seam's edges differ by exactly its ease. An edge changes by its rounded share of each alteration that names it, or an edge grouped with it. The list names the fitting's size, and has the publisher's instructions for just the alterations whose totals aren't 0 | That edges are grouped only if seams join them, and that a pattern is refused if it gives a group two percentages. The entries that break a piece's changes down by alteration |
-| 2. Untried cures | Asking to treat a symptom alters nothing, and calls for a try-on, just when its remedy or a cure that the publisher lists for it is untried. The reply names those. An alteration is untried from when a symptom is treated with it until that answer is undone, or a try-on or a change of size leaves nothing untried. No other answer changes it, and an undo changes only its own answer's remedy | The reply's list of answers, and its number of try-ons |
+| 2. Untried cures | Asking to treat a symptom alters nothing, and calls for a try-on, just when its remedy or a cure that the publisher lists for it is untried. The reply names those. Whatever a treatment or a correction changes is untried until it's taken back, or there's a try-on or a change of size. Those leave nothing untried, except that a try-on applies a correction that a passed limit held back. No other answer changes an alteration, and an undo changes only its own answer's remedy | The reply's list of answers, and its number of try-ons |
 | 3. Limits | No alteration's total is ever outside the publisher's limits. A remedy that needn't wait is made if it's within them, and otherwise the reply prompts another size, with the total needed and the limit that it passes. A fitting starts in the size that leaves the least of its measured needs beyond the limits, and in the nearest of those | That a body has just the chart's measurements, and that a change to any other size is accepted |
 | 4. Order | Every symptom that was entered is kept, sorted by zone. An answer is accepted just for the next one, unless a try-on or another size is called for. A fitting is done only when all are answered | The order of the zones, and the publisher's order within one |
 | 5. Fabric | Each piece is in the layout as often as it's cut, at its altered width and length, and opened out if it's on the fold. Every row has room for its pieces, and the length to buy is the rows' total, rounded up to 100 mm. An estimate is refused just if a piece is too wide. In a direction for which the publisher gives a piece no percentage, it never shrinks, or gains less than one of its edges that run that way. Whatever its percentage, no alteration makes a piece smaller in a direction in which it lengthens one of its edges. A percentage that would do that is set aside for all that those edges gain, and any other is used as it is | That no piece or edge can shrink to nothing, that no other breaks between rows would take less, and the unaltered length |
@@ -142,9 +161,11 @@ and totals suit the copy. It's only tested that the routes pair each fitting wit
 | 9. Size chart | No route can add a pattern to the catalog if a measurement that's followed, or whose weight isn't 0, falls from one size to the next. The check for that refuses no other chart | The 400's field and message, and that a pattern which was published with a falling row can still be read, fitted and withdrawn |
 | 10. Keeping | After a change of size with `keep`, just the same alterations are learned, and each one's need plus the size's `graded_mm` is what it was. Without `keep`, none is learned | |
 | 11. Taking a suggestion | After a change of size with `keep`, the leftovers, ignoring signs, add up to the figure that a suggestion of that size gives. The reply lists just the leftovers | That the suggestion's name leads to that size |
-| 12. Paper | When a fitting starts or changes size, each need is split into what's on paper and a leftover, and there's a leftover only at the limit on its side. The totals are then just what's on paper, and nothing is untried, so the proofs of 1, 2, 3 and 5 cover it. An undo goes back only to what was tried or cut. The reply's `paper_mm` is what was made, until the size changes, and its `unmatched_mm` is just the differences that nothing follows | That an alteration can follow only a measurement in the chart, and that a saved pattern follows none |
+| 12. Paper | When a fitting starts or changes size, each need is split into what's on paper and a leftover, and there's a leftover only at the limit on its side. The totals are then just what's on paper, and nothing is untried, so the proofs of 1, 2, 3 and 5 cover it. An undo goes back only to what was tried or cut, or what a corrected figure calls for. The reply's `paper_mm` is what was made, until the size changes, and its `unmatched_mm` is just the differences that nothing follows | That an alteration can follow only a measurement in the chart, and that a saved pattern follows none |
+| 13. Correcting | A correction is accepted just if it names a measurement, and none outside the chart. It replaces just those figures, and one that's refused changes nothing. The size, the try-on number and the answers stay. Just the same alterations are learned, and each keeps its total, its leftover and its need. One that follows no measurement stays too | The range of a figure, the 400's field, the reply's `measurements`, and that sending the same figures changes nothing |
+| 14. Putting back | After a correction, and another that restores the figures, the size and every alteration's total are what they were | That the list then reads the same, in the same order |
 
 The tests compare whole fittings of generated patterns with a slow model: the starting size, the
-paper, each next step, the alteration list and the fabric. They also simulate crashes and races, and
-put patterns of the largest size through the built server, with a member's whole quota of fittings.
-Quotas, and who may publish or withdraw a pattern, are checked on every change.
+paper, corrections, each next step, the alteration list and the fabric. They also simulate crashes
+and races, and put patterns of the largest size through the built server, with a member's whole quota
+of fittings. Quotas, and who may publish or withdraw a pattern, are checked on every change.
