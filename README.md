@@ -135,37 +135,90 @@ those edges do. **Every other percentage is trusted, even one that's 0 or less t
 one that's too small can still have a sewist buy too little fabric.
 
 ## What's proved, and what's tested
-These follow the rules in NOTES.md, by their numbers. The proofs are about calls that return, and
-they stop at the record that a reply is made from. It's only tested that each route passes on what
-it was sent, saves the changed fitting, and sends that record as JSON.
+The numbers are those of the rules in NOTES.md. An alteration is *learned* once you've denied,
+tolerated or treated a symptom that it remedies, or while it's the one past its limit. Its *need* is
+what you've learned, or else what your measurements call for. A *leftover* is the part of a need
+that a limit keeps from being made.
 
-A pattern's fittings share one stored copy of it. It's proved that a fitting which is saved, and then
-opened with the same pattern, is just what it was. It's checked on every change that the copy stays
-as it is for as long as it has fittings, and no longer, and on every opening that the fitting's size
-and totals suit the copy. It's only tested that the routes pair each fitting with the right one.
+Each rule is proved, except where it says otherwise, and with these gaps:
+- The proofs cover calls that return, and stop at the record that a reply is made from. It's only
+  tested that a route passes on what you sent, uses the right pattern, saves the result and sends it.
+- It's only tested that a valid pattern, starting body or change of size is accepted. Apart from
+  9, it's also only tested that a pattern or a starting body with a mistake in it is refused.
+- Some parts of the replies are only tested: `answers`, `try_on`, `measurements`, each piece's
+  `alterations` (with the `amount_mm` to alter by), `unaltered_length_mm`, and the wording of a 400.
+- The service can't see your garment. A try-on that you report counts everything so far as tried.
+- For a fitting that an earlier build saved, what counts as learned is only tested. If it was saved
+  before corrections, 2, 8 and 14 assume that its unlearned alterations match your measurements.
+  That's proved of newer fittings, and was only checked by hand for those.
 
-It's proved that when a fitting starts, and after every step, each unlearned alteration that follows
-a measurement has just what the present figures call for, made or left over. The proofs of 2, 8 and
-14 rely on that. For a fitting that was saved before corrections, it was only checked by hand.
+The rules:
+1. **Seams.** The alteration list is for your size, and has every piece, each edge once, and the
+   instructions for just the alterations that aren't 0. Edges that join differ by exactly their
+   ease. An edge changes by its rounded share of each alteration that reaches it. *Only tested:*
+   that an alteration reaches no edge but those that it names and those joined to them.
+2. **Untried cures.** A symptom that you ask to treat waits for a try-on just when its remedy, or a
+   cure that the publisher lists, is untried. The reply names those. What a treatment or a
+   correction changes stays untried until you take it back, report a try-on or change size. A try-on
+   leaves nothing untried, except a correction that was held back while its alteration was past a
+   limit. An answer that isn't treated alters nothing.
+3. **Limits.** No alteration's total is ever outside the publisher's limits. A remedy that needn't
+   wait is made if it's within them. If not, you're prompted to change size, and told the total
+   needed and the limit. You start in the size that leaves the least beyond the limits, and in the
+   nearest to your body if several tie.
+4. **Order.** Every symptom is asked, zone by zone. You can answer just the next one, and not while
+   a try-on or another size is called for. You're done only when all are answered. *Only tested:*
+   that the zones run from the shoulders down, and keep the publisher's order within each.
+5. **Fabric.** The layout has each piece as often as it's cut, at its altered size, and opened out
+   if it's on the fold. Every row has room for its pieces, and you buy the rows' total, rounded up
+   to 100 mm. An estimate is refused just if a piece is too wide. No alteration shrinks a piece in a
+   direction in which it lengthens one of its edges. If no alteration gives a piece a percentage for
+   a direction, it gains at least as much that way as any of its edges, and never shrinks.
+   **A publisher's percentage that's too small can still leave the fabric short:** see "Entering a
+   pattern". *Only tested:* that no piece or edge can shrink to nothing, and that no other breaks
+   between rows would take less.
+6. **Privacy.** Only you can read or change your fitting, trusting sign-in and the store. Looking
+   one up gives the same result whatever happens to other members' fittings. *Only tested:* that it
+   outlasts its pattern, and that no list or other reply shows that it exists.
+7. **Suggested size.** The size suggested leaves the least of your needs beyond the limits, with
+   ties as in NOTES.md, and the reply says how much that is. At a limit, or while there's a leftover,
+   you get a suggestion just if another size does better. A symptom that you denied, tolerated or
+   treated counts through every try-on, until you undo that or change size without `keep`. **An
+   alteration is learned at its total in the list, even if that includes a correction that your
+   garment never had.**
+8. **Undo.** Any answer can be undone straight away, and the fitting is then just as it was. An undo
+   changes no alteration but that answer's remedy, and that only to what was tried or cut, or to
+   what a corrected figure calls for. *Only tested:* that the whole fitting is restored after
+   several undos in a row.
+9. **Size chart.** A pattern can't be published if a measurement that's followed, or whose weight
+   isn't 0, falls from one size to the next. That check refuses no other chart. *Only tested:* that
+   a pattern which was already published with a falling row can still be used.
+10. **Keeping.** After a change of size with `keep`, just the same alterations are learned, and each
+    one's need shifts by exactly the grading between the two sizes. Without `keep`, none is learned.
+11. **Taking a suggestion.** If you take a suggested size with `keep`, your leftovers, ignoring
+    signs, add up to what the suggestion said. `beyond_limits_mm` lists just those leftovers.
+    *Only tested:* that no two sizes share a name, so that the suggested name leads to that size.
+12. **Paper.** When you start or change size, each need is made on the paper as far as its limit
+    allows, and the rest is a leftover. Nothing is then untried, and 1, 2, 3 and 5 cover these
+    alterations too. `paper_mm` shows what was made until the size changes, and `unmatched_mm` shows
+    just the differences that no alteration follows. *Only tested:* that a pattern which was saved
+    before paper alterations follows no measurement.
+13. **Correcting.** A correction replaces just the figures that it names. It's refused, and changes
+    nothing, if it names none, or one that isn't in the chart. Your size, try-on number and answers
+    stay, and so does every alteration that's learned or follows no measurement. The others go by
+    the new figures. *Only tested:* that a figure out of range is refused, and that sending the same
+    figures changes nothing.
+14. **Putting back.** If you correct figures and put them back **with no other step in between,**
+    your size and every alteration's total are what they were. An answer in between can make an
+    alteration learned at the wrong figure, as in 7. *Only tested:* that the list then reads the
+    same, in the same order.
 
-| | Proved | Only tested |
-|-|-|-|
-| 1. Seams | The alteration list has every piece, and each of its edges once. The lengths that it gives for a seam's edges differ by exactly its ease. An edge changes by its rounded share of each alteration that names it, or an edge grouped with it. The list names the fitting's size, and has the publisher's instructions for just the alterations whose totals aren't 0 | That edges are grouped only if seams join them, and that a pattern is refused if it gives a group two percentages. The entries that break a piece's changes down by alteration |
-| 2. Untried cures | Asking to treat a symptom alters nothing, and calls for a try-on, just when its remedy or a cure that the publisher lists for it is untried. The reply names those. Whatever a treatment or a correction changes is untried until it's taken back, or there's a try-on or a change of size. Those leave nothing untried, except that a try-on applies a correction that a passed limit held back. No other answer changes an alteration, and an undo changes only its own answer's remedy | The reply's list of answers, and its number of try-ons |
-| 3. Limits | No alteration's total is ever outside the publisher's limits. A remedy that needn't wait is made if it's within them, and otherwise the reply prompts another size, with the total needed and the limit that it passes. A fitting starts in the size that leaves the least of its measured needs beyond the limits, and in the nearest of those | That a body has just the chart's measurements, and that a change to any other size is accepted |
-| 4. Order | Every symptom that was entered is kept, sorted by zone. An answer is accepted just for the next one, unless a try-on or another size is called for. A fitting is done only when all are answered | The order of the zones, and the publisher's order within one |
-| 5. Fabric | Each piece is in the layout as often as it's cut, at its altered width and length, and opened out if it's on the fold. Every row has room for its pieces, and the length to buy is the rows' total, rounded up to 100 mm. An estimate is refused just if a piece is too wide. In a direction for which the publisher gives a piece no percentage, it never shrinks, or gains less than one of its edges that run that way. Whatever its percentage, no alteration makes a piece smaller in a direction in which it lengthens one of its edges. A percentage that would do that is set aside for all that those edges gain, and any other is used as it is | That no piece or edge can shrink to nothing, that no other breaks between rows would take less, and the unaltered length |
-| 6. Privacy | A fitting is read and changed only for its owner, trusting sign-in and the store. Looking one up by its id gives the same fitting or refusal whatever happens to other members', given that the pattern's copy stays as it is | That it outlasts its pattern, and that no list or other reply shows that it exists |
-| 7. Suggested size | An alteration is learned from when a symptom of it is denied, tolerated or treated, through every try-on, until that answer is undone or the size is changed without `keep`. It counts at its total plus any leftover, and the one that's past its limit at the amount needed. Any other counts at its share of the body's difference, if it follows a measurement. The reply's size leaves the least of that beyond the limits, with ties as in NOTES.md, and its millimeters are what's left. At a limit, or while there's a leftover, there's no suggestion just if no size does better | That no two sizes have the same name, and what counts as learned in a fitting that was saved before paper alterations |
-| 8. Undo | Any answer can be undone straight away, and the fitting then equals what it was before, with the same alterations on record and the same ones learned and left over | Undoing several answers in a row |
-| 9. Size chart | No route can add a pattern to the catalog if a measurement that's followed, or whose weight isn't 0, falls from one size to the next. The check for that refuses no other chart | The 400's field and message, and that a pattern which was published with a falling row can still be read, fitted and withdrawn |
-| 10. Keeping | After a change of size with `keep`, just the same alterations are learned, and each one's need plus the size's `graded_mm` is what it was. Without `keep`, none is learned | |
-| 11. Taking a suggestion | After a change of size with `keep`, the leftovers, ignoring signs, add up to the figure that a suggestion of that size gives. The reply lists just the leftovers | That the suggestion's name leads to that size |
-| 12. Paper | When a fitting starts or changes size, each need is split into what's on paper and a leftover, and there's a leftover only at the limit on its side. The totals are then just what's on paper, and nothing is untried, so the proofs of 1, 2, 3 and 5 cover it. An undo goes back only to what was tried or cut, or what a corrected figure calls for. The reply's `paper_mm` is what was made, until the size changes, and its `unmatched_mm` is just the differences that nothing follows | That an alteration can follow only a measurement in the chart, and that a saved pattern follows none |
-| 13. Correcting | A correction is accepted just if it names a measurement, and none outside the chart. It replaces just those figures, and one that's refused changes nothing. The size, the try-on number and the answers stay. Just the same alterations are learned, and each keeps its total, its leftover and its need. One that follows no measurement stays too | The range of a figure, the 400's field, the reply's `measurements`, and that sending the same figures changes nothing |
-| 14. Putting back | After a correction, and another that restores the figures, the size and every alteration's total are what they were | That the list then reads the same, in the same order |
+It's also proved that a fitting which is saved, and then opened with the same pattern, is just what
+it was. A pattern's fittings share one stored copy of it. Every change is checked to leave that copy
+as it is while it has fittings, and to keep it no longer. Quotas, and who may publish or withdraw a
+pattern, are checked on every change too.
 
 The tests compare whole fittings of generated patterns with a slow model: the starting size, the
 paper, corrections, each next step, the alteration list and the fabric. They also simulate crashes
 and races, and put patterns of the largest size through the built server, with a member's whole quota
-of fittings. Quotas, and who may publish or withdraw a pattern, are checked on every change.
+of fittings.
