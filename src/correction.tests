@@ -234,3 +234,63 @@ test "an alteration that was past its limit goes by the corrected figure after a
     expect listed(ann, fitting) == `{"hip width":31}`
   })
 }
+
+test "a slip that's put back isn't learned, though its symptom was denied or tolerated meanwhile"
+    with scenarios {
+  (given, outcome) = each(
+    (`{"symptom": "tight hips", "present": false}`, "absent"),
+    (`{"symptom": "tight hips", "present": true, "tolerate": true}`, "tolerated"),
+  )
+
+  as_ann(ann => {
+    fitting = mistyped(ann)
+    _ = correct(ann, fitting, `{"hip": 842}`)
+    deny_until(ann, fitting, "tight hips")
+    expect ann.post("{fitting}/answers", given).text_at("answers.5.outcome") == outcome
+    done = answer(ann, fitting, "short hem", false)
+    expect done.text_at("next.step") == "done" and done.json_at("untried_mm") == `{"hip width":-41}`
+    expect listed(ann, fitting) == `{"hip width":-20}`
+
+    kill()
+    start([])
+    restored = correct(ann, fitting, `{"hip": 1002}`)
+    expect restored.text_at("next.step") == "done" and restored.int_at("answers.size") == 7
+    expect restored.json_at("answers") == done.json_at("answers")
+    expect listed(ann, fitting) == `{"hip width":21}` and restored.json_at("untried_mm") == `{}`
+    expect keep_in(ann, fitting, "14").int_at("paper_mm.hip width") == 8
+  })
+}
+
+test "a denial with a correction untried doesn't count after a try-on, but a later one does"
+    with scenarios {
+  as_ann(ann => {
+    fitting = mistyped(ann)
+    _ = correct(ann, fitting, `{"hip": 1042}`)
+    deny_until(ann, fitting, "short hem")
+    try_on(ann, fitting)
+    expect correct(ann, fitting, `{"hip": 1002}`).json_at("untried_mm") == `{"hip width":-10}`
+    expect listed(ann, fitting) == `{"hip width":21}`
+
+    expect correct(ann, fitting, `{"hip": 1042}`).json_at("untried_mm") == `{}`
+    deny_until(ann, fitting, "short hem")
+    _ = correct(ann, fitting, `{"hip": 1002}`)
+    expect listed(ann, fitting) == `{"hip width":31}`
+  })
+}
+
+test "a denial with a correction untried leaves the leftover and the suggestion" with scenarios {
+  as_ann(ann => {
+    fitting = mistyped(ann)
+    _ = correct(ann, fitting, `{"hip": 1110}`)
+    deny_until(ann, fitting, "short hem")
+    denied = ann.get(fitting)
+    expect listed(ann, fitting) == `{"hip width":40}`
+    expect denied.json_at("beyond_limits_mm") == `{"hip width":8}`
+    expect denied.json_at("suggestion") == `{"size":"14","still_beyond_limits_mm":0}`
+
+    try_on(ann, fitting)
+    deny_until(ann, fitting, "short hem")
+    tried = ann.get(fitting)
+    expect tried.json_at("beyond_limits_mm") == `{}` and not tried.contains("suggestion")
+  })
+}
