@@ -30,6 +30,10 @@ pub type Fitting {
   // An alteration is on record only if it has a tried amount, which may be 0, or is untried.
   claim every name, amount in @amounts { @tried.has(name) or amount != 0 }
   claim every name, _ in @tried { @amounts.has(name) }
+  // Only the last answer can have stopped the questions.
+  claim every at, outcome in @outcomes {
+    if outcome is :waiting | :beyond_limit(_) { at == @outcomes.size - 1 }
+  }
   claim every method { identical(@pattern, old @pattern) }
   claim every method except [correct] { identical(@body, old @body) }
   // Nothing comes to count as tried without a try-on or a new garment.
@@ -46,6 +50,20 @@ pub type Fitting {
   // A fitting starts out with this, and no step loses it.
   claim every pub method {
     if (old self).is_true_to_body() { @is_true_to_body() }
+  }
+  // No step teaches an alteration while its total isn't the one that the garment has.
+  claim every pub method {
+    every alteration: Name {
+      if (old self).learned_need(alteration) is none and (old self).has_moved(alteration, :either) {
+        @learned_need(alteration) is none
+      }
+    }
+  }
+  // An answer teaches when it's given, or never.
+  claim every pub method except [answer] {
+    every alteration: Name {
+      if (old self).learned_need(alteration) is none { @learned_need(alteration) is none }
+    }
   }
 
 pub Fitting is Equal

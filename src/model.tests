@@ -170,9 +170,17 @@ type Verdict = absent | tolerated | treated | waiting | beyond_limit
 
 // One answer, with the change that it asked for, and what the tape then said that its remedy
 // needed.
-data DiaryEntry { remedy: Int, verdict: Verdict, wanted: Int = 0, by_tape: Int }
+data DiaryEntry {
+  remedy: Int,
+  verdict: Verdict,
+  wanted: Int = 0,
+  by_tape: Int,
+  had_untried_correction: Bool,
+}
 
 fn DiaryEntry.halts(self) -> Bool { @verdict is :waiting | :beyond_limit }
+
+fn DiaryEntry.settles(self) -> Bool { not @halts() and not @had_untried_correction }
 
 fn altered_by(diary: [DiaryEntry], remedy: Int) -> Int {
   diary
@@ -219,8 +227,8 @@ fn Model.by_tape(self, remedy: Int) -> Int { @sketch.measured(remedy, @size) els
 // What a remedy needs before any treatment. It goes by the tape until it's learned.
 fn Model.base(self, remedy: Int) -> Int {
   if @kept.has(remedy) { return @cut_for[remedy] }
-  lessons = @earlier.filter(entry => not entry.halts())
-    + @today.filter(entry => entry.verdict is not :waiting)
+  lessons = @earlier.filter(entry => entry.settles())
+    + @today.filter(entry => entry.settles() or entry.verdict is :beyond_limit)
   lessons.first_where(entry => entry.remedy == remedy)?.by_tape else @by_tape(remedy)
 }
 
@@ -246,7 +254,9 @@ fn Model.cures(self, wrinkle: Wrinkle) -> List<Int> {
 }
 
 fn Model.note(edit self, remedy: Int, verdict: Verdict, wanted: Int = 0) {
-  @today.push(DiaryEntry { remedy, verdict, wanted, by_tape: @by_tape(remedy) })
+  had_untried_correction = @untried(remedy) != altered_by(@today, remedy)
+  by_tape = @by_tape(remedy)
+  @today.push(DiaryEntry { remedy, verdict, wanted, by_tape, had_untried_correction })
 }
 
 fn Model.report(edit self, wrinkle: Wrinkle, pinch: Int) {
@@ -321,9 +331,8 @@ fn Model.cuts(self) -> List<Cut> {
   })
 }
 
-// Whether the diary has any answer about this remedy that didn't wait or pass a limit.
 fn Model.is_settled(self, remedy: Int) -> Bool {
-  (@earlier + @today).any(entry => entry.remedy == remedy and not entry.halts())
+  (@earlier + @today).any(entry => entry.remedy == remedy and entry.settles())
 }
 
 // What a remedy needs in a size, if it's learned.
@@ -530,6 +539,27 @@ test "after every move, a correction gets the model's reply, and so do a later u
     for then in [Move.undo, :try_on] {
       var later_model = copy model, later_fitting = copy fitting
       for step in [:correct(row, girth), then] {
+        play(step, edit later_model, edit later_fitting)
+        compare_replies(later_model, later_fitting)
+      }
+    }
+  }
+}
+
+// Few drawn fittings have an answer between a slip and its being put right.
+test "after every move, an answer that follows a slip gets the model's reply, whatever comes next" (
+  sketch: Sketch,
+  moves: List<Move>,
+  row: RowNumber,
+  girth: Girth,
+  then: Move,
+) {
+  var fitting = sketch.fitting(), model = Model(sketch)
+  for move in moves {
+    play(move, edit model, edit fitting)
+    for given in [Move.deny, :tolerate, :report_unmeasured] {
+      var later_model = copy model, later_fitting = copy fitting
+      for step in [:correct(row, girth), given, then, :correct(row, model.sketch.chart[row].body)] {
         play(step, edit later_model, edit later_fitting)
         compare_replies(later_model, later_fitting)
       }

@@ -63,6 +63,7 @@ pub fn SavedFitting.resume(self, shared: Frozen<Pattern>?) -> Fitting {
 
 // Whether it has all that a Fitting of this design claims.
 fn SavedFitting.suits(self, design: Design) -> Bool {
+  halted_at: Int? = @outcomes.find_where(outcome => outcome is :waiting | :beyond_limit(_))
   @size < design.sizes.size
     and allows(design, @amounts)
     and allows(design, @tried)
@@ -71,6 +72,7 @@ fn SavedFitting.suits(self, design: Design) -> Bool {
     and @cut_leftovers.all((_, leftover) => leftover != 0)
     and @amounts.all((name, amount) => @tried.has(name) or amount != 0)
     and @tried.all((name, _) => @amounts.has(name))
+    and (halted_at is none or halted_at == @outcomes.size - 1)
 }
 
 fn allows(design: Design, amounts: Amounts) -> Bool {
