@@ -1,12 +1,7 @@
 # Notes
 
 ## Open questions
-- Should a correction wait for a try-on? The service can't tell whether the trial garment has been
-  cut, so by rule 2 what a correction changes is untried, even before the first answer. A sewist who
-  hasn't cut yet can report a try-on straight away.
-- Should denying or tolerating a symptom count while its remedy has an untried correction? It does,
-  as it does for any untried change. So the alteration is learned at its corrected total, which the
-  garment may not have had, and a second correction leaves it alone unless that answer is undone.
+None.
 
 ## Rules that must always hold
 1. My seams still sew together: edges that join keep their intended difference in length, to the
@@ -18,7 +13,8 @@
    alteration as making a piece smaller in a direction in which it makes one of its edges longer.
 6. Nobody else can see or change my measurements and fittings, not even by withdrawing the pattern.
 7. The size I'm told to start from, and how far beyond the limits it leaves me, allow for every part
-   that I've said fits in this size, at whichever try-on I said it.
+   that I've said fits in this size, at whichever try-on I said it, unless it then had an untried
+   correction.
 8. An answer that I took back has no effect on the suggestion.
 9. In a newly published pattern, no measurement that picks my size falls as the sizes go up. One
    picks my size if its weight isn't 0, or if an alteration follows it.
@@ -29,6 +25,7 @@
 12. Paper alterations never pass a limit, spoil a seam or make a symptom wait.
 13. A correction loses no answer, and changes no learned alteration.
 14. If I correct a figure and put it straight back, my alteration list is what it was.
+15. No answer teaches an amount that came from a correction which I haven't tried on.
 
 ## Other rules
 - My difference in a size is my measurement less the chart's, or 0 if that's within the
@@ -36,6 +33,9 @@
 - An alteration is learned once a symptom that it remedies is absent, tolerated or treated, at any
   try-on, or while it's the one now past its limit. An answer that was undone, or that only waited
   or passed a limit at an earlier try-on, doesn't count.
+- If I deny or tolerate a symptom while its remedy has an untried correction, the answer is listed
+  as usual and the questions go on, but it teaches nothing and ends no leftover. It never comes to
+  count, even after a try-on or once the figure is put back. A later answer counts as usual.
 - A learned alteration needs its running total plus any leftover, or the amount needed if it's now
   past its limit. In another size, that shifts by `graded_mm`. Any other that follows a measurement
   needs its percentage of my difference in that size, and halves round away from 0. The rest don't
@@ -67,8 +67,9 @@
 - I may correct measurements at any step. My size, my try-on number and my answers stay. Each
   alteration that follows one, and isn't learned, is then made at its new need as far as its limit
   allows, and the rest is its leftover. A correction with any mistake in it corrects nothing.
-- What a correction changes is untried until my next try-on or change of size, so a symptom that it
-  could cure waits. The paper alterations still say what the garment was cut with.
+- What a correction changes is untried until my next try-on or change of size, even before my first
+  answer, so a symptom that it could cure waits. The paper alterations still say what the garment
+  was cut with. A correction that moves only a leftover, and not the total, leaves nothing untried.
 - An alteration that stops being learned goes by my latest figures at once, and that change is
   untried too. That happens when its answer is undone, or when a try-on ends its being past a limit.
 - A symptom that's waiting goes on waiting, even if a correction takes back all that it waited for.
@@ -77,6 +78,7 @@
   default tolerance. A fitting that was saved then has no paper alterations until it changes size.
 - A fitting that was saved without its earlier try-ons' answers counts what it has on record: its
   alterations, and its answers from the try-on that it was saved in onward.
+- What a saved fitting has learned stays learned, even if it came from an untried correction.
 - An alteration's share for an edge is taken from its running total, and halves round away from 0.
 - A seam joins one edge to one, so a sleeve cap is entered as two edges that meet at the shoulder
   notch. An edge may be in several seams.

@@ -85,6 +85,9 @@ The trial garment was cut with 21, so the other 10 are untried, and tight hips w
 try-on. If you hadn't cut it yet, cut it from the new list and report a try-on. An alteration that's
 already learned stays as it is, since the garment knows better than the tape.
 
+If you deny or tolerate tight hips while those 10 are untried, the questions go on, but that answer
+never teaches anything. Hip width still goes by your latest figure, so a slip can be put right.
+
 ## Routes
 All lengths are whole millimeters. All routes but `/join`, `/login` and `/healthz` need a token.
 Send an `idempotency-key` header with a write that you may retry. Without one, a repeated try-on
@@ -136,9 +139,9 @@ one that's too small can still have a sewist buy too little fabric.
 
 ## What's proved, and what's tested
 The numbers are those of the rules in NOTES.md. An alteration is *learned* once you've denied,
-tolerated or treated a symptom that it remedies, or while it's the one past its limit. Its *need* is
-what you've learned, or else what your measurements call for. A *leftover* is the part of a need
-that a limit keeps from being made.
+tolerated or treated a symptom that it remedies, with no correction to it untried, or while it's the
+one past its limit. Its *need* is what you've learned, or else what your measurements call for. A
+*leftover* is the part of a need that a limit keeps from being made.
 
 Each rule is proved, except where it says otherwise, and with these gaps:
 - The proofs cover calls that return, and stop at the record that a reply is made from. It's only
@@ -183,9 +186,8 @@ The rules:
 7. **Suggested size.** The size suggested leaves the least of your needs beyond the limits, with
    ties as in NOTES.md, and the reply says how much that is. At a limit, or while there's a leftover,
    you get a suggestion just if another size does better. A symptom that you denied, tolerated or
-   treated counts through every try-on, until you undo that or change size without `keep`. **An
-   alteration is learned at its total in the list, even if that includes a correction that your
-   garment never had.**
+   treated, with no correction to its remedy untried, counts through every try-on, until you undo
+   that or change size without `keep`.
 8. **Undo.** Any answer can be undone straight away, and the fitting is then just as it was. An undo
    changes no alteration but that answer's remedy, and that only to what was tried or cut, or to
    what a corrected figure calls for. *Only tested:* that the whole fitting is restored after
@@ -209,9 +211,11 @@ The rules:
     the new figures. *Only tested:* that a figure out of range is refused, and that sending the same
     figures changes nothing.
 14. **Putting back.** If you correct figures and put them back **with no other step in between,**
-    your size and every alteration's total are what they were. An answer in between can make an
-    alteration learned at the wrong figure, as in 7. *Only tested:* that the list then reads the
-    same, in the same order.
+    your size and every alteration's total are what they were. *Only tested:* that the list then
+    reads the same, in the same order.
+15. **Untried corrections.** No step makes an alteration learned while it has an untried
+    correction, and no step but an answer makes one learned at all. So an answer that taught nothing
+    never comes to count. A fitting that an earlier build saved keeps whatever it had learned.
 
 It's also proved that a fitting which is saved, and then opened with the same pattern, is just what
 it was. A pattern's fittings share one stored copy of it. Every change is checked to leave that copy

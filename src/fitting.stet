@@ -85,7 +85,15 @@ spec fn are_same_totals(amounts: Amounts, others: Amounts) -> Bool {
 pub type Finding = absent | tolerated | present(measured_mm: Length?)
 
 // What came of an answer. `beyond_limit` has the total that the remedy would have needed.
-pub type Outcome = absent | tolerated | treated | waiting | beyond_limit(needed_mm: Int)
+pub type Outcome =
+  | absent
+  | tolerated
+  | treated
+  | waiting
+  | beyond_limit(needed_mm: Int)
+  // The remedy had a change that the garment didn't, so these two say nothing of its total.
+  | absent_untried
+  | tolerated_untried
 
 pub type Next =
   | question(Symptom)
@@ -225,7 +233,7 @@ pub fn Fitting.next(self) -> Next {
   match @outcomes.last() {
     some(:waiting) => :try_on(symptoms[answered - 1])
     some(:beyond_limit(needed_mm)) => :change_size(symptoms[answered - 1], needed_mm)
-    some(:absent) | some(:tolerated) | some(:treated) | none => {
+    some(:absent | :tolerated | :treated | :absent_untried | :tolerated_untried) | none => {
       if symptoms.get(answered) is some(symptom) { :question(symptom) } else { :done }
     }
   }
@@ -294,7 +302,8 @@ spec fn Fitting.has_moved(self, alteration: Str, direction: Direction) -> Bool {
   }
 }
 
-// The remedies of the symptoms that were absent, tolerated or treated at any try-on in this size.
+// The remedies of the symptoms that were absent, tolerated or treated at any try-on in this size,
+// while the remedy had no untried change.
 fn Fitting.settled(self) -> Set<Name> {
   claim every alteration: Name { result.has(alteration) == @is_settled(alteration) }
 
@@ -388,13 +397,15 @@ pub fn Fitting.answer(edit self, name: Str, finding: Finding) {
     }
   }
 
-  // Denying, tolerating or treating a symptom settles its remedy, and no later answer unsettles it.
+  // Denying, tolerating or treating a symptom settles its remedy, if that had no untried change,
+  // and no later answer unsettles it.
   claim if succeeds {
     every alteration: Name {
       @is_settled(alteration)
         == ((old self).is_settled(alteration)
           or ((finding is not :present(_) or @outcomes.last() == :treated)
-            and asked?.remedy == alteration))
+            and asked?.remedy == alteration
+            and not (old self).has_moved(alteration, :either)))
     }
   }
 
@@ -406,9 +417,10 @@ pub fn Fitting.answer(edit self, name: Str, finding: Finding) {
   }
 
   symptom = @question_about(name)
+  is_untried = @untried_mm(symptom.remedy) != 0
   outcome: Outcome = match finding {
-    :absent => :absent
-    :tolerated => :tolerated
+    :absent => if is_untried { :absent_untried } else { :absent }
+    :tolerated => if is_untried { :tolerated_untried } else { :tolerated }
     :present(none) => @treat(symptom, symptom.usual_mm)
     :present(some(measured_mm)) => @treat(symptom, symptom.usual_mm.sign() * measured_mm)
   }
@@ -419,7 +431,9 @@ pub fn Fitting.answer(edit self, name: Str, finding: Finding) {
 // Whether this is what should come of a finding. A try-on comes before any look at the limits.
 spec fn Fitting.is_due(self, outcome: Outcome, symptom: Symptom, finding: Finding) -> Bool {
   match finding {
+    :absent if @has_moved(symptom.remedy, :either) => outcome is :absent_untried
     :absent => outcome is :absent
+    :tolerated if @has_moved(symptom.remedy, :either) => outcome is :tolerated_untried
     :tolerated => outcome is :tolerated
     :present(_) if @awaits_cure(symptom) => outcome is :waiting
     :present(measured_mm) => {

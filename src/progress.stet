@@ -112,11 +112,11 @@ spec fn lists_unmatched(listed: Map<Name, Int>, fitting: Fitting) -> Bool {
 }
 
 table outcome_name(outcome: Outcome) -> Str {
-  :absent          => "absent"
-  :tolerated       => "tolerated"
-  :treated         => "treated"
-  :waiting         => "waiting"
-  :beyond_limit(_) => "beyond_limit"
+  :absent or :absent_untried       => "absent"
+  :tolerated or :tolerated_untried => "tolerated"
+  :treated                         => "treated"
+  :waiting                         => "waiting"
+  :beyond_limit(_)                 => "beyond_limit"
 }
 
 spec fn Step.is_right(self, fitting: Fitting) -> Bool {
