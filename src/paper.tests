@@ -182,3 +182,27 @@ test "what isn't learned goes by the measurements in the new size, even with kee
       == ("14", `{"shoulder width":-13,"bust fullness":-13,"hip width":18}`, `{}`)
   })
 }
+
+test "a change of size keeps what's learned, unless keep is false" with scenarios {
+  learned = `{"shoulder width":-3,"back width":-6,"bust fullness":26,"hip width":8}`
+  as_ann(ann => {
+    for (sent, paper) in [
+      (`{"size": "14"}`, learned),
+      (`{"size": "14", "keep": true}`, learned),
+      (`{"size": "14", "keep": false}`, `{"bust fullness":-13,"hip width":8}`),
+    ] {
+      fitting = path_of(fit(ann, tunic(), body(870, 700, 1_002)))
+      _ = report(ann, fitting, "tight bust", 38)
+      expect cutting(ann.post("{fitting}/size", sent)) == ("14", paper, `{}`)
+    }
+  })
+}
+
+test "the shoulders that called for a smaller size are altered in that size" with scenarios {
+  as_ann(ann => {
+    fitting = path_of(fit(ann, samples.blouse().design, body(920, 710, 970)))
+    expect report(ann, fitting, "wide shoulders", 17).text_at("next.suggestion.size") == "12"
+    expect cutting(ann.post("{fitting}/size", `{"size": "12"}`))
+      == ("12", `{"shoulder width":-14}`, `{}`)
+  })
+}
