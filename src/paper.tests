@@ -3,6 +3,7 @@ import json
 import server/scenarios { TestClient, kill, start }
 import ./clients { as_ann, blamed, cutting, deny_until, fit, keep_in, path_of, report, undo }
 import ./design { Follows, Measurement }
+import ./progress { Progress }
 import ./samples { body, tunic }
 
 test "an alteration follows a measurement in the chart, whose row can't fall even at weight 0"
@@ -204,5 +205,37 @@ test "the shoulders that called for a smaller size are altered in that size" wit
     expect report(ann, fitting, "wide shoulders", 17).text_at("next.suggestion.size") == "12"
     expect cutting(ann.post("{fitting}/size", `{"size": "12"}`))
       == ("12", `{"shoulder width":-14}`, `{}`)
+  })
+}
+
+type Girth = Int where 800 <= it <= 1_150
+type SymptomNumber = Int where 0 <= it < 7
+type Pinch = Int where 1 <= it <= 60
+type Stride = Int where 1 <= it < 4
+
+test "whatever a try-on showed is allowed for in each size that's then asked for by name alone" (
+  bust: Girth,
+  hip: Girth,
+  number: SymptomNumber,
+  pinch: Pinch,
+  strides: [Stride; 3],
+) with scenarios {
+  design = tunic()
+  symptom = design.symptoms[number]
+  graded = design.alterations[symptom.remedy].graded_mm
+  as_ann(ann => {
+    started = fit(ann, design, body(bust, 700, hip))
+    var size = design.sizes.find(started.text_at("size")) else panic("it's one of the tunic's")
+    cut_with = json.decode<Progress>(started.body).paper_mm.get(symptom.remedy) else 0
+    fits = graded[size] + cut_with + symptom.usual_mm.sign() * pinch
+    _ = report(ann, path_of(started), symptom.name, pinch)
+
+    for stride in strides {
+      size = (size + stride) % design.sizes.size
+      sent = json.object().put("size", design.sizes[size]).finish()
+      moved = json.decode<Progress>(ann.post("{path_of(started)}/size", sent).body)
+      made = moved.paper_mm.get(symptom.remedy) else 0
+      expect graded[size] + made + (moved.beyond_limits_mm.get(symptom.remedy) else 0) == fits
+    }
   })
 }
