@@ -56,10 +56,10 @@ None.
 - The rest of a need, with its sign, is the leftover. It ends when any symptom that its alteration
   remedies is next absent, tolerated or treated, even one that pulls the other way, and returns if
   that answer is undone. It doesn't stop the questions, and isn't added to the amount needed.
-- Changing size with `keep` leaves every learned alteration learned, at its need in the new size,
-  even if that's 0. Without `keep`, all that was learned is forgotten. Either way the rest go by my
-  measurements, and try-ons and questions start again. The present size is refused, with or
-  without `keep`.
+- A change of size is with `keep` unless I send `"keep": false`, which forgets all that was learned.
+  With `keep`, every learned alteration stays learned, at its need in the new size, even if
+  that's 0. Either way the rest go by my measurements, try-ons and questions start again, and the
+  present size is refused.
 - The suggested size leaves the least of my needs beyond the limits. A tie goes to the nearest size,
   and then to the larger. If no size does better than the present one, there's no suggestion.
 - An alteration follows its measurement even at 0 percent, so that row may not fall, and is never

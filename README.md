@@ -46,7 +46,7 @@ Each step's reply has the fitting's size, and `next.step` says what to do:
 
 ## Paper alterations
 The tunic's bust and hips follow the sewist's measurements, so its paper is altered before anything
-is cut. What its try-ons teach can be kept in another size.
+is cut. What its try-ons teach is kept in another size, unless you send `"keep": false`.
 ```sh
 P=/patterns/$(api /patterns --json @examples/tunic.json | field id)
 F=/fittings/$(api $P/fittings --json '{"body_mm": {"bust": 870, "waist": 700, "hip": 1042}}' | field id)
@@ -55,7 +55,7 @@ api $F | field paper_mm  # {'hip width': 31}, in size 12
 api $F/alterations       # Make these, and then cut the trial garment.
 
 api $F/answers --json '{"symptom": "wide shoulders", "present": true, "amount_mm": 10}'
-api $F/size --json '{"size": "14", "keep": true}' | field paper_mm
+api $F/size --json '{"size": "14"}' | field paper_mm
 # {'shoulder width': -13, 'bust fullness': -13, 'hip width': 18}
 ```
 The shoulders were learned, so they keep their fit in size 14. The other two go by the measurements.
@@ -69,7 +69,7 @@ zeros:
 | `unmatched_mm` | The body's difference from this size, in each measurement that no alteration follows and that's outside its tolerance. Nothing on the paper allows for these |
 
 While there's a leftover, the reply also has a top-level `suggestion` if another size would leave
-less. Its `still_beyond_limits_mm` is what that size would leave, if it's taken with `keep`.
+less. Its `still_beyond_limits_mm` is what that size would leave, unless `keep` is false.
 
 ## Correcting a measurement
 A figure can be corrected at any step. The size, the try-on number and the answers stay.
@@ -105,7 +105,7 @@ counts as another, and so whatever was altered in between counts as tried.
 | `POST /fittings/:id/answers` | `symptom`, `present`, `amount_mm`, `tolerate` | Answer the current question |
 | `POST /fittings/:id/undo` | `symptom` | Take back this try-on's last answer |
 | `POST /fittings/:id/try-ons` | | Say that you've altered the garment and put it on again |
-| `POST /fittings/:id/size` | `size`, `keep` | Start over in another size. Unless `keep` is true, all that was learned is forgotten |
+| `POST /fittings/:id/size` | `size`, `keep` | Start over in another size. `keep` is true if it's left out. If it's false, all that was learned is forgotten |
 | `POST /fittings/:id/measurements` | `body_mm` | Correct the measurements that it names, and leave the others |
 | `GET /fittings/:id/alterations` | | Each piece's alterations and edge lengths, counted from the pattern as printed |
 | `GET /fittings/:id/fabric` | `width_mm`, or 1150 | The length to buy, and a cutting layout |
@@ -187,7 +187,7 @@ The rules:
    ties as in NOTES.md, and the reply says how much that is. At a limit, or while there's a leftover,
    you get a suggestion just if another size does better. A symptom that you denied, tolerated or
    treated, with no correction to its remedy untried, counts through every try-on, until you undo
-   that or change size without `keep`.
+   that or change size with `"keep": false`.
 8. **Undo.** Any answer can be undone straight away, and the fitting is then just as it was. An undo
    changes no alteration but that answer's remedy, and that only to what was tried or cut, or to
    what a corrected figure calls for. *Only tested:* that the whole fitting is restored after
@@ -196,7 +196,8 @@ The rules:
    isn't 0, falls from one size to the next. That check refuses no other chart. *Only tested:* that
    a pattern which was already published with a falling row can still be used.
 10. **Keeping.** After a change of size with `keep`, just the same alterations are learned, and each
-    one's need shifts by exactly the grading between the two sizes. Without `keep`, none is learned.
+    one's need shifts by exactly the grading between the two sizes. With `"keep": false`, none is
+    learned. *Only tested:* that leaving `keep` out means true.
 11. **Taking a suggestion.** If you take a suggested size with `keep`, your leftovers, ignoring
     signs, add up to what the suggestion said. `beyond_limits_mm` lists just those leftovers.
     *Only tested:* that no two sizes share a name, so that the suggested name leads to that size.

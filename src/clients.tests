@@ -52,6 +52,10 @@ pub fn keep_in(sewist: TestClient, fitting: Str, size: Str) -> Reply {
   sewist.post("{fitting}/size", json.object().put("size", size).put("keep", true).finish())
 }
 
+pub fn start_afresh_in(sewist: TestClient, fitting: Str, size: Str) -> Reply {
+  sewist.post("{fitting}/size", json.object().put("size", size).put("keep", false).finish())
+}
+
 // The size, the paper alterations and the leftovers.
 pub fn cutting(reply: Reply) -> (Text, Text, Text) {
   (reply.text_at("size"), reply.json_at("paper_mm"), reply.json_at("beyond_limits_mm"))

@@ -4,8 +4,8 @@ import tasks
 import server/scenarios { TestClient, kill, start }
 import ./alteration_list { AlterationList }
 import ./clients {
-  answer, as_ann, blamed, correct, cutting, deny, deny_until, fit, keep_in, path_of, report, try_on,
-  undo,
+  answer, as_ann, blamed, correct, cutting, deny, deny_until, fit, keep_in, path_of, report,
+  start_afresh_in, try_on, undo,
 }
 import ./design { Name }
 import ./samples { body, tunic }
@@ -76,7 +76,7 @@ test "a learned alteration stays as it is, until it's let go" with scenarios {
     expect correct(ann, fitting, `{"hip": 1042}`).text_at("next.step") == "done"
     expect listed(ann, fitting) == `{"hip width":21}`
     expect keep_in(ann, fitting, "14").int_at("paper_mm.hip width") == 8
-    expect cutting(ann.post("{fitting}/size", `{"size":"12"}`)) == ("12", `{"hip width":31}`, `{}`)
+    expect cutting(start_afresh_in(ann, fitting, "12")) == ("12", `{"hip width":31}`, `{}`)
   })
 }
 

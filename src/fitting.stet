@@ -674,7 +674,7 @@ pub spec fn Fitting.beyond_limits_in(self, size: Int) -> Int {
 
 // Starts over with a trial garment that's cut in another size. With `keep`, it's cut for what has
 // been learned, and otherwise by the measurements alone.
-pub fn Fitting.change_size(edit self, name: Str, keep: Bool = false) {
+pub fn Fitting.change_size(edit self, name: Str, keep: Bool) {
   claim if succeeds { @size_name() == name and @is_freshly_cut() }
   claim if succeeds and not keep {
     @has_learned_nothing()

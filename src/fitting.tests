@@ -107,9 +107,9 @@ test "another size starts as printed, if no alteration follows a measurement" {
   var fitting = size_12()
   expect fitting.report("tight back") == :treated
   fitting.try_on_again()
-  fitting.change_size("14")
+  fitting.change_size("14", keep: false)
   expect fitting.size_name() == "14" and fitting.untried_mm("back width") == 0
-  fitting.change_size("12")
+  fitting.change_size("12", keep: false)
   expect fitting == size_12()
 }
 

@@ -117,7 +117,7 @@ fn try_on(caller: SignedIn<Text>, request: Request, id: Str) -> Response {
   advance(caller, request, id, fitting => fitting.try_on_again())
 }
 
-data NewSize is Json { size: Name, keep: Bool = false }
+data NewSize is Json { size: Name, keep: Bool = true }
 
 fn change_size(caller: SignedIn<Text>, request: Request, id: Str, new: NewSize) -> Response {
   advance(caller, request, id, fitting => fitting.change_size(new.size, new.keep))

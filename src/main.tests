@@ -6,7 +6,8 @@ import server/request_search
 import server/scenarios { Reply, TestClient, anonymous, day, kill, start, wait }
 import server/two_worlds
 import ./clients {
-  answer, correct, deny, log_in, publish_blouse, sign_up, start_fitting, try_on, undo,
+  answer, correct, deny, log_in, publish_blouse, sign_up, start_afresh_in, start_fitting, try_on,
+  undo,
 }
 import ./design { Follows, Length, Measurement, Weight }
 import ./samples { blouse_json }
@@ -305,14 +306,15 @@ test "a suggested size ignores a symptom that only waited" with scenarios {
   })
 }
 
-test "a suggested size ignores what was said before a change of size" with scenarios {
+test "a suggested size ignores what was said before a change of size that kept nothing"
+    with scenarios {
   with_server(() => {
     ann = sign_up("ann")
     fitting = size_10_fitting(ann)
     answer_full_round(ann, fitting)
     try_on(ann, fitting)
-    expect ann.post("{fitting}/size", `{"size":"12"}`).status() == 200
-    expect ann.post("{fitting}/size", `{"size":"10"}`).status() == 200
+    expect start_afresh_in(ann, fitting, "12").status() == 200
+    expect start_afresh_in(ann, fitting, "10").status() == 200
     expect advice(report_narrow_shoulders(ann, fitting, 20)) == (20, "14", 0)
   })
 }

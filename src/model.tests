@@ -435,7 +435,7 @@ fn play(move: Move, edit model: Model, edit fitting: Fitting) {
     }
     :next_size => {
       model = model.sketch.cut((model.size + 1) % size_count)
-      fitting.change_size("{model.size}")
+      fitting.change_size("{model.size}", keep: false)
     }
     :keep_in(stride) => {
       model = model.keep_in((model.size + stride) % size_count)

@@ -1,7 +1,9 @@
 // Paper alterations, through the real server. Bodies are bust, waist and hip.
 import json
 import server/scenarios { TestClient, kill, start }
-import ./clients { as_ann, blamed, cutting, deny_until, fit, keep_in, path_of, report, undo }
+import ./clients {
+  as_ann, blamed, cutting, deny_until, fit, keep_in, path_of, report, start_afresh_in, undo,
+}
 import ./design { Follows, Measurement }
 import ./progress { Progress }
 import ./samples { body, tunic }
@@ -171,7 +173,7 @@ test "what's learned is kept from size to size and through a restart, unless it'
     expect smaller.json_at("suggestion") == `{"size":"14","still_beyond_limits_mm":0}`
     expect keep_in(ann, fitting, "12").text_at("error") == "same_size"
 
-    expect cutting(ann.post("{fitting}/size", `{"size":"14"}`)) == ("14", `{}`, `{}`)
+    expect cutting(start_afresh_in(ann, fitting, "14")) == ("14", `{}`, `{}`)
   })
 }
 

@@ -6,7 +6,7 @@ import server/saved_state { Tx }
 import server/scenarios { kill, start }
 import server/store
 import server/verbs { Verbs }
-import ./clients { correct, cutting, deny, keep_in, sign_up, start_fitting }
+import ./clients { correct, cutting, deny, keep_in, sign_up, start_afresh_in, start_fitting }
 import ./design { Design, Name }
 import ./fitting { Fitting, Outcome }
 import ./main
@@ -159,7 +159,7 @@ test "a fitting from before paper alterations has none, and can change size with
     expect cutting(smaller)
       == ("12", `{"shoulder width":-10,"bust fullness":30}`, `{"bust fullness":8}`)
     expect smaller.json_at("suggestion") == `{"size":"14","still_beyond_limits_mm":0}`
-    expect cutting(ann.post("{fitting}/size", `{"size":"14"}`)) == ("14", `{}`, `{}`)
+    expect cutting(start_afresh_in(ann, fitting, "14")) == ("14", `{}`, `{}`)
   })
 }
 

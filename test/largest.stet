@@ -112,7 +112,7 @@ fn report(api: web.Client, id: Str, symptom: Int, present: Bool = true) -> Progr
 
 // Every part fits as printed in size 0, and each size up would put 99 of them beyond a limit.
 fn check_earlier_answers_count(api: web.Client, id: Str) {
-  _ = api.post_json<Progress>("/fittings/{id}/size", `{"size": "0"}`)
+  _ = api.post_json<Progress>("/fittings/{id}/size", `{"size": "0", "keep": false}`)
   for symptom in 0..200 { _ = report(api, id, symptom, present: false) }
   _ = api.post_json<Progress>("/fittings/{id}/try-ons", `{}`)
 
