@@ -241,3 +241,15 @@ test "whatever a try-on showed is allowed for in each size that's then asked for
     }
   })
 }
+
+test "a suggestion says what would be unmatched in its size" with scenarios {
+  too_small = `{"bust":140,"waist":120,"hip":140}`
+  as_ann(ann => {
+    fitting = path_of(fit(ann, samples.blouse().design, body(970, 760, 1_020)))
+    prompt = report(ann, fitting, "wide shoulders", 22)
+    expect prompt.json_at("unmatched_mm") == `{}`
+    expect prompt.json_at("next.suggestion")
+      == `{"size":"10","still_beyond_limits_mm":0,"unmatched_mm":` + too_small + `}`
+    expect ann.post("{fitting}/size", `{"size": "10"}`).json_at("unmatched_mm") == too_small
+  })
+}
