@@ -377,7 +377,8 @@ fn Model.suggestion(self) -> Suggestion? {
   excesses = List.filled_by(size_count, size => @excess(size))
   best = [0, 1, 2, 3].sorted_by(size => (excesses[size], (size - @size).abs(), -size))[0]
   if best == @size { return none }
-  Suggestion { size: "{best}", still_beyond_limits_mm: excesses[best] }
+  unmatched_mm = @keep_in(best).unmatched()
+  Suggestion { size: "{best}", still_beyond_limits_mm: excesses[best], unmatched_mm }
 }
 
 fn Model.next(self) -> Step {
@@ -504,8 +505,9 @@ fn take_suggestion(take model: Model, take fitting: Fitting) {
   model = model.keep_in(suggested.size.to_int() else panic("sizes are numbered"))
   fitting.change_size(suggested.size, keep: true)
   compare_replies(model, fitting)
-  expect Progress("id", fitting).beyond_limits_mm.values().sum(left => left.abs())
-    == suggested.still_beyond_limits_mm
+  reply = Progress("id", fitting)
+  expect reply.beyond_limits_mm.values().sum(left => left.abs()) == suggested.still_beyond_limits_mm
+  expect reply.unmatched_mm == suggested.unmatched_mm
 }
 
 test "after every move, the reply is the model's, and so is the one that passing a limit would get" (

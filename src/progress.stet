@@ -38,7 +38,7 @@ pub data ChangeSize {
   suggestion: Suggestion?,
 }
 
-pub data Suggestion { size: Text, still_beyond_limits_mm: Int }
+pub data Suggestion { size: Text, still_beyond_limits_mm: Int, unmatched_mm: Map<Name, Int> }
 
 pub data Answered { symptom: Text, outcome: Text }
 
@@ -60,7 +60,7 @@ pub fn Progress.new(id: Str, fitting: Fitting) -> Progress {
     suggests_best_size(result.suggestion, fitting)
   }
 
-  claim lists_unmatched(result.unmatched_mm, fitting)
+  claim lists_unmatched(result.unmatched_mm, fitting, fitting.size)
 
   design = fitting.pattern.design
   leftovers = fitting.leftovers()
@@ -87,7 +87,7 @@ pub fn Progress.new(id: Str, fitting: Fitting) -> Progress {
 
 // Where the body differs from this size in a way that no alteration allows for.
 fn unmatched(fitting: Fitting) -> Map<Name, Int> {
-  claim lists_unmatched(result, fitting)
+  claim lists_unmatched(result, fitting, fitting.size)
 
   design = fitting.pattern.design
   var differences = Map<Name, Int>()
@@ -99,10 +99,10 @@ fn unmatched(fitting: Fitting) -> Map<Name, Int> {
   differences
 }
 
-spec fn lists_unmatched(listed: Map<Name, Int>, fitting: Fitting) -> Bool {
+spec fn lists_unmatched(listed: Map<Name, Int>, fitting: Fitting, size: Int) -> Bool {
   design = fitting.pattern.design
   every name: Name {
-    difference = sizing.difference_from_chart(design, fitting.body, name, fitting.size)
+    difference = sizing.difference_from_chart(design, fitting.body, name, size)
     if difference == 0 or any _, each in design.alterations { each.follows?.measurement == name } {
       not listed.has(name)
     } else {
@@ -155,6 +155,7 @@ fn suggestion(fitting: Fitting) -> Suggestion? {
   Suggestion {
     size: fitting.pattern.design.sizes[better.size],
     still_beyond_limits_mm: better.excess_mm,
+    unmatched_mm: Map(),
   }
 }
 
@@ -165,6 +166,7 @@ spec fn suggests_best_size(offer: Suggestion?, fitting: Fitting) -> Bool {
       and size != fitting.size
       and fitting.is_best_size(size)
       and suggested.still_beyond_limits_mm == fitting.beyond_limits_in(size)
+      and lists_unmatched(suggested.unmatched_mm, fitting, size)
   }
 }
 
