@@ -26,6 +26,7 @@ None.
 13. A correction loses no answer, and changes no learned alteration.
 14. If I correct a figure and put it straight back, my alteration list is what it was.
 15. No answer teaches an amount that came from a correction which I haven't tried on.
+16. If I take a suggested size, my `unmatched_mm` is exactly what the suggestion said.
 
 ## Other rules
 - My difference in a size is my measurement less the chart's, or 0 if that's within the

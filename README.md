@@ -41,7 +41,7 @@ Each step's reply has the fitting's size, and `next.step` says what to do:
 |-|-|
 | `question` | Answer it. `amount_mm` is how much you pinched out or let out. Without it, the publisher's usual amount is used. To leave a symptom untreated, send `"tolerate": true` |
 | `try_on` | An untried alteration could cure that symptom. Make the changes in `untried_mm`, and report a try-on |
-| `change_size` | The remedy would pass the publisher's limit. Start over in the size in `next.suggestion`, or undo the answer and settle for less |
+| `change_size` | The remedy would pass the publisher's limit. Start over in the size in `next.suggestion`, once you've read its `unmatched_mm`, or undo the answer and settle for less |
 | `done` | Read the alteration list and the fabric estimate |
 
 ## Paper alterations
@@ -70,6 +70,11 @@ zeros:
 
 While there's a leftover, the reply also has a top-level `suggestion` if another size would leave
 less. Its `still_beyond_limits_mm` is what that size would leave, unless `keep` is false.
+
+Every suggestion, there or in `next`, also has the `unmatched_mm` that you'd have in its size.
+**The choice of a suggested size ignores those measurements, so read them before you take it.** If
+you're exactly size 16 in the blouse, wide shoulders of 22 suggest size 10 with 0 beyond, and only
+its `unmatched_mm` says that the bust and hip would be 140 too small.
 
 ## Correcting a measurement
 A figure can be corrected at any step. The size, the try-on number and the answers stay.
@@ -217,6 +222,9 @@ The rules:
 15. **Untried corrections.** No step makes an alteration learned while it has an untried
     correction, and no step but an answer makes one learned at all. So an answer that taught nothing
     never comes to count. A fitting that an earlier build saved keeps whatever it had learned.
+16. **Unmatched in a suggested size.** A suggestion's `unmatched_mm` has just what the reply shows
+    once you've taken that size, with or without `keep`. *Only tested:* that its name leads to that
+    size, as in 11.
 
 It's also proved that a fitting which is saved, and then opened with the same pattern, is just what
 it was. A pattern's fittings share one stored copy of it. Every change is checked to leave that copy

@@ -101,7 +101,7 @@ test "the suggestion at a limit goes by the corrected figure" with scenarios {
   as_ann(ann => {
     fitting = mistyped(ann)
     expect report(ann, fitting, "tight bust", 38).json_at("next.suggestion")
-      == `{"size":"14","still_beyond_limits_mm":0}`
+      == `{"size":"14","still_beyond_limits_mm":0,"unmatched_mm":{}}`
 
     corrected = correct(ann, fitting, `{"hip": 850}`)
     expect listed(ann, fitting) == `{"hip width":-18}`
@@ -136,7 +136,8 @@ test "a correction stops at the limit, and the rest is a leftover" with scenario
     corrected = correct(ann, fitting, `{"hip": 1110}`)
     expect listed(ann, fitting) == `{"hip width":40}`
     expect corrected.json_at("beyond_limits_mm") == `{"hip width":8}`
-    expect corrected.json_at("suggestion") == `{"size":"14","still_beyond_limits_mm":0}`
+    expect corrected.json_at("suggestion")
+      == `{"size":"14","still_beyond_limits_mm":0,"unmatched_mm":{}}`
     expect correct(ann, fitting, `{"hip": 1042}`).json_at("beyond_limits_mm") == `{}`
   })
 }
@@ -286,7 +287,8 @@ test "a denial with a correction untried leaves the leftover and the suggestion"
     denied = ann.get(fitting)
     expect listed(ann, fitting) == `{"hip width":40}`
     expect denied.json_at("beyond_limits_mm") == `{"hip width":8}`
-    expect denied.json_at("suggestion") == `{"size":"14","still_beyond_limits_mm":0}`
+    expect denied.json_at("suggestion")
+      == `{"size":"14","still_beyond_limits_mm":0,"unmatched_mm":{}}`
 
     try_on(ann, fitting)
     deny_until(ann, fitting, "short hem")

@@ -186,7 +186,8 @@ test "a change beyond the limit prompts another size" with scenarios {
     prompt = ann.post("{fitting}/answers", `{"symptom":"tight back","present":true,"amount_mm":25}`)
     expect prompt.text_at("next.step") == "change_size" and prompt.json_at("untried_mm") == `{}`
     expect prompt.int_at("next.needed_mm") == 25 and prompt.int_at("next.limit_mm") == 20
-    expect prompt.json_at("next.suggestion") == `{"size":"14","still_beyond_limits_mm":0}`
+    expect prompt.json_at("next.suggestion")
+      == `{"size":"14","still_beyond_limits_mm":0,"unmatched_mm":{"bust":-40,"hip":-40}}`
 
     expect ann.post("{fitting}/size", `{"size":"13"}`).status() == 400
     expect ann.post("{fitting}/size", `{"size":"12"}`).text_at("error") == "same_size"

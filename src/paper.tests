@@ -109,7 +109,8 @@ test "a paper alteration holds up no symptom, outlasts an undo, and counts towar
     prompt = report(ann, fitting, "tight hips", 10)
     expect prompt.text_at("next.step") == "change_size"
     expect prompt.int_at("next.needed_mm") == 41 and prompt.int_at("next.limit_mm") == 40
-    expect prompt.json_at("next.suggestion") == `{"size":"14","still_beyond_limits_mm":0}`
+    expect prompt.json_at("next.suggestion")
+      == `{"size":"14","still_beyond_limits_mm":0,"unmatched_mm":{}}`
   })
 }
 
@@ -140,7 +141,8 @@ test "a leftover brings a suggestion, until its symptom is absent" with scenario
     fitting = path_of(started)
     smaller = ann.post("{fitting}/size", `{"size":"12"}`)
     expect cutting(smaller) == ("12", `{"hip width":40}`, `{"hip width":18}`)
-    expect smaller.json_at("suggestion") == `{"size":"14","still_beyond_limits_mm":5}`
+    expect smaller.json_at("suggestion")
+      == `{"size":"14","still_beyond_limits_mm":5,"unmatched_mm":{"waist":90}}`
 
     deny_until(ann, fitting, "short hem")
     expect cutting(ann.get(fitting)) == ("12", `{"hip width":40}`, `{}`)
@@ -158,7 +160,7 @@ test "what's learned is kept from size to size and through a restart, unless it'
     fitting = path_of(fit(ann, samples.blouse().design, body(880, 700, 930)))
     _ = report(ann, fitting, "wide shoulders", 10)
     expect report(ann, fitting, "tight bust", 38).json_at("next.suggestion")
-      == `{"size":"14","still_beyond_limits_mm":0}`
+      == `{"size":"14","still_beyond_limits_mm":0,"unmatched_mm":{"bust":-40,"hip":-40}}`
 
     larger = keep_in(ann, fitting, "14")
     expect cutting(larger)
@@ -170,7 +172,8 @@ test "what's learned is kept from size to size and through a restart, unless it'
     smaller = keep_in(ann, fitting, "12")
     expect cutting(smaller)
       == ("12", `{"shoulder width":-10,"bust fullness":30}`, `{"bust fullness":8}`)
-    expect smaller.json_at("suggestion") == `{"size":"14","still_beyond_limits_mm":0}`
+    expect smaller.json_at("suggestion")
+      == `{"size":"14","still_beyond_limits_mm":0,"unmatched_mm":{"bust":-40,"hip":-40}}`
     expect keep_in(ann, fitting, "12").text_at("error") == "same_size"
 
     expect cutting(start_afresh_in(ann, fitting, "14")) == ("14", `{}`, `{}`)

@@ -78,7 +78,7 @@ pub fn Progress.new(id: Str, fitting: Fitting) -> Progress {
     paper_mm: fitting.paper,
     beyond_limits_mm: leftovers,
     suggestion: if leftovers.is_empty() { none } else { suggestion(fitting) },
-    unmatched_mm: unmatched(fitting),
+    unmatched_mm: unmatched(fitting, fitting.size),
     measurements: design.measurements.map((name, row) => {
       Comparison { name, body_mm: fitting.body[name], chart_mm: row.body_mm[fitting.size] }
     }),
@@ -86,13 +86,13 @@ pub fn Progress.new(id: Str, fitting: Fitting) -> Progress {
 }
 
 // Where the body differs from this size in a way that no alteration allows for.
-fn unmatched(fitting: Fitting) -> Map<Name, Int> {
-  claim lists_unmatched(result, fitting, fitting.size)
+fn unmatched(fitting: Fitting, size: Int) -> Map<Name, Int> {
+  claim lists_unmatched(result, fitting, size)
 
   design = fitting.pattern.design
   var differences = Map<Name, Int>()
   for name, _ in design.measurements {
-    difference = sizing.difference(design, fitting.body, name, fitting.size)
+    difference = sizing.difference(design, fitting.body, name, size)
     if difference != 0 and not design.is_followed(name) { differences[name] = difference }
   }
 
@@ -155,7 +155,7 @@ fn suggestion(fitting: Fitting) -> Suggestion? {
   Suggestion {
     size: fitting.pattern.design.sizes[better.size],
     still_beyond_limits_mm: better.excess_mm,
-    unmatched_mm: Map(),
+    unmatched_mm: unmatched(fitting, better.size),
   }
 }
 

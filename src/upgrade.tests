@@ -149,7 +149,8 @@ test "a fitting from before paper alterations has none, and can change size with
     start(["SERVER=real"])
     halted = ann.get(fitting)
     expect cutting(halted) == ("12", `{}`, `{}`)
-    expect halted.json_at("next.suggestion") == `{"size":"14","still_beyond_limits_mm":0}`
+    expect halted.json_at("next.suggestion")
+      == `{"size":"14","still_beyond_limits_mm":0,"unmatched_mm":{"bust":-40,"hip":-40}}`
     expect cutting(keep_in(ann, fitting, "14"))
       == ("14", `{"shoulder width":-13,"back width":-6,"bust fullness":26}`, `{}`)
 
@@ -158,7 +159,8 @@ test "a fitting from before paper alterations has none, and can change size with
     smaller = keep_in(ann, fitting, "12")
     expect cutting(smaller)
       == ("12", `{"shoulder width":-10,"bust fullness":30}`, `{"bust fullness":8}`)
-    expect smaller.json_at("suggestion") == `{"size":"14","still_beyond_limits_mm":0}`
+    expect smaller.json_at("suggestion")
+      == `{"size":"14","still_beyond_limits_mm":0,"unmatched_mm":{"bust":-40,"hip":-40}}`
     expect cutting(start_afresh_in(ann, fitting, "14")) == ("14", `{}`, `{}`)
   })
 }
