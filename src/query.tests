@@ -1,4 +1,5 @@
 // The names that a query may have, through the real server.
+import url
 import server/scenarios
 import ./clients { as_ann, blamed, fit, path_of }
 import ./samples { body, tunic }
@@ -12,5 +13,38 @@ test "a misspelled query is refused, and names its mistake" with scenarios {
     expect blamed(ann.get("/fittings?limt=1")) == "limt"
     expect ann.get("{fabric}?width_mm=900").int_at("length_mm") == 1_700
     expect ann.get(fabric).int_at("length_mm") == 1_000
+  })
+}
+
+type QueryName = Text where not it.is_empty()
+
+test "a query is refused just if it has a name that its route doesn't take, wherever that is" (
+  drawn: QueryName,
+) with scenarios {
+  as_ann(ann => {
+    fabric = "{path_of(fit(ann, tunic(), body(870, 700, 1_002)))}/fabric"
+    for (path, taken) in [
+      (fabric[..], "width_mm=900"),
+      ("/patterns", "from=&limit=1"),
+      ("/fittings", "from=&limit=1"),
+    ] {
+      expect ann.get("{path}?{taken}").status() == 200
+      for name in [drawn[..], "width_mm", "from", "limit", "Width_mm", "limit "] {
+        if url.find_param(taken, name) is not none { continue }
+        sent = name.percent_encode()
+        for query in ["{sent}=1", "{sent}=&{taken}", "{taken}&{sent}"] {
+          expect blamed(ann.get("{path}?{query}")) == name
+        }
+      }
+    }
+  })
+}
+
+test "a name that's taken may be escaped, and empty parts of a query aren't names" with scenarios {
+  as_ann(ann => {
+    fabric = "{path_of(fit(ann, tunic(), body(870, 700, 1_002)))}/fabric"
+    expect ann.get("{fabric}?&width%5Fmm=900&&").int_at("length_mm") == 1_700
+    expect ann.get("{fabric}?").int_at("length_mm") == 1_000
+    expect ann.get("{fabric}?=900").status() == 400
   })
 }
