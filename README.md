@@ -97,6 +97,8 @@ never teaches anything. Hip width still goes by your latest figure, so a slip ca
 All lengths are whole millimeters. All routes but `/join`, `/login` and `/healthz` need a token.
 Send an `idempotency-key` header with a write that you may retry. Without one, a repeated try-on
 counts as another, and so whatever was altered in between counts as tried.
+The fabric estimate and the lists of patterns and fittings refuse a query name that they don't take,
+with a 400 whose `field` is that name.
 
 | Route | Body or query | |
 |-|-|-|

@@ -7,6 +7,7 @@ import ./access
 import ./design { Design }
 import ./paging { Paging }
 import ./pattern { Pattern }
+import ./query
 import ./state { database, Listing }
 
 const max_design_bytes = 256 << 10
@@ -42,6 +43,7 @@ data Summaries { patterns: List<Summary>, next: Text? }
 Summaries is Json { writes_null = true }
 
 fn list(_: SignedIn<Text>, request: Request, wanted: Paging) -> Summaries {
+  query.check_names(request, paging.query_names)
   database.read(request, state => {
     page = state.catalog.all().page(wanted.from, wanted.limit, (id, row) => summary(id, row))
     Summaries { patterns: page.items, next: page.next }

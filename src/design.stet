@@ -97,7 +97,7 @@ pub type Zone = shoulders | neck | back | bust | arms | waist | hips | crotch | 
 
 pub type Direction = adding | removing | either
 
-// The 400 for a mistake at this path in a request's body.
+// The 400 for a mistake at this path in a request's body, or this name in its query.
 pub fn mistake(path: Str, take reason: error.Sentence) -> error.Error {
   error.with_field(error.bad_request(reason), path)
 }

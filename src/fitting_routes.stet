@@ -11,6 +11,7 @@ import ./fabric { Estimate }
 import ./fitting { Finding, Fitting }
 import ./paging { Paging }
 import ./progress { Progress }
+import ./query
 import ./sizing { Body }
 import ./state { database }
 
@@ -48,6 +49,7 @@ data Summaries { fittings: List<Summary>, next: Text? }
 Summaries is Json { writes_null = true }
 
 fn list(caller: SignedIn<Text>, request: Request, wanted: Paging) -> Summaries {
+  query.check_names(request, paging.query_names)
   database.read(request, state => {
     viewer = access.viewer_for(caller)
     rows = state.fittings.all().under(viewer.id())
@@ -139,6 +141,7 @@ fn alterations(caller: SignedIn<Text>, request: Request, id: Str) -> AlterationL
 data Bolt is http.Query { width_mm: Length = 1_150 }
 
 fn estimate_fabric(caller: SignedIn<Text>, request: Request, id: Str, bolt: Bolt) -> Estimate {
+  query.check_names(request, ["width_mm"])
   database.read(request, state => {
     fabric.estimate(access.fitting(state, access.viewer_for(caller), id), bolt.width_mm)
   })

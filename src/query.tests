@@ -1,5 +1,4 @@
 // The names that a query may have, through the real server.
-import url
 import server/scenarios
 import ./clients { as_ann, blamed, fit, path_of }
 import ./samples { body, tunic }
