@@ -160,16 +160,38 @@ test "a symptom that a correction could cure waits until that has been tried" wi
   })
 }
 
-test "a waiting answer stands if the correction that it waited for is put back" with scenarios {
+test "a question is asked again once all that its answer waited for is put back" with scenarios {
+  waiting = `{"step":"try_on","symptom":"tight hips","could_be_cured_by":["hip width"]}`
   as_ann(ann => {
     fitting = mistyped(ann)
     _ = correct(ann, fitting, `{"hip": 1042}`)
-    _ = report(ann, fitting, "tight hips", 10)
-    expect correct(ann, fitting, `{"hip": 1002}`).json_at("next")
-      == `{"step":"try_on","symptom":"tight hips","could_be_cured_by":[]}`
+    expect report(ann, fitting, "tight hips", 10).json_at("next") == waiting
+    halfway = correct(ann, fitting, `{"hip": 1022}`)
+    expect halfway.json_at("next") == waiting and halfway.json_at("untried_mm") == `{"hip width":5}`
 
-    undo(ann, fitting, ["tight hips"])
-    expect report(ann, fitting, "tight hips", 10).json_at("untried_mm") == `{"hip width":10}`
+    restored = correct(ann, fitting, `{"hip": 1002}`)
+    expect restored.text_at("next.step") == "question"
+    expect restored.text_at("next.symptom") == "tight hips"
+    expect restored.int_at("try_on") == 1 and restored.int_at("answers.size") == 5
+    expect listed(ann, fitting) == `{"hip width":21}`
+
+    treated = report(ann, fitting, "tight hips", 10)
+    expect treated.text_at("answers.5.outcome") == "treated"
+    expect treated.json_at("untried_mm") == `{"hip width":10}`
+    expect listed(ann, fitting) == `{"hip width":31}`
+  })
+}
+
+// Only more bust fullness could cure a short hem.
+test "a question is asked again once its cure is corrected the other way" with scenarios {
+  as_ann(ann => {
+    fitting = mistyped(ann)
+    _ = correct(ann, fitting, `{"bust": 910}`)
+    expect report(ann, fitting, "short hem", 10).text_at("next.step") == "try_on"
+
+    corrected = correct(ann, fitting, `{"bust": 830}`)
+    expect corrected.json_at("untried_mm") == `{"bust fullness":-10}`
+    expect corrected.text_at("next.step") == "question" and corrected.int_at("answers.size") == 6
   })
 }
 
