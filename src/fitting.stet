@@ -65,6 +65,10 @@ pub type Fitting {
       if (old self).learned_need(alteration) is none { @learned_need(alteration) is none }
     }
   }
+  // No step leaves the sewist waiting for a try-on, unless something untried could be the cure.
+  claim every pub method {
+    if succeeds { not @waits_in_vain(@outcomes) }
+  }
 
 pub Fitting is Equal
 
@@ -281,6 +285,13 @@ pub fn Fitting.untried_cures(self, symptom: Symptom) -> List<Name> {
 spec fn Fitting.awaits_cure(self, symptom: Symptom) -> Bool {
   @has_moved(symptom.remedy, :either)
     or any name, direction in symptom.also_cured_by { @has_moved(name, direction) }
+}
+
+// Whether the last of these answers is waiting, though nothing that's now untried could cure it.
+spec fn Fitting.waits_in_vain(self, outcomes: [Outcome]) -> Bool {
+  outcomes.last() == :waiting
+    and @pattern.design.symptoms.get(outcomes.size - 1) is some(symptom)
+    and not @awaits_cure(symptom)
 }
 
 pub spec fn Fitting.is_untried_cure(self, alteration: Str, symptom: Symptom) -> Bool {

@@ -444,6 +444,7 @@ fn play(move: Move, edit model: Model, edit fitting: Fitting) {
     }
     :correct(row, girth) => {
       model.sketch.chart[row].body = girth
+      if model.next() is :try_on(call) and call.could_be_cured_by.is_empty() { model.today.pop() }
       fitting.correct(Map.of_pairs([("{row}", girth)]))
     }
   }
