@@ -23,10 +23,12 @@ None.
 11. If I take a suggested size with `keep`, my leftovers, ignoring signs, add up to exactly what the
     suggestion said.
 12. Paper alterations never pass a limit, spoil a seam or make a symptom wait.
-13. A correction loses no answer, and changes no learned alteration.
+13. A correction changes no learned alteration, and loses no answer but a waiting one that it leaves
+    with no untried cure.
 14. If I correct a figure and put it straight back, my alteration list is what it was.
 15. No answer teaches an amount that came from a correction which I haven't tried on.
 16. If I take a suggested size, my `unmatched_mm` is exactly what the suggestion said.
+17. No step leaves me waiting for a try-on unless something untried could cure that symptom.
 
 ## Other rules
 - My difference in a size is my measurement less the chart's, or 0 if that's within the
@@ -65,16 +67,17 @@ None.
   and then to the larger. If no size does better than the present one, there's no suggestion.
 - An alteration follows its measurement even at 0 percent, so that row may not fall, and is never
   listed as unmatched.
-- I may correct measurements at any step. My size, my try-on number and my answers stay. Each
-  alteration that follows one, and isn't learned, is then made at its new need as far as its limit
-  allows, and the rest is its leftover. A correction with any mistake in it corrects nothing.
+- I may correct measurements at any step. My size and my try-on number stay. Each alteration that
+  follows one, and isn't learned, is then made at its new need as far as its limit allows, and the
+  rest is its leftover. A correction with any mistake in it corrects nothing.
 - What a correction changes is untried until my next try-on or change of size, even before my first
   answer, so a symptom that it could cure waits. The paper alterations still say what the garment
   was cut with. A correction that moves only a leftover, and not the total, leaves nothing untried.
 - An alteration that stops being learned goes by my latest figures at once, and that change is
   untried too. That happens when its answer is undone, or when a try-on ends its being past a limit.
-- A symptom that's waiting goes on waiting, even if a correction takes back all that it waited for.
-  I can undo that answer, or report a try-on.
+- If a correction leaves a waiting symptom with no untried cure, that answer is taken back, and its
+  question is asked again in the same try-on. A fitting that was saved while waiting for nothing
+  goes on waiting until its next correction, undo, try-on or change of size.
 - A pattern that was saved before alterations could follow measurements follows none, and has the
   default tolerance. A fitting that was saved then has no paper alterations until it changes size.
 - A fitting that was saved without its earlier try-ons' answers counts what it has on record: its

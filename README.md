@@ -65,7 +65,7 @@ zeros:
 | Field | |
 |-|-|
 | `paper_mm` | What was made before this garment was cut. The running totals start from it, and it counts as tried. A correction doesn't change it |
-| `beyond_limits_mm` | The leftovers: what's needed beyond each limit, with its sign. One ends when a symptom that its alteration remedies is absent, tolerated or treated |
+| `beyond_limits_mm` | The leftovers: what's needed beyond each limit, with its sign. One ends when a symptom that its alteration remedies is absent, tolerated or treated, with no correction to it untried |
 | `unmatched_mm` | The body's difference from this size, in each measurement that no alteration follows and that's outside its tolerance. Nothing on the paper allows for these |
 
 While there's a leftover, the reply also has a top-level `suggestion` if another size would leave
@@ -77,7 +77,8 @@ you're exactly size 16 in the blouse, wide shoulders of 22 suggest size 10 with 
 its `unmatched_mm` says that the bust and hip would be 140 too small.
 
 ## Correcting a measurement
-A figure can be corrected at any step. The size, the try-on number and the answers stay.
+A figure can be corrected at any step. The size and the try-on number stay, and so does every answer
+but one that's left waiting for nothing.
 ```sh
 F=/fittings/$(api $P/fittings --json '{"body_mm": {"bust": 870, "waist": 700, "hip": 1002}}' | field id)
 api $F/answers --json '{"symptom": "wide shoulders", "present": true, "amount_mm": 10}'
@@ -91,7 +92,8 @@ try-on. If you hadn't cut it yet, cut it from the new list and report a try-on. 
 already learned stays as it is, since the garment knows better than the tape.
 
 If you deny or tolerate tight hips while those 10 are untried, the questions go on, but that answer
-never teaches anything. Hip width still goes by your latest figure, so a slip can be put right.
+never teaches anything. Hip width still goes by your latest figure, so a slip can be put right. If
+tight hips are waiting when you put 1002 back, there's nothing left to try, so you're asked again.
 
 ## Routes
 All lengths are whole millimeters. All routes but `/join`, `/login` and `/healthz` need a token.
@@ -214,10 +216,11 @@ The rules:
     just the differences that no alteration follows. *Only tested:* that a pattern which was saved
     before paper alterations follows no measurement.
 13. **Correcting.** A correction replaces just the figures that it names. It's refused, and changes
-    nothing, if it names none, or one that isn't in the chart. Your size, try-on number and answers
-    stay, and so does every alteration that's learned or follows no measurement. The others go by
-    the new figures. *Only tested:* that a figure out of range is refused, and that sending the same
-    figures changes nothing.
+    nothing, if it names none, or one that isn't in the chart. Your size and try-on number stay, and
+    so does every alteration that's learned or follows no measurement. The others go by the new
+    figures. An answer is taken back just if it's waiting and is left with no untried cure. *Only
+    tested:* that a figure out of range is refused, and that sending the same figures changes
+    nothing else.
 14. **Putting back.** If you correct figures and put them back **with no other step in between,**
     your size and every alteration's total are what they were. *Only tested:* that the list then
     reads the same, in the same order.
@@ -227,6 +230,9 @@ The rules:
 16. **Unmatched in a suggested size.** A suggestion's `unmatched_mm` has just what the reply shows
     once you've taken that size, with or without `keep`. *Only tested:* that its name leads to that
     size, as in 11.
+17. **Waiting.** After any step that's accepted, you're waiting for a try-on only if something
+    untried could cure that symptom. A fitting that an earlier build left waiting for nothing stays
+    so until its next step.
 
 It's also proved that a fitting which is saved, and then opened with the same pattern, is just what
 it was. A pattern's fittings share one stored copy of it. Every change is checked to leave that copy

@@ -182,6 +182,17 @@ test "a question is asked again once all that its answer waited for is put back"
   })
 }
 
+test "a symptom goes on waiting while any of its cures is untried" with scenarios {
+  as_ann(ann => {
+    fitting = mistyped(ann)
+    _ = correct(ann, fitting, `{"bust": 910}`)
+    _ = report(ann, fitting, "tight back", 10)
+    expect report(ann, fitting, "tight bust", 10).int_at("next.could_be_cured_by.size") == 2
+    expect correct(ann, fitting, `{"bust": 870}`).json_at("next")
+      == `{"step":"try_on","symptom":"tight bust","could_be_cured_by":["back width"]}`
+  })
+}
+
 // Only more bust fullness could cure a short hem.
 test "a question is asked again once its cure is corrected the other way" with scenarios {
   as_ann(ann => {

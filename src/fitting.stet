@@ -727,7 +727,8 @@ pub fn Fitting.change_size(edit self, name: Str, keep: Bool) {
   self = cut_garment(@pattern, size, known)
 }
 
-// Replaces these measurements, and leaves the others.
+// Replaces these measurements, and leaves the others. If that leaves a waiting symptom with no
+// untried cure, its question is asked again.
 pub fn Fitting.correct(edit self, figures: Body) {
   claim succeeds == sizing.is_correction(@pattern.design, figures)
   claim if fails { identical(self, old self) }
@@ -737,8 +738,16 @@ pub fn Fitting.correct(edit self, figures: Body) {
     }
   }
 
-  // No answer is lost, and no learned alteration is changed.
-  claim @has_progress_of(old self)
+  // No answer is lost, but for one that has nothing left to wait for.
+  claim if succeeds and @waits_in_vain(old @outcomes) {
+    @outcomes == (old @outcomes)[..(old @outcomes).size - 1]
+  } else {
+    @outcomes == old @outcomes
+  }
+
+  // No learned alteration is changed.
+  claim identical((@size, @try_on, @settled_earlier), old (@size, @try_on, @settled_earlier))
+  claim @has_lessons_of(old self)
 
   // The garment doesn't have what this changes, so none of that counts as tried.
   claim every alteration: Name {
@@ -749,11 +758,12 @@ pub fn Fitting.correct(edit self, figures: Body) {
   sizing.check_correction(@pattern.design, figures)
   for name, figure in figures { @body[name] = figure }
   @follow_body()
+  if @next() is :try_on(symptom) and @untried_cures(symptom).is_empty() { @outcomes.pop() }
 }
 
-// Whether it has the same size and answers, and differs only in alterations that go by the body.
-spec fn Fitting.has_progress_of(self, before: Fitting) -> Bool {
-  @has_answers_of(before) and every name: Name {
+// Whether it has learned just the same, and differs only in alterations that go by the body.
+spec fn Fitting.has_lessons_of(self, before: Fitting) -> Bool {
+  every name: Name {
     @learned_need(name) == before.learned_need(name)
       and (before.goes_by_body(name) or @agrees_on(before, name))
   }
@@ -789,7 +799,7 @@ pub fn putting_back_restores(fitting: Fitting, figures: Body, originals: Body) -
 
 // Brings each alteration that follows a measurement, and isn't learned, into line with the body.
 fn Fitting.follow_body(edit self) {
-  claim @is_true_to_body() and @has_progress_of(old self)
+  claim @is_true_to_body() and @has_answers_of(old self) and @has_lessons_of(old self)
   claim every name: Name {
     if (old self).is_true_for(name) { @agrees_on(old self, name) }
   }

@@ -144,6 +144,44 @@ test "a row from before paper alterations has learned what it treated, as well a
     == Map.of_pairs([("shoulder width", 0), ("back width", 10), ("body length", 0)])
 }
 
+// A tunic in size 12, which was cut with a hip width of 21.
+fn saved_tunic() -> SavedFitting {
+  Fitting(Frozen.of(Pattern(samples.tunic())), samples.body(870, 700, 1_002)).to_saved(none)
+}
+
+test "a row that learned an untried correction keeps it" {
+  row = SavedFitting {
+    ..saved_tunic(),
+    body: samples.body(870, 700, 842),
+    amounts: Map.of_pairs([("hip width", -20)]),
+    outcomes: List.filled(7, :absent),
+  }
+
+  var fitting = row.resume(none)
+  fitting.correct(samples.body(870, 700, 1_002))
+  expect fitting.learned().get("hip width") == -20 and fitting.next() is :done
+}
+
+test "a row that was waiting for nothing opens, and any correction asks its question again" {
+  row = SavedFitting {
+    ..saved_tunic(),
+    outcomes: [:absent, :absent, :absent, :absent, :absent, :waiting],
+  }
+
+  var fitting = row.resume(none)
+  expect fitting.next() is :try_on(_)
+  fitting.correct(row.body)
+  expect fitting.next() is :question(symptom) and symptom.name == "tight hips"
+}
+
+test "a correction that moves only a leftover doesn't keep a denial from counting" {
+  var fitting = Fitting(Frozen.of(Pattern(samples.tunic())), samples.body(870, 700, 1_080))
+  fitting.correct(samples.body(870, 700, 1_110))
+  expect fitting.leftovers().get("hip width") == 8 and fitting.untried_mm("hip width") == 0
+  expect fitting.report("short hem") == :treated
+  expect fitting.leftovers().is_empty() and fitting.learned().get("hip width") == 40
+}
+
 test "an alteration that needs 0 stays learned, in place of what the measurements call for" {
   var fitting = Fitting(Frozen.of(Pattern(samples.tunic())), samples.body(870, 670, 920))
   expect fitting.report("tight bust", 12) == :treated
