@@ -95,7 +95,8 @@ pub type Outcome =
   | treated
   | waiting
   | beyond_limit(needed_mm: Int)
-  // The remedy had a change that the garment didn't, so these two say nothing of its total.
+  // The remedy had a change that the garment didn't, so these two say nothing of its total. If that
+  // change was a treatment, it has settled the remedy already.
   | absent_untried
   | tolerated_untried
 

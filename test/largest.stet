@@ -136,6 +136,7 @@ fn check_paper_alterations(api: web.Client) {
   if moved.beyond_limits_mm.values().sum() != 50 * 2_000 + 50 * 2_030 { panic("a need was lost") }
   if moved.suggestion?.still_beyond_limits_mm != 50 * 30 { panic("the best size wasn't suggested") }
   check_correction(api, started.id)
+  check_putting_back(api, started.id, body)
 }
 
 // In size 0, the 50 that aren't learned go from their limit of 10 to nothing.
@@ -144,6 +145,14 @@ fn check_correction(api: web.Client, id: Str) {
   corrected = api.post_json<Progress>("/fittings/{id}/measurements", figures)
   if corrected.untried_mm.values().sum() != 50 * -10 { panic("a correction wasn't followed") }
   if corrected.beyond_limits_mm.values().sum() != 50 * 2_000 { panic("a learned need was changed") }
+}
+
+// The corrected 50 learn nothing from their symptoms, and the last of those stops waiting.
+fn check_putting_back(api: web.Client, id: Str, figures: Str) {
+  for symptom in 0..200 { _ = report(api, id, symptom, present: symptom == 199) }
+  restored = api.post_json<Progress>("/fittings/{id}/measurements", figures)
+  if not restored.untried_mm.is_empty() { panic("an untried correction was learned") }
+  if restored.answers.size != 199 { panic("the waiting answer alone should be taken back") }
 }
 
 fn join(name: Str) -> web.Client {
