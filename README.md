@@ -152,93 +152,125 @@ tolerated or treated a symptom that it remedies, with no correction to it untrie
 one past its limit. Its *need* is what you've learned, or else what your measurements call for. A
 *leftover* is the part of a need that a limit keeps from being made.
 
-Each rule is proved, except where it says otherwise, and with these gaps:
+Everything below is proved, unless it's marked *only tested*. These gaps apply to all of it:
 - The proofs cover calls that return, and stop at the record that a reply is made from. It's only
   tested that a route passes on what you sent, uses the right pattern, saves the result and sends it.
 - It's only tested that a valid pattern, starting body or change of size is accepted. Apart from
-  9, it's also only tested that a pattern or a starting body with a mistake in it is refused.
+  rule 9, it's also only tested that a pattern or a starting body with a mistake in it is refused.
 - Some parts of the replies are only tested: `answers`, `try_on`, `measurements`, each piece's
   `alterations` (with the `amount_mm` to alter by), `unaltered_length_mm`, and the wording of a 400.
 - The service can't see your garment. A try-on that you report counts everything so far as tried.
-- For a fitting that an earlier build saved, what counts as learned is only tested. If it was saved
-  before corrections, 2, 8 and 14 assume that its unlearned alterations match your measurements.
-  That's proved of newer fittings, and was only checked by hand for those.
 
-The rules:
-1. **Seams.** The alteration list is for your size, and has every piece, each edge once, and the
-   instructions for just the alterations that aren't 0. Edges that join differ by exactly their
-   ease. An edge changes by its rounded share of each alteration that reaches it. *Only tested:*
-   that an alteration reaches no edge but those that it names and those joined to them.
-2. **Untried cures.** A symptom that you ask to treat waits for a try-on just when its remedy, or a
-   cure that the publisher lists, is untried. The reply names those. What a treatment or a
-   correction changes stays untried until you take it back, report a try-on or change size. A try-on
-   leaves nothing untried, except a correction that was held back while its alteration was past a
-   limit. An answer that isn't treated alters nothing.
-3. **Limits.** No alteration's total is ever outside the publisher's limits. A remedy that needn't
-   wait is made if it's within them. If not, you're prompted to change size, and told the total
-   needed and the limit. You start in the size that leaves the least beyond the limits, and in the
-   nearest to your body if several tie.
-4. **Order.** Every symptom is asked, zone by zone. You can answer just the next one, and not while
-   a try-on or another size is called for. You're done only when all are answered. *Only tested:*
-   that the zones run from the shoulders down, and keep the publisher's order within each.
-5. **Fabric.** The layout has each piece as often as it's cut, at its altered size, and opened out
-   if it's on the fold. Every row has room for its pieces, and you buy the rows' total, rounded up
-   to 100 mm. An estimate is refused just if a piece is too wide. No alteration shrinks a piece in a
-   direction in which it lengthens one of its edges. If no alteration gives a piece a percentage for
-   a direction, it gains at least as much that way as any of its edges, and never shrinks.
-   **A publisher's percentage that's too small can still leave the fabric short:** see "Entering a
-   pattern". *Only tested:* that no piece or edge can shrink to nothing, and that no other breaks
-   between rows would take less.
-6. **Privacy.** Only you can read or change your fitting, trusting sign-in and the store. Looking
-   one up gives the same result whatever happens to other members' fittings. *Only tested:* that it
-   outlasts its pattern, and that no list or other reply shows that it exists.
-7. **Suggested size.** The size suggested leaves the least of your needs beyond the limits, with
-   ties as in NOTES.md, and the reply says how much that is. At a limit, or while there's a leftover,
-   you get a suggestion just if another size does better. A symptom that you denied, tolerated or
-   treated, with no correction to its remedy untried, counts through every try-on, until you undo
-   that or change size with `"keep": false`.
-8. **Undo.** Any answer can be undone straight away, and the fitting is then just as it was. An undo
-   changes no alteration but that answer's remedy, and that only to what was tried or cut, or to
-   what a corrected figure calls for. *Only tested:* that the whole fitting is restored after
-   several undos in a row.
-9. **Size chart.** A pattern can't be published if a measurement that's followed, or whose weight
-   isn't 0, falls from one size to the next. That check refuses no other chart. *Only tested:* that
-   a pattern which was already published with a falling row can still be used.
-10. **Keeping.** After a change of size with `keep`, just the same alterations are learned, and each
-    one's need shifts by exactly the grading between the two sizes. With `"keep": false`, none is
-    learned. *Only tested:* that leaving `keep` out means true.
-11. **Taking a suggestion.** If you take a suggested size with `keep`, your leftovers, ignoring
-    signs, add up to what the suggestion said. `beyond_limits_mm` lists just those leftovers.
-    *Only tested:* that no two sizes share a name, so that the suggested name leads to that size.
-12. **Paper.** When you start or change size, each need is made on the paper as far as its limit
-    allows, and the rest is a leftover. Nothing is then untried, and 1, 2, 3 and 5 cover these
-    alterations too. `paper_mm` shows what was made until the size changes, and `unmatched_mm` shows
-    just the differences that no alteration follows. *Only tested:* that a pattern which was saved
-    before paper alterations follows no measurement.
-13. **Correcting.** A correction replaces just the figures that it names. It's refused, and changes
-    nothing, if it names none, or one that isn't in the chart. Your size and try-on number stay, and
-    so does every alteration that's learned or follows no measurement. The others go by the new
-    figures. An answer is taken back just if it's waiting and is left with no untried cure. *Only
-    tested:* that a figure out of range is refused, and that sending the same figures changes
-    nothing else.
-14. **Putting back.** If you correct figures and put them back **with no other step in between,**
-    your size and every alteration's total are what they were. *Only tested:* that the list then
-    reads the same, in the same order.
-15. **Untried corrections.** No step makes an alteration learned while it has an untried
-    correction, and no step but an answer makes one learned at all. So an answer that taught nothing
-    never comes to count. A fitting that an earlier build saved keeps whatever it had learned.
-16. **Unmatched in a suggested size.** A suggestion's `unmatched_mm` has just what the reply shows
-    once you've taken that size, with or without `keep`. *Only tested:* that its name leads to that
-    size, as in 11.
-17. **Waiting.** After any step that's accepted, you're waiting for a try-on only if something
-    untried could cure that symptom. A fitting that an earlier build left waiting for nothing stays
-    so until its next step.
+### 1. Joined edges keep their ease
+- Edges that join differ by exactly their ease.
+- An edge changes by its rounded share of each alteration that reaches it.
+- The alteration list is for your size. It has every piece, each edge once, and the instructions for
+  just the alterations that aren't 0.
+- *Only tested:* an alteration reaches no edge but those that it names and those joined to them.
 
-It's also proved that a fitting which is saved, and then opened with the same pattern, is just what
-it was. A pattern's fittings share one stored copy of it. Every change is checked to leave that copy
-as it is while it has fittings, and to keep it no longer. Quotas, and who may publish or withdraw a
-pattern, are checked on every change too.
+### 2. A symptom waits for its untried cures
+- A symptom that you ask to treat waits for a try-on just when its remedy, or a cure that the
+  publisher lists, is untried. The reply names those.
+- After any step that's accepted, you're waiting only if something untried could cure that symptom.
+- What a treatment or a correction changes stays untried until you take it back, report a try-on or
+  change size.
+- A try-on leaves nothing untried, except a correction that was held back while its alteration was
+  past a limit.
+- An answer that isn't treated alters nothing.
 
+### 3. No limit is passed
+- No alteration's total is ever outside the publisher's limits.
+- A remedy that needn't wait is made if it's within them. If it isn't, you're prompted to change
+  size, and told the total needed and the limit.
+- You start in the size that leaves the least beyond the limits, and in the nearest to your body if
+  several tie.
+
+### 4. The questions go in order
+- Every symptom is asked, zone by zone, and you're done only when all are answered.
+- You can answer just the next one, and not while a try-on or another size is called for.
+- *Only tested:* the zones run from the shoulders down, and keep the publisher's order within each.
+
+### 5. The fabric has room for the pieces
+- The layout has each piece as often as it's cut, at its altered size, and opened out if it's on the
+  fold. **A publisher's percentage that's too small can still leave the fabric short,** as "Entering
+  a pattern" explains.
+- Every row has room for its pieces, and you buy the rows' total, rounded up to 100 mm.
+- An estimate is refused just if a piece is too wide.
+- No alteration shrinks a piece in a direction in which it lengthens one of its edges.
+- If no alteration gives a piece a percentage for a direction, the piece gains at least as much that
+  way as any of its edges, and never shrinks.
+- *Only tested:* no piece or edge can shrink to nothing, and no other breaks between rows would take
+  less fabric.
+
+### 6. Your fitting is private
+- Only you can read or change your fitting. The proof trusts sign-in and the store.
+- Looking one up gives the same result whatever happens to other members' fittings.
+- *Only tested:* it outlasts its pattern, and no list or other reply shows that it exists.
+
+### 7. A suggestion goes by what you've learned
+- The suggested size leaves the least of your needs beyond the limits, with ties as in NOTES.md, and
+  the reply says how much that is.
+- At a limit, or while there's a leftover, you get a suggestion just if another size does better.
+- A symptom that you denied, tolerated or treated, with no correction to its remedy untried, counts
+  through every try-on, until you undo that or change size with `"keep": false`.
+- No step makes an alteration learned while it has an untried correction, and no step but an answer
+  makes one learned at all. So an answer that taught nothing never comes to count.
+
+### 8. An answer can be undone
+- Any answer can be undone straight away, and the fitting is then just as it was.
+- An undo changes no alteration but that answer's remedy, and that only to what was tried or cut, or
+  to what a corrected figure calls for.
+- *Only tested:* the whole fitting is restored after several undos in a row.
+
+### 9. A size chart doesn't fall
+- A pattern can't be published if a measurement that's followed, or whose weight isn't 0, falls from
+  one size to the next. That check refuses no other chart.
+
+### 10. A change of size keeps what you've learned
+- With `keep`, just the same alterations are learned afterward, and each one's need shifts by exactly
+  the grading between the two sizes.
+- With `"keep": false`, none is learned.
+- *Only tested:* leaving `keep` out means true.
+
+### 11. A suggestion says what you'd get
+- If you take a suggested size with `keep`, your leftovers, ignoring signs, add up to what the
+  suggestion said. `beyond_limits_mm` lists just those leftovers.
+- With or without `keep`, the reply then has just the `unmatched_mm` that the suggestion had.
+- *Only tested:* no two sizes share a name, so that the suggested name leads to that size.
+
+### 12. The paper is altered before you cut
+- When you start or change size, each need is made on the paper as far as its limit allows, and the
+  rest is a leftover.
+- Nothing is then untried, and rules 1, 2, 3 and 5 cover these alterations too.
+- `paper_mm` shows what was made until the size changes, and `unmatched_mm` shows just the
+  differences that no alteration follows.
+
+### 13. A correction is safe to make
+- A correction replaces just the figures that it names. It's refused, and changes nothing, if it
+  names none, or one that isn't in the chart.
+- Your size and try-on number stay, and so does every alteration that's learned or follows no
+  measurement. The others go by the new figures.
+- An answer is taken back just if it's waiting and is left with no untried cure.
+- If you correct figures and put them back **with no other step in between,** your size and every
+  alteration's total are what they were.
+- *Only tested:* the list then reads the same, in the same order. A figure out of range is refused,
+  and sending the same figures changes nothing else.
+
+### Saved data
+- A fitting that's saved, and then opened with the same pattern, is just what it was.
+- *Checked on every change, and not proved:* the one stored copy that a pattern's fittings share
+  stays as it is while it has fittings, and is kept no longer. Quotas, and who may publish or
+  withdraw a pattern, are checked in the same way.
+- *Only tested:* what counts as learned in a fitting that an earlier build saved. A pattern that was
+  published with a falling row can still be used, and one from before paper alterations follows no
+  measurement.
+- Rules 2 and 7 are about each new step. A fitting that an earlier build saved keeps whatever it had
+  learned, and if it was waiting for nothing, it stays so until its next step.
+- Rules 2 and 8, and putting a figure back, assume that a fitting's unlearned alterations match your
+  measurements. That's proved of newer fittings, and was *only checked by hand* for those that were
+  saved before corrections.
+
+### The tests
 The tests compare whole fittings of generated patterns with a slow model: the starting size, the
 paper, corrections, each next step, the alteration list and the fabric. They also simulate crashes
 and races, and put patterns of the largest size through the built server, with a member's whole quota
