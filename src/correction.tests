@@ -80,6 +80,26 @@ test "a learned alteration stays as it is, until it's let go" with scenarios {
   })
 }
 
+test "what was learned in another size stays as it is too, until it's let go" with scenarios {
+  as_ann(ann => {
+    fitting = mistyped(ann)
+    deny(ann, fitting, tunic().symptoms.map(symptom => symptom.name[..]))
+    expect keep_in(ann, fitting, "14").json_at("paper_mm")
+      == `{"shoulder width":-3,"back width":-6,"bust fullness":-12,"sleeve width":-14,`
+        + `"body length":-2,"hip width":8}`
+
+    list = ann.get("{fitting}/alterations").body
+    corrected = correct(ann, fitting, `{"bust": 960, "hip": 1110}`)
+    expect ann.get("{fitting}/alterations").body == list
+    expect corrected.json_at("untried_mm") == `{}` and corrected.json_at("beyond_limits_mm") == `{}`
+
+    afresh = start_afresh_in(ann, fitting, "12")
+    expect cutting(afresh) == ("12", `{"bust fullness":23,"hip width":40}`, `{"hip width":8}`)
+    expect afresh.json_at("suggestion")
+      == `{"size":"14","still_beyond_limits_mm":0,"unmatched_mm":{}}`
+  })
+}
+
 test "several figures are corrected at once, and may come within the tolerance" with scenarios {
   as_ann(ann => {
     fitting = path_of(fit(ann, tunic(), body(870, 700, 1_042)))
@@ -292,6 +312,23 @@ test "a slip that's put back isn't learned, though its symptom was denied or tol
     expect restored.json_at("answers") == done.json_at("answers")
     expect listed(ann, fitting) == `{"hip width":21}` and restored.json_at("untried_mm") == `{}`
     expect keep_in(ann, fitting, "14").int_at("paper_mm.hip width") == 8
+  })
+}
+
+test "a slip that was cut into another size can still be put right" with scenarios {
+  as_ann(ann => {
+    fitting = mistyped(ann)
+    _ = correct(ann, fitting, `{"hip": 842}`)
+    deny(ann, fitting, tunic().symptoms.map(symptom => symptom.name[..]))
+    larger = keep_in(ann, fitting, "14")
+    expect larger.int_at("paper_mm.hip width") == -20
+    expect larger.json_at("beyond_limits_mm") == `{"hip width":-12}`
+
+    restored = correct(ann, fitting, `{"hip": 1002}`)
+    expect listed(ann, fitting).contains(`"hip width":8,`)
+    expect restored.json_at("untried_mm") == `{"hip width":28}`
+    expect restored.json_at("beyond_limits_mm") == `{}`
+    expect restored.int_at("paper_mm.hip width") == -20
   })
 }
 

@@ -6,11 +6,11 @@ import server/request_search
 import server/scenarios { Reply, TestClient, anonymous, day, kill, start, wait }
 import server/two_worlds
 import ./clients {
-  answer, correct, deny, log_in, publish_blouse, sign_up, start_afresh_in, start_fitting, try_on,
-  undo,
+  answer, blamed, correct, deny, fit, log_in, path_of, publish_blouse, sign_up, start_afresh_in,
+  start_fitting, try_on, undo,
 }
 import ./design { Follows, Length, Measurement, Weight }
-import ./samples { blouse_json }
+import ./samples { blouse_json, tunic }
 
 fn with_server(scenario: fn()) { scenarios.run(main, scenario) }
 
@@ -394,6 +394,34 @@ test "a measured amount is positive, and goes with a symptom that's present" wit
   })
 }
 
+test "a tolerated symptom takes no amount, and one that's absent can't be tolerated"
+    with scenarios {
+  with_server(() => {
+    ann = sign_up("ann")
+    fitting = path_of(fit(ann, tunic(), samples.body(870, 700, 1_002)))
+    measured = `{"symptom": "wide shoulders", "present": true, "tolerate": true, "amount_mm": 5}`
+    expect blamed(ann.post("{fitting}/answers", measured)) == "amount_mm"
+    expect ann.get(fitting).int_at("answers.size") == 0
+
+    absent = `{"symptom": "wide shoulders", "present": false, "tolerate": true}`
+    expect ann.post("{fitting}/answers", absent).text_at("answers.0.outcome") == "absent"
+  })
+}
+
+test "only this try-on's last answer can be undone" with scenarios {
+  with_server(() => {
+    ann = sign_up("ann")
+    fitting = path_of(fit(ann, tunic(), samples.body(870, 700, 1_002)))
+    deny(ann, fitting, ["wide shoulders"])
+    unanswered = ann.post("{fitting}/undo", `{"symptom": "narrow shoulders"}`)
+    expect unanswered.status() == 409 and unanswered.text_at("error") == "not_last_answer"
+
+    try_on(ann, fitting)
+    earlier = ann.post("{fitting}/undo", `{"symptom": "wide shoulders"}`)
+    expect earlier.status() == 409 and earlier.text_at("error") == "not_last_answer"
+  })
+}
+
 test "when two devices send the same answer at once, it's treated once" with scenarios {
   with_server(() => {
     ann = sign_up("ann")
@@ -670,5 +698,15 @@ test "an old session needs the password to delete the account" with scenarios {
     wait(day)
     expect ann.delete("/me").status() == 403
     expect ann.call("DELETE", "/me", `{"password":"ann password"}`).status() == 204
+  })
+}
+
+test "logging one session out leaves the others" with scenarios {
+  with_server(() => {
+    ann = sign_up("ann")
+    fitting = path_of(fit(ann, tunic(), samples.body(870, 700, 1_002)))
+    second = log_in("ann")
+    expect second.post("/logout", "").status() == 204
+    expect second.get(fitting).status() == 401 and ann.get(fitting).status() == 200
   })
 }

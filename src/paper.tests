@@ -204,6 +204,16 @@ test "a change of size keeps what's learned, unless keep is false" with scenario
   })
 }
 
+test "a change of size is refused if keep is neither true nor false" with scenarios {
+  as_ann(ann => {
+    fitting = path_of(fit(ann, tunic(), body(870, 700, 1_002)))
+    for sent in [`{"size": "14", "keep": null}`, `{"size": "14", "keep": "false"}`] {
+      expect blamed(ann.post("{fitting}/size", sent)) == "keep"
+      expect ann.get(fitting).text_at("size") == "12"
+    }
+  })
+}
+
 test "the shoulders that called for a smaller size are altered in that size" with scenarios {
   as_ann(ann => {
     fitting = path_of(fit(ann, samples.blouse().design, body(920, 710, 970)))

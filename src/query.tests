@@ -1,4 +1,4 @@
-// The names that a query may have, through the real server.
+// The names and values that a query may have, through the real server.
 import server/scenarios
 import ./clients { as_ann, blamed, fit, path_of }
 import ./samples { body, tunic }
@@ -45,5 +45,34 @@ test "a name that's taken may be escaped, and empty parts of a query aren't name
     expect ann.get("{fabric}?&width%5Fmm=900&&").int_at("length_mm") == 1_700
     expect ann.get("{fabric}?").int_at("length_mm") == 1_000
     expect ann.get("{fabric}?=900").status() == 400
+  })
+}
+
+test "fittings are listed a page at a time, and a page has from 1 to 200" with scenarios {
+  as_ann(ann => {
+    ids = List.filled_by(3, _ => fit(ann, tunic(), body(870, 700, 1_002)).text_at("id"))
+    first = ann.get("/fittings?limit=2")
+    expect first.int_at("fittings.size") == 2
+    expect [0, 1].map(at => first.text_at("fittings.{at}.id")) == ids[..2]
+
+    last = ann.get("/fittings?limit=2&from={first.text_at("next")}")
+    expect last.int_at("fittings.size") == 1 and last.text_at("fittings.0.id") == ids[2]
+    expect last.json_at("next") == "null"
+
+    for limit in [0, 201] { expect blamed(ann.get("/fittings?limit={limit}")) == "limit" }
+    expect ann.get("/fittings?limit=200").int_at("fittings.size") == 3
+  })
+}
+
+test "a width has to take the widest altered piece, and a bad one is blamed before an unknown name"
+    with scenarios {
+  as_ann(ann => {
+    fabric = "{path_of(fit(ann, tunic(), body(870, 700, 1_002)))}/fabric"
+    narrow = ann.get("{fabric}?width_mm=541")
+    expect narrow.status() == 422 and narrow.text_at("error") == "fabric_too_narrow"
+
+    enough = ann.get("{fabric}?width_mm=542")
+    expect enough.int_at("length_mm") == 2_700 and enough.int_at("unaltered_length_mm") == 2_600
+    expect blamed(ann.get("{fabric}?width=900&width_mm=0")) == "width_mm"
   })
 }
