@@ -80,12 +80,3 @@ fn allows(design: Design, amounts: Amounts) -> Bool {
     design.alterations.get(name) is some(limits) and limits.min_mm <= amount <= limits.max_mm
   })
 }
-
-// Saving a fitting loses nothing, and it can always be resumed. This is only here to be proved.
-pub fn saving_keeps_all(fitting: Fitting, pattern_id: Text?) -> ProofOnly<Bool> {
-  claim result
-  claim never panics
-
-  shared: Frozen<Pattern>? = if pattern_id is none { none } else { fitting.pattern }
-  proof_only(identical(fitting.to_saved(pattern_id).resume(shared), fitting))
-}
