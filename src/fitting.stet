@@ -86,9 +86,9 @@ spec fn are_same_totals(amounts: Amounts, others: Amounts) -> Bool {
   every name: Name { (amounts.get(name) else 0) == (others.get(name) else 0) }
 }
 
-// What the sewist sees. They may have measured how much it needs, by pinching or slashing. A
-// symptom that's `tolerated` is there, but they choose to leave it.
-pub type Finding = absent | tolerated | present(measured_mm: Length?)
+spec fn agree_except(amounts: Amounts, others: Amounts, alteration: Str) -> Bool {
+  every name: Name { name == alteration or amounts.get(name) == others.get(name) }
+}
 
 // What came of an answer. `beyond_limit` has the total that the remedy would have needed.
 pub type Outcome =

@@ -1,71 +1,26 @@
 // Answering the current question, and treating its symptom.
 part of fitting
 
+// What the sewist sees. They may have measured how much it needs, by pinching or slashing. A
+// symptom that's `tolerated` is there, but they choose to leave it.
+pub type Finding = absent | tolerated | present(measured_mm: Length?)
+
 // Answers the current question, which has to be about the symptom of this name.
 pub fn Fitting.answer(edit self, name: Str, finding: Finding) {
   spec asked = (old self).unanswered()
 
-  // No question is skipped.
-  claim if succeeds {
-    asked?.name == name and @outcomes.size == (old @outcomes).size + 1
-  }
-
-  // The current question can always be answered, and earlier answers stand.
+  // The current question can always be answered, and none is skipped.
   claim succeeds == (asked?.name == name and not (old self).is_halted())
-  claim (old @outcomes).is_prefix_of(@outcomes)
   claim if fails { identical(self, old self) }
-  claim identical(@tried, old @tried) and @size == old @size
-
   claim if succeeds {
     asked is some(symptom)
-      and @outcomes.last() is some(outcome)
-      and (old self).is_due(outcome, symptom, finding)
+      and @adds_due_outcome(old self, symptom, finding)
+      and @alters_just_if_treated(old self, symptom, finding)
+      and @settles_just_its_remedy(old self, symptom, finding)
   }
 
-  // A treated symptom's remedy is made, and is then untried. Nothing else is ever altered.
-  claim if succeeds
-      and asked is some(symptom)
-      and finding is :present(measured_mm)
-      and @outcomes.last() == :treated {
-    @amounts.get(symptom.remedy) is some(total)
-      and total == (old self).total_needed(symptom, measured_mm)
-      and @has_moved(symptom.remedy, :either)
-      and agree_except(@amounts, old @amounts, symptom.remedy)
-  } else {
-    identical(@amounts, old @amounts)
-  }
-
-  // Nothing is altered for a symptom that's absent or tolerated, or that has an untried cure.
-  claim if asked is some(symptom)
-      and (finding is not :present(_) or (old self).awaits_cure(symptom)) {
-    identical(@amounts, old @amounts)
-  }
-
-  // Nobody piles a second change onto one that they haven't tried, or undoes it.
-  claim every alteration: Name {
-    if (old self).has_moved(alteration, :either) {
-      @amounts.get(alteration) == (old @amounts).get(alteration)
-    }
-  }
-
-  // Denying, tolerating or treating a symptom settles its remedy, if that had no untried change,
-  // and no later answer unsettles it.
-  claim if succeeds {
-    every alteration: Name {
-      @is_settled(alteration)
-        == ((old self).is_settled(alteration)
-          or ((finding is not :present(_) or @outcomes.last() == :treated)
-            and asked?.remedy == alteration
-            and not (old self).has_moved(alteration, :either)))
-    }
-  }
-
-  // It leaves alone what an undo would go back to.
-  claim every answered in 0..=(old @outcomes).size {
-    every alteration: Name {
-      @is_settled_by(answered, alteration) == (old self).is_settled_by(answered, alteration)
-    }
-  }
+  claim @leaves_untried_changes(old self) and @leaves_what_undo_returns_to(old self)
+  claim identical(@tried, old @tried) and @size == old @size
 
   symptom = @question_about(name)
   is_untried = @untried_mm(symptom.remedy) != 0
@@ -111,6 +66,19 @@ fn Fitting.treat(edit self, symptom: Symptom, change_mm: Int) -> Outcome {
   :treated
 }
 
+// Whether the earlier answers stand, and are followed by just the one that's due.
+spec fn Fitting.adds_due_outcome(
+  self,
+  before: Fitting,
+  symptom: Symptom,
+  finding: Finding,
+) -> Bool {
+  before.outcomes.is_prefix_of(@outcomes)
+    and @outcomes.size == before.outcomes.size + 1
+    and @outcomes.last() is some(outcome)
+    and before.is_due(outcome, symptom, finding)
+}
+
 // Whether this is what should come of a finding. A try-on comes before any look at the limits.
 spec fn Fitting.is_due(self, outcome: Outcome, symptom: Symptom, finding: Finding) -> Bool {
   match finding {
@@ -130,12 +98,61 @@ spec fn Fitting.is_due(self, outcome: Outcome, symptom: Symptom, finding: Findin
   }
 }
 
+// A treated symptom's remedy is made, and is then untried. Nothing else is ever altered.
+spec fn Fitting.alters_just_if_treated(
+  self,
+  before: Fitting,
+  symptom: Symptom,
+  finding: Finding,
+) -> Bool {
+  if finding is :present(measured_mm) and @outcomes.last() == :treated {
+    @amounts.get(symptom.remedy) is some(total)
+      and total == before.total_needed(symptom, measured_mm)
+      and @has_moved(symptom.remedy, :either)
+      and agree_except(@amounts, before.amounts, symptom.remedy)
+  } else {
+    identical(@amounts, before.amounts)
+  }
+}
+
 spec fn Fitting.total_needed(self, symptom: Symptom, measured_mm: Length?) -> Int {
   so_far = @amounts.get(symptom.remedy) else 0
   more = measured_mm else return so_far + symptom.usual_mm
   if symptom.usual_mm > 0 { so_far + more } else { so_far - more }
 }
 
-spec fn agree_except(amounts: Amounts, others: Amounts, alteration: Str) -> Bool {
-  every name: Name { name == alteration or amounts.get(name) == others.get(name) }
+// Denying, tolerating or treating a symptom settles its remedy, if that had no untried change, and
+// no later answer unsettles it.
+spec fn Fitting.settles_just_its_remedy(
+  self,
+  before: Fitting,
+  symptom: Symptom,
+  finding: Finding,
+) -> Bool {
+  is_dealt_with = finding is not :present(_) or @outcomes.last() == :treated
+  every alteration: Name {
+    @is_settled(alteration)
+      == (before.is_settled(alteration)
+        or (is_dealt_with
+          and symptom.remedy == alteration
+          and not before.has_moved(alteration, :either)))
+  }
+}
+
+// Nobody piles a second change onto one that they haven't tried, or undoes it.
+spec fn Fitting.leaves_untried_changes(self, before: Fitting) -> Bool {
+  every alteration: Name {
+    if before.has_moved(alteration, :either) {
+      @amounts.get(alteration) == before.amounts.get(alteration)
+    }
+  }
+}
+
+// Whether just the same was settled as of each earlier answer.
+spec fn Fitting.leaves_what_undo_returns_to(self, before: Fitting) -> Bool {
+  every answered in 0..=before.outcomes.size {
+    every alteration: Name {
+      @is_settled_by(answered, alteration) == before.is_settled_by(answered, alteration)
+    }
+  }
 }
