@@ -1,6 +1,8 @@
 // One sewist's progress in fitting one pattern. At each try-on they answer the pattern's questions
 // from the top, until the questions run out or an answer needs another try-on or another size.
-// This file has its state and the rules that every step keeps. Each step is in a part.
+//
+// This file has the state, and the rules that every step keeps. The steps are in fitting/, where
+// learning.stet says what "settled", "kept", "learned" and "leftover" mean.
 part fitting/cutting, fitting/answering, fitting/undoing, fitting/trying_on, fitting/correcting
 part fitting/learning, fitting/suggesting, fitting/saving, fitting/round_trips
 
@@ -20,7 +22,7 @@ pub type Fitting {
   pub readonly outcomes: List<Outcome> = [],  // For this try-on's answers, in the symptoms' order.
   settled_earlier: Set<Name> = Set(),  // What earlier try-ons in this size settled.
   pub readonly paper: Amounts = Map(),  // What was made before the garment was cut.
-  cut_leftovers: Needs = Map(),  // What the limits keep from being made, even if it has ended.
+  unmade: Needs = Map(),  // What the limits kept from being made at the cut or a correction.
   kept: Set<Name> = Set(),  // What was learned in other sizes.
 }
   claim @size < @pattern.design.sizes.size
@@ -28,7 +30,7 @@ pub type Fitting {
   claim are_within_limits(@pattern.design, @tried)
   claim are_within_limits(@pattern.design, @paper)
   claim every _, amount in @paper { amount != 0 }
-  claim every _, leftover in @cut_leftovers { leftover != 0 }
+  claim every _, amount in @unmade { amount != 0 }
   // An alteration is on record only if it has a tried amount, which may be 0, or is untried.
   claim every name, amount in @amounts { @tried.has(name) or amount != 0 }
   claim every name, _ in @tried { @amounts.has(name) }
@@ -47,7 +49,7 @@ pub type Fitting {
     identical((@paper, @kept), (old @paper, old @kept)) or @size != old @size
   }
   claim every method except [correct, undo, try_on_again, follow_body, make_need] {
-    identical(@cut_leftovers, old @cut_leftovers) or @size != old @size
+    identical(@unmade, old @unmade) or @size != old @size
   }
   // A fitting starts out with this, and no step loses it.
   claim every pub method {

@@ -227,9 +227,9 @@ fn Model.by_tape(self, remedy: Int) -> Int { @sketch.measured(remedy, @size) els
 // What a remedy needs before any treatment. It goes by the tape until it's learned.
 fn Model.base(self, remedy: Int) -> Int {
   if @kept.has(remedy) { return @cut_for[remedy] }
-  lessons = @earlier.filter(entry => entry.settles())
+  teaching = @earlier.filter(entry => entry.settles())
     + @today.filter(entry => entry.settles() or entry.verdict is :beyond_limit)
-  lessons.first_where(entry => entry.remedy == remedy)?.by_tape else @by_tape(remedy)
+  teaching.first_where(entry => entry.remedy == remedy)?.by_tape else @by_tape(remedy)
 }
 
 fn Model.leftover(self, remedy: Int) -> Int {

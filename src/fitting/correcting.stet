@@ -21,7 +21,7 @@ pub fn Fitting.correct(edit self, figures: Body) {
 
   // No learned alteration is changed.
   claim identical((@size, @try_on, @settled_earlier), old (@size, @try_on, @settled_earlier))
-  claim @has_lessons_of(old self)
+  claim @differs_only_by_body(old self)
 
   // The garment doesn't have what this changes, so none of that counts as tried.
   claim every alteration: Name {
@@ -37,9 +37,9 @@ pub fn Fitting.correct(edit self, figures: Body) {
 
 // Brings each alteration that follows a measurement, and isn't learned, into line with the body.
 fn Fitting.follow_body(edit self) {
-  claim @is_true_to_body() and @has_answers_of(old self) and @has_lessons_of(old self)
+  claim @is_true_to_body() and @has_answers_of(old self) and @differs_only_by_body(old self)
   claim every name: Name {
-    if (old self).is_true_for(name) { @agrees_on(old self, name) }
+    if not (old self).lags_behind_body(name) { @agrees_on(old self, name) }
   }
 
   (pattern, known) = (@pattern, @known())
@@ -48,10 +48,10 @@ fn Fitting.follow_body(edit self) {
     invariant identical((@pattern, @body, @paper, @kept), old (@pattern, @body, @paper, @kept))
     invariant are_same_totals(@tried, old @tried)
     invariant every other: Name {
-      if _rest.has(other) or (old self).is_true_for(other) {
+      if _rest.has(other) or not (old self).lags_behind_body(other) {
         @agrees_on(old self, other)
       } else {
-        @has_measured_need(other)
+        @body_calls_for(other, @amounts.get(other) else 0, @unmade.get(other) else 0)
       }
     }
 
@@ -63,9 +63,11 @@ fn Fitting.follow_body(edit self) {
 // Makes a need as far as its limit allows. The garment doesn't have the change, so it's untried.
 fn Fitting.make_need(edit self, name: Name, limits: Alteration, need: Int) {
   proved require identical(@pattern.design.alterations.get(name), some(limits))
-  claim @has_need(name, limits, need) and @has_answers_of(old self)
+  claim @is_altered_for(name, limits, need) and @has_answers_of(old self)
   claim every other: Name {
-    if other != name or (old self).has_need(name, limits, need) { @agrees_on(old self, other) }
+    if other != name or (old self).is_altered_for(name, limits, need) {
+      @agrees_on(old self, other)
+    }
   }
 
   made = need.clamp(limits.min_mm, limits.max_mm)
@@ -75,39 +77,33 @@ fn Fitting.make_need(edit self, name: Name, limits: Alteration, need: Int) {
     @amounts[name] = made
   }
 
-  if made == need { @cut_leftovers.swap_remove(name) } else { @cut_leftovers[name] = need - made }
+  if made == need { @unmade.swap_remove(name) } else { @unmade[name] = need - made }
 }
 
-// Whether an alteration follows a measurement, and isn't learned.
-spec fn Fitting.goes_by_body(self, alteration: Str) -> Bool {
-  @pattern.design.alterations.get(alteration)?.follows is not none
-    and @learned_need(alteration) is none
-}
-
-// Whether each of those has just what the present figures call for, made or left over.
+// Whether each alteration that goes by the body has just what the present figures call for.
 spec fn Fitting.is_true_to_body(self) -> Bool {
-  every alteration: Name { @is_true_for(alteration) }
+  every alteration: Name { not @lags_behind_body(alteration) }
 }
 
-spec fn Fitting.is_true_for(self, alteration: Str) -> Bool {
-  if @goes_by_body(alteration) { @has_measured_need(alteration) }
+// Whether an alteration goes by the body, but has yet to follow the present figures.
+spec fn Fitting.lags_behind_body(self, name: Str) -> Bool {
+  @goes_by_body(name)
+    and not @body_calls_for(name, @amounts.get(name) else 0, @unmade.get(name) else 0)
 }
 
-spec fn Fitting.has_measured_need(self, name: Str) -> Bool {
-  @is_measured_split(name, @amounts.get(name) else 0, @cut_leftovers.get(name) else 0)
-}
-
-spec fn Fitting.is_measured_split(self, name: Str, made: Int, leftover: Int) -> Bool {
+// Whether the need that the present figures give an alteration splits into these two parts.
+spec fn Fitting.body_calls_for(self, name: Str, made: Int, unmade: Int) -> Bool {
   limits = @pattern.design.alterations.get(name) else return false
-  is_split(sizing.measured_need(@pattern.design, @body, limits, @size), limits, made, leftover)
+  is_split(sizing.measured_need(@pattern.design, @body, limits, @size), limits, made, unmade)
 }
 
-spec fn Fitting.has_need(self, name: Str, limits: Alteration, need: Int) -> Bool {
-  is_split(need, limits, @amounts.get(name) else 0, @cut_leftovers.get(name) else 0)
+// Whether an alteration's total and its unmade part are those that this need splits into.
+spec fn Fitting.is_altered_for(self, name: Str, limits: Alteration, need: Int) -> Bool {
+  is_split(need, limits, @amounts.get(name) else 0, @unmade.get(name) else 0)
 }
 
 // Whether it has learned just the same, and differs only in alterations that go by the body.
-spec fn Fitting.has_lessons_of(self, before: Fitting) -> Bool {
+spec fn Fitting.differs_only_by_body(self, before: Fitting) -> Bool {
   every name: Name {
     @learned_need(name) == before.learned_need(name)
       and (before.goes_by_body(name) or @agrees_on(before, name))
@@ -124,5 +120,5 @@ spec fn Fitting.has_answers_of(self, other: Fitting) -> Bool {
 spec fn Fitting.agrees_on(self, other: Fitting, alteration: Str) -> Bool {
   @amounts.get(alteration) == other.amounts.get(alteration)
     and @tried.get(alteration) == other.tried.get(alteration)
-    and @cut_leftovers.get(alteration) == other.cut_leftovers.get(alteration)
+    and @unmade.get(alteration) == other.unmade.get(alteration)
 }

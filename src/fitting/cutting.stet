@@ -70,17 +70,17 @@ fn cut_garment(take pattern: Frozen<Pattern>, size: Size, known: Known) -> Fitti
   claim every alteration: Name { result.kept.has(alteration) == known.learned.has(alteration) }
   claim result.is_cut_for((name, each) => known.need_in(pattern.design, name, each, size))
 
-  var paper: Amounts = Map(), cut_leftovers: Needs = Map()
+  var paper: Amounts = Map(), unmade: Needs = Map()
   for name, alteration in pattern.design.alterations {
     invariant every other, each in pattern.design.alterations {
       if _rest.has(other) {
-        not paper.has(other) and not cut_leftovers.has(other)
+        not paper.has(other) and not unmade.has(other)
       } else {
         is_split(
           known.need_in(pattern.design, other, each, size),
           each,
           paper.get(other) else 0,
-          cut_leftovers.get(other) else 0,
+          unmade.get(other) else 0,
         )
       }
     }
@@ -88,7 +88,7 @@ fn cut_garment(take pattern: Frozen<Pattern>, size: Size, known: Known) -> Fitti
     need = known.need(pattern.design, name, alteration, size)
     made = need.clamp(alteration.min_mm, alteration.max_mm)
     if made != 0 { paper[name] = made }
-    if made != need { cut_leftovers[name] = need - made }
+    if made != need { unmade[name] = need - made }
   }
 
   Fitting {
@@ -99,7 +99,7 @@ fn cut_garment(take pattern: Frozen<Pattern>, size: Size, known: Known) -> Fitti
     tried: paper,
     settled_earlier: Set(),
     paper,
-    cut_leftovers,
+    unmade,
     kept: Set.of(known.learned.keys()),
   }
 }
@@ -117,15 +117,15 @@ spec fn Fitting.is_freshly_cut(self) -> Bool {
 
 // Whether each need is split into what's on paper and a leftover.
 spec fn Fitting.is_cut_for(self, need: fn(Name, Alteration) -> Int) -> Bool {
-  (every name, _ in @cut_leftovers { @pattern.design.alterations.has(name) })
+  (every name, _ in @unmade { @pattern.design.alterations.has(name) })
     and every name, alteration in @pattern.design.alterations {
       is_split(need(name, alteration), alteration, @paper.get(name) else 0, @leftover(name))
     }
 }
 
-// Whether the two parts make up the need, and there's a leftover only at the limit on its side.
-spec fn is_split(need: Int, limits: Alteration, made: Int, leftover: Int) -> Bool {
-  made + leftover == need
-    and (if leftover > 0 { made == limits.max_mm })
-    and (if leftover < 0 { made == limits.min_mm })
+// Whether the two parts make up the need, and some is unmade only at the limit on its side.
+spec fn is_split(need: Int, limits: Alteration, made: Int, unmade: Int) -> Bool {
+  made + unmade == need
+    and (if unmade > 0 { made == limits.max_mm })
+    and (if unmade < 0 { made == limits.min_mm })
 }

@@ -1,4 +1,19 @@
-// What the answers have taught of each alteration.
+// What a fitting knows of each alteration.
+//
+// An alteration is *learned* when a trial garment has shown what it needs, so that the measurements
+// no longer count for it. There are three ways for that to be so:
+// - It's *settled* by an answer in this size. A symptom that it remedies was absent, tolerated or
+//   treated, while it had no untried change. `settled_earlier` has those from earlier try-ons, and
+//   this try-on's are worked out from `outcomes`, so that an undo unsettles them.
+// - It's *kept*, since it was learned when the size changed. No answer in this size need settle it.
+// - It's *past its limit* by the last answer. That lasts only until an undo or a try-on.
+//
+// One that isn't learned *goes by the body* if it follows a measurement, and otherwise needs 0.
+//
+// When a garment is cut, or a correction is followed, a need is split at the limit. One part is
+// made, in `amounts`, and the rest is `unmade`. That's a *leftover* until the alteration is
+// settled, so a kept one can have a leftover too. It stays in `unmade` after that, since an undo
+// has to bring the leftover back.
 part of fitting
 
 // What the sewist has learned that an alteration needs in this size, or none if it isn't learned.
@@ -39,6 +54,12 @@ spec fn Fitting.is_past_limit(self, alteration: Str) -> Bool {
   @outcomes.last() is some(:beyond_limit(_)) and @last_answered()?.remedy == alteration
 }
 
+// Whether an alteration follows a measurement, and isn't learned.
+spec fn Fitting.goes_by_body(self, alteration: Str) -> Bool {
+  @pattern.design.alterations.get(alteration)?.follows is not none
+    and @learned_need(alteration) is none
+}
+
 spec fn Fitting.has_learned_nothing(self) -> Bool {
   every alteration: Name { @learned_need(alteration) is none }
 }
@@ -77,7 +98,7 @@ pub fn Fitting.leftovers(self) -> Needs {
   claim @are_leftovers(result)
 
   settled = @settled()
-  @cut_leftovers.filter((name, _) => not settled.has(name))
+  @unmade.filter((name, _) => not settled.has(name))
 }
 
 pub spec fn Fitting.are_leftovers(self, listed: Needs) -> Bool {
@@ -88,5 +109,5 @@ pub spec fn Fitting.are_leftovers(self, listed: Needs) -> Bool {
 }
 
 spec fn Fitting.leftover(self, alteration: Str) -> Int {
-  if @is_settled(alteration) { 0 } else { @cut_leftovers.get(alteration) else 0 }
+  if @is_settled(alteration) { 0 } else { @unmade.get(alteration) else 0 }
 }

@@ -15,12 +15,12 @@ pub fn undo_restores(fitting: Fitting, name: Str, finding: Finding) -> Bool {
   }
 
   prove every alteration: Name {
-    if fitting.is_true_for(alteration) { changed.agrees_on(fitting, alteration) }
+    if not fitting.lags_behind_body(alteration) { changed.agrees_on(fitting, alteration) }
   }
 
   prove if fitting.is_true_to_body() { changed.amounts == fitting.amounts }
   prove if fitting.is_true_to_body() { changed.tried == fitting.tried }
-  prove if fitting.is_true_to_body() { changed.cut_leftovers == fitting.cut_leftovers }
+  prove if fitting.is_true_to_body() { changed.unmade == fitting.unmade }
   prove identical(
     (changed.pattern, changed.body, changed.paper, changed.kept),
     (fitting.pattern, fitting.body, fitting.paper, fitting.kept),

@@ -13,11 +13,12 @@ pub type SavedFitting {
   settled_earlier: Set<Name>? = none,
   fitted_earlier: Set<Name> = Set(),  // In place of that, if it was saved before paper alterations.
   paper: Amounts = Map(),
-  cut_leftovers: Needs = Map(),
+  cut_leftovers: Needs = Map(),  // A Fitting's `unmade`, under the name that it's stored by.
   kept: Set<Name> = Set(),
 }
 
 pub SavedFitting is store.Row { own_pattern as "pattern" }
+
 pub SavedFitting is Equal
 
 pub fn Fitting.to_saved(self, take pattern_id: Text?) -> SavedFitting {
@@ -33,7 +34,7 @@ pub fn Fitting.to_saved(self, take pattern_id: Text?) -> SavedFitting {
     settled_earlier: @settled_earlier,
     fitted_earlier: Set(),
     paper: @paper,
-    cut_leftovers: @cut_leftovers,
+    cut_leftovers: @unmade,
     kept: @kept,
   }
 }
@@ -53,12 +54,20 @@ pub fn SavedFitting.resume(self, shared: Frozen<Pattern>?) -> Fitting {
     amounts: @amounts,
     tried: @tried,
     outcomes: @outcomes,
-    // An older row left out what was treated, but that's all that its garment could have had.
-    settled_earlier: @settled_earlier else @fitted_earlier.union(Set.of(@tried.keys())),
+    settled_earlier: @settled_earlier else @settled_in_older_row(),
     paper: @paper,
-    cut_leftovers: @cut_leftovers,
+    unmade: @cut_leftovers,
     kept: @kept,
   }
+}
+
+// A row from before paper alterations lists only the remedies whose symptoms were absent or
+// tolerated. But only a treatment could alter anything then, and each try-on copied every total to
+// `tried`, even one that had come back to 0. So `tried` names just the remedies that were treated
+// at earlier try-ons. In a newer row it doesn't, since it has paper alterations and corrections
+// too.
+fn SavedFitting.settled_in_older_row(self) -> Set<Name> {
+  @fitted_earlier.union(Set.of(@tried.keys()))
 }
 
 // Whether it has all that a Fitting of this design claims.
@@ -69,7 +78,7 @@ fn SavedFitting.suits(self, design: Design) -> Bool {
     and allows(design, @tried)
     and allows(design, @paper)
     and @paper.all((_, amount) => amount != 0)
-    and @cut_leftovers.all((_, leftover) => leftover != 0)
+    and @cut_leftovers.all((_, amount) => amount != 0)
     and @amounts.all((name, amount) => @tried.has(name) or amount != 0)
     and @tried.all((name, _) => @amounts.has(name))
     and (halted_at is none or halted_at == @outcomes.size - 1)

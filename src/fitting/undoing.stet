@@ -16,14 +16,10 @@ pub fn Fitting.undo(edit self, name: Str) {
     @is_true_to_body() and every alteration: Name {
       back = (old self).total_taken_back(alteration)
       if not @goes_by_body(alteration)
-          or @is_measured_split(
-            alteration,
-            back else 0,
-            (old @cut_leftovers).get(alteration) else 0,
-          ) {
+          or @body_calls_for(alteration, back else 0, (old @unmade).get(alteration) else 0) {
         @amounts.get(alteration) == back
           and @tried.get(alteration) == (old @tried).get(alteration)
-          and @cut_leftovers.get(alteration) == (old @cut_leftovers).get(alteration)
+          and @unmade.get(alteration) == (old @unmade).get(alteration)
       }
     }
   }
