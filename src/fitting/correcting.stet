@@ -70,14 +70,14 @@ fn Fitting.make_need(edit self, name: Name, limits: Alteration, need: Int) {
     }
   }
 
-  made = need.clamp(limits.min_mm, limits.max_mm)
-  if made != @amount(name) {
+  split = split_at_limit(need, limits)
+  if split.made != @amount(name) {
     // It stays on record even at 0, so that it keeps its place in the list if it's put back.
     if not @tried.has(name) { @tried[name] = 0 }
-    @amounts[name] = made
+    @amounts[name] = split.made
   }
 
-  if made == need { @unmade.swap_remove(name) } else { @unmade[name] = need - made }
+  if split.unmade == 0 { @unmade.swap_remove(name) } else { @unmade[name] = split.unmade }
 }
 
 // Whether each alteration that goes by the body has just what the present figures call for.

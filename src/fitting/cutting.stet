@@ -85,10 +85,9 @@ fn cut_garment(take pattern: Frozen<Pattern>, size: Size, known: Known) -> Fitti
       }
     }
 
-    need = known.need(pattern.design, name, alteration, size)
-    made = need.clamp(alteration.min_mm, alteration.max_mm)
-    if made != 0 { paper[name] = made }
-    if made != need { unmade[name] = need - made }
+    split = split_at_limit(known.need(pattern.design, name, alteration, size), alteration)
+    if split.made != 0 { paper[name] = split.made }
+    if split.unmade != 0 { unmade[name] = split.unmade }
   }
 
   Fitting {
@@ -121,6 +120,16 @@ spec fn Fitting.is_cut_for(self, need: fn(Name, Alteration) -> Int) -> Bool {
     and every name, alteration in @pattern.design.alterations {
       is_split(need(name, alteration), alteration, @paper.get(name) else 0, @leftover(name))
     }
+}
+
+// A need, as the part that its limit allows and the rest.
+data Split { made: Change, unmade: Int }
+
+fn split_at_limit(need: Int, limits: Alteration) -> Split {
+  claim is_split(need, limits, result.made, result.unmade)
+
+  made = need.clamp(limits.min_mm, limits.max_mm)
+  Split { made, unmade: need - made }
 }
 
 // Whether the two parts make up the need, and some is unmade only at the limit on its side.
