@@ -1,24 +1,11 @@
 // Correcting a measurement, through the real server. Bodies are bust, waist and hip.
-import json
 import tasks
 import server/scenarios { TestClient, kill, start }
-import ./alteration_list { AlterationList }
 import ./clients {
-  answer, as_ann, blamed, correct, cutting, deny, deny_until, fit, keep_in, path_of, report,
-  start_afresh_in, try_on, undo,
+  answer, as_ann, blamed, correct, cutting, deny, deny_until, fit, keep_in, listed, new_blouse,
+  new_tunic, path_of, report, start_afresh_in, try_on, undo,
 }
-import ./design { Name }
 import ./samples { body, tunic }
-
-// Starts a tunic in size 12, with a hip of 1002 and so a hip width of 21. Returns its path.
-fn mistyped(ann: TestClient) -> Text { path_of(fit(ann, tunic(), body(870, 700, 1_002))) }
-
-// Each alteration that any piece's list has, with its amount, as JSON.
-fn listed(ann: TestClient, fitting: Str) -> Text {
-  list = json.decode<AlterationList>(ann.get("{fitting}/alterations").body)
-  entries = list.pieces.flat_map(piece => piece.alterations).sorted_by(each => each.alteration[..])
-  json.encode(Map<Name, Int>.of(entries, each => (each.alteration, each.amount_mm)))
-}
 
 // The altered lengths of the front side and the back side.
 fn sides(ann: TestClient, fitting: Str) -> (Int, Int) {
@@ -28,7 +15,7 @@ fn sides(ann: TestClient, fitting: Str) -> (Int, Int) {
 
 test "a correction reaches the list and the fabric at once, and can be put back" with scenarios {
   as_ann(ann => {
-    fitting = mistyped(ann)
+    fitting = new_tunic(ann)
     first_list = ann.get("{fitting}/alterations").body
     expect listed(ann, fitting) == `{"hip width":21}` and sides(ann, fitting) == (384, 384)
 
@@ -52,7 +39,7 @@ test "a correction reaches the list and the fabric at once, and can be put back"
 
 test "a correction keeps the answers, and outlasts a restart and a change of size" with scenarios {
   as_ann(ann => {
-    fitting = mistyped(ann)
+    fitting = new_tunic(ann)
     _ = report(ann, fitting, "wide shoulders", 10)
     answers = answer(ann, fitting, "narrow shoulders", false).json_at("answers")
     corrected = correct(ann, fitting, `{"hip": 1042}`)
@@ -71,7 +58,7 @@ test "a correction keeps the answers, and outlasts a restart and a change of siz
 
 test "a learned alteration stays as it is, until it's let go" with scenarios {
   as_ann(ann => {
-    fitting = mistyped(ann)
+    fitting = new_tunic(ann)
     deny(ann, fitting, tunic().symptoms.map(symptom => symptom.name[..]))
     expect correct(ann, fitting, `{"hip": 1042}`).text_at("next.step") == "done"
     expect listed(ann, fitting) == `{"hip width":21}`
@@ -82,7 +69,7 @@ test "a learned alteration stays as it is, until it's let go" with scenarios {
 
 test "what was learned in another size stays as it is too, until it's let go" with scenarios {
   as_ann(ann => {
-    fitting = mistyped(ann)
+    fitting = new_tunic(ann)
     deny(ann, fitting, tunic().symptoms.map(symptom => symptom.name[..]))
     expect keep_in(ann, fitting, "14").json_at("paper_mm")
       == `{"shoulder width":-3,"back width":-6,"bust fullness":-12,"sleeve width":-14,`
@@ -110,7 +97,7 @@ test "several figures are corrected at once, and may come within the tolerance" 
 
 test "the size stays, even if another is now nearer" with scenarios {
   as_ann(ann => {
-    fitting = path_of(fit(ann, samples.blouse().design, body(880, 700, 930)))
+    fitting = new_blouse(ann)
     corrected = correct(ann, fitting, `{"bust": 970}`)
     expect corrected.text_at("size") == "12" and listed(ann, fitting) == `{}`
     expect corrected.json_at("unmatched_mm") == `{"bust":100,"waist":30}`
@@ -119,7 +106,7 @@ test "the size stays, even if another is now nearer" with scenarios {
 
 test "the suggestion at a limit goes by the corrected figure" with scenarios {
   as_ann(ann => {
-    fitting = mistyped(ann)
+    fitting = new_tunic(ann)
     expect report(ann, fitting, "tight bust", 38).json_at("next.suggestion")
       == `{"size":"14","still_beyond_limits_mm":0,"unmatched_mm":{}}`
 
@@ -132,7 +119,7 @@ test "the suggestion at a limit goes by the corrected figure" with scenarios {
 
 test "a correction with a mistake names its field, and corrects nothing" with scenarios {
   as_ann(ann => {
-    fitting = mistyped(ann)
+    fitting = new_tunic(ann)
     before = ann.get(fitting).body
     for (sent, field) in [
       (`{"body_mm": {"hip": 1042, "thigh": 600}}`, "body_mm.thigh"),
@@ -152,7 +139,7 @@ test "a correction with a mistake names its field, and corrects nothing" with sc
 
 test "a correction stops at the limit, and the rest is a leftover" with scenarios {
   as_ann(ann => {
-    fitting = mistyped(ann)
+    fitting = new_tunic(ann)
     corrected = correct(ann, fitting, `{"hip": 1110}`)
     expect listed(ann, fitting) == `{"hip width":40}`
     expect corrected.json_at("beyond_limits_mm") == `{"hip width":8}`
@@ -165,7 +152,7 @@ test "a correction stops at the limit, and the rest is a leftover" with scenario
 // The garment has 21. Adding the 10 that it's short of to the 31 would count them twice.
 test "a symptom that a correction could cure waits until that has been tried" with scenarios {
   as_ann(ann => {
-    fitting = mistyped(ann)
+    fitting = new_tunic(ann)
     deny_until(ann, fitting, "tight hips")
     corrected = correct(ann, fitting, `{"hip": 1042}`)
     expect corrected.json_at("paper_mm") == `{"hip width":21}`
@@ -183,7 +170,7 @@ test "a symptom that a correction could cure waits until that has been tried" wi
 test "a question is asked again once all that its answer waited for is put back" with scenarios {
   waiting = `{"step":"try_on","symptom":"tight hips","could_be_cured_by":["hip width"]}`
   as_ann(ann => {
-    fitting = mistyped(ann)
+    fitting = new_tunic(ann)
     _ = correct(ann, fitting, `{"hip": 1042}`)
     expect report(ann, fitting, "tight hips", 10).json_at("next") == waiting
     halfway = correct(ann, fitting, `{"hip": 1022}`)
@@ -204,7 +191,7 @@ test "a question is asked again once all that its answer waited for is put back"
 
 test "a symptom goes on waiting while any of its cures is untried" with scenarios {
   as_ann(ann => {
-    fitting = mistyped(ann)
+    fitting = new_tunic(ann)
     _ = correct(ann, fitting, `{"bust": 910}`)
     _ = report(ann, fitting, "tight back", 10)
     expect report(ann, fitting, "tight bust", 10).int_at("next.could_be_cured_by.size") == 2
@@ -216,7 +203,7 @@ test "a symptom goes on waiting while any of its cures is untried" with scenario
 // Only more bust fullness could cure a short hem.
 test "a question is asked again once its cure is corrected the other way" with scenarios {
   as_ann(ann => {
-    fitting = mistyped(ann)
+    fitting = new_tunic(ann)
     _ = correct(ann, fitting, `{"bust": 910}`)
     expect report(ann, fitting, "short hem", 10).text_at("next.step") == "try_on"
 
@@ -239,7 +226,7 @@ test "an alteration that's corrected away and put back keeps its place in the li
 
 test "two corrections and an answer that arrive at once are all kept" with scenarios {
   as_ann(ann => {
-    fitting = mistyped(ann)
+    fitting = new_tunic(ann)
     replies = simulate(only: [], () => {
       tasks.map_index(3, n => match n {
         0 => correct(ann, fitting, `{"hip": 1042}`)
@@ -256,7 +243,7 @@ test "two corrections and an answer that arrive at once are all kept" with scena
 test "an alteration goes by the corrected figure once its answer is undone" with scenarios {
   pinch: Int? = each(none, 5, 30)  // It's absent, treated or past the limit.
   as_ann(ann => {
-    fitting = mistyped(ann)
+    fitting = new_tunic(ann)
     deny_until(ann, fitting, "tight hips")
     match pinch {
       some(amount_mm) => _ = report(ann, fitting, "tight hips", amount_mm)
@@ -278,7 +265,7 @@ test "an alteration goes by the corrected figure once its answer is undone" with
 test "an alteration that was past its limit goes by the corrected figure after a try-on"
     with scenarios {
   as_ann(ann => {
-    fitting = mistyped(ann)
+    fitting = new_tunic(ann)
     _ = report(ann, fitting, "tight hips", 30)
     expect correct(ann, fitting, `{"hip": 1042}`).int_at("next.needed_mm") == 51
     expect listed(ann, fitting) == `{"hip width":21}`
@@ -297,7 +284,7 @@ test "a slip that's put back isn't learned, though its symptom was denied or tol
   )
 
   as_ann(ann => {
-    fitting = mistyped(ann)
+    fitting = new_tunic(ann)
     _ = correct(ann, fitting, `{"hip": 842}`)
     deny_until(ann, fitting, "tight hips")
     expect ann.post("{fitting}/answers", given).text_at("answers.5.outcome") == outcome
@@ -317,7 +304,7 @@ test "a slip that's put back isn't learned, though its symptom was denied or tol
 
 test "a slip that was cut into another size can still be put right" with scenarios {
   as_ann(ann => {
-    fitting = mistyped(ann)
+    fitting = new_tunic(ann)
     _ = correct(ann, fitting, `{"hip": 842}`)
     deny(ann, fitting, tunic().symptoms.map(symptom => symptom.name[..]))
     larger = keep_in(ann, fitting, "14")
@@ -335,7 +322,7 @@ test "a slip that was cut into another size can still be put right" with scenari
 test "a denial with a correction untried doesn't count after a try-on, but a later one does"
     with scenarios {
   as_ann(ann => {
-    fitting = mistyped(ann)
+    fitting = new_tunic(ann)
     _ = correct(ann, fitting, `{"hip": 1042}`)
     deny_until(ann, fitting, "short hem")
     try_on(ann, fitting)
@@ -351,7 +338,7 @@ test "a denial with a correction untried doesn't count after a try-on, but a lat
 
 test "a denial with a correction untried leaves the leftover and the suggestion" with scenarios {
   as_ann(ann => {
-    fitting = mistyped(ann)
+    fitting = new_tunic(ann)
     _ = correct(ann, fitting, `{"hip": 1110}`)
     deny_until(ann, fitting, "short hem")
     denied = ann.get(fitting)

@@ -1,10 +1,6 @@
 import ./design { Length }
 import ./pattern { Pattern }
-import ./samples
-
-fn size_12() -> Fitting {
-  Fitting(Frozen.of(samples.blouse()), samples.body(870, 670, 920))
-}
+import ./samples { size_12 }
 
 test "each piece is cut as often as the publisher says, and opened out if it's on the fold" {
   expect cuts(size_12(), Map.of_pairs([("back width", 10)]))
@@ -28,7 +24,7 @@ test "fabric has to be as wide as the widest piece" {
 
 test "a piece may fit across only once it's narrowed" {
   pattern = samples.blouse_with(`{"front": 0, "back": 0}`, `{"back": 100}`)
-  var fitting = Fitting(Frozen.of(pattern), samples.body(870, 670, 920))
+  var fitting = size_12(pattern)
   fitting.answer("wide shoulders", :present(10))
   expect estimate(fitting, 480).unaltered_length_mm is none
 }

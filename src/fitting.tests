@@ -1,8 +1,4 @@
-import ./samples
-
-fn size_12() -> Fitting {
-  Fitting(Frozen.of(samples.blouse()), samples.body(870, 670, 920))
-}
+import ./samples { size_12 }
 
 // Denies each symptom until this one, reports it, and returns what came of that.
 fn Fitting.report(edit self, name: Str, measured_mm: Length? = none) -> Outcome {
@@ -87,7 +83,7 @@ test "an untried cure is tried before the size is given up" {
 test "a suggested size allows for the parts that already fit" {
   var design = samples.blouse().design
   design.alterations["shoulder width"].graded_mm = [0, 15, 30, 45]
-  var fitting = Fitting(Frozen.of(Pattern(design)), samples.body(870, 670, 920))
+  var fitting = size_12(Pattern(design))
   expect fitting.report("tight back", 27) == :beyond_limit(27)
 
   // Size 16 would suit the back, but its shoulders would be 15 mm too wide to correct.
@@ -183,7 +179,7 @@ test "a correction that moves only a leftover doesn't keep a denial from countin
 }
 
 test "an alteration that needs 0 stays learned, in place of what the measurements call for" {
-  var fitting = Fitting(Frozen.of(Pattern(samples.tunic())), samples.body(870, 670, 920))
+  var fitting = size_12(Pattern(samples.tunic()))
   expect fitting.report("tight bust", 12) == :treated
   fitting.change_size("14", keep: true)
   expect fitting.amount("bust fullness") == 0 and fitting.amount("hip width") == -13

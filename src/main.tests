@@ -6,27 +6,24 @@ import server/request_search
 import server/scenarios { Reply, TestClient, anonymous, day, kill, start, wait }
 import server/two_worlds
 import ./clients {
-  answer, blamed, correct, deny, fit, log_in, path_of, publish_blouse, sign_up, start_afresh_in,
-  start_fitting, try_on, undo,
+  answer, as_ann, blamed, correct, deny, fit, log_in, new_blouse, new_tunic, path_of, publish,
+  report, sign_up, start_afresh_in, start_fitting, try_on, undo, with_server,
 }
 import ./design { Follows, Length, Measurement, Weight }
-import ./samples { blouse_json, tunic }
-
-fn with_server(scenario: fn()) { scenarios.run(main, scenario) }
+import ./samples { blouse_json, body }
 
 test "a member publishes a pattern, and is told where a bad one is wrong" with scenarios {
-  with_server(() => {
-    pat = sign_up("pat")
-    published = pat.post("/patterns", blouse_json())
-    expect published.status() == 201 and published.text_at("publisher") == "pat"
+  as_ann(ann => {
+    published = ann.post("/patterns", blouse_json())
+    expect published.status() == 201 and published.text_at("publisher") == "ann"
     expect anonymous().post("/patterns", blouse_json()).status() == 401
 
-    refused = pat.post("/patterns", blouse_json().replace("[830, 870, ", "["))
-    expect refused.status() == 400 and refused.text_at("field") == "measurements.bust.body_mm"
+    refused = ann.post("/patterns", blouse_json().replace("[830, 870, ", "["))
+    expect blamed(refused) == "measurements.bust.body_mm"
     expect refused.contains("must have one value for each size")
 
     // A name that's entered twice mustn't silently replace the first.
-    expect pat.post("/patterns", blouse_json().replace(`"hip":`, `"waist":`)).status() == 400
+    expect ann.post("/patterns", blouse_json().replace(`"hip":`, `"waist":`)).status() == 400
   })
 }
 
@@ -38,23 +35,21 @@ test "a pattern isn't published if a measurement that picks the size falls" with
     (backward_sash, "measurements.waist.body_mm[1]"),
   )
 
-  with_server(() => {
-    pat = sign_up("pat")
-    refused = pat.post("/patterns", entered)
-    expect refused.status() == 400 and refused.text_at("field") == field
+  as_ann(ann => {
+    refused = ann.post("/patterns", entered)
+    expect blamed(refused) == field
     expect refused.text_at("message").contains("sizes go from smallest to largest")
-    expect pat.get("/patterns").int_at("patterns.size") == 0
+    expect ann.get("/patterns").int_at("patterns.size") == 0
   })
 }
 
 test "a measurement may be equal in two sizes, and may fall if it has no weight" with scenarios {
-  with_server(() => {
-    pat = sign_up("pat")
+  as_ann(ann => {
     for (row, weight) in [("[640,670,670,760]", 1), ("[640,670,660,760]", 0)] {
       entered = blouse_json().replace("[640, 670, 710, 760]", "{row}, \"weight\": {weight}")
-      published = pat.post("/patterns", entered)
+      published = ann.post("/patterns", entered)
       expect published.status() == 201
-      shown = pat.get("/patterns/{published.text_at("id")}")
+      shown = ann.get("/patterns/{published.text_at("id")}")
       expect shown.json_at("pattern.measurements.waist.body_mm") == row
     }
   })
@@ -70,8 +65,8 @@ test "the lists for pieces, edges, ease and grading may fall" with scenarios {
   for _, edit edge in design.edges { edge.length_mm.reverse() }
   for edit seam in design.seams { seam.ease_mm.reverse() }
   for _, edit alteration in design.alterations { alteration.graded_mm.reverse() }
-  with_server(() => {
-    expect sign_up("pat").post("/patterns", json.encode(design)).status() == 201
+  as_ann(ann => {
+    expect ann.post("/patterns", json.encode(design)).status() == 201
   })
 }
 
@@ -97,8 +92,8 @@ test "a chart is refused just if a weighted or followed row falls, and the reply
     if falls.first() is some(size) { faults.push("measurements.{name}.body_mm[{size}]") }
   }
 
-  with_server(() => {
-    reply = sign_up("pat").post("/patterns", json.encode(design))
+  as_ann(ann => {
+    reply = ann.post("/patterns", json.encode(design))
     if faults.is_empty() {
       expect reply.status() == 201
     } else {
@@ -109,9 +104,9 @@ test "a chart is refused just if a weighted or followed row falls, and the reply
 
 test "every member can browse the catalog, but only a publisher withdraws a pattern"
     with scenarios {
-  with_server(() => {
-    (pat, ann) = (sign_up("pat"), sign_up("ann"))
-    (first, second) = (publish_blouse(pat), publish_blouse(pat))
+  as_ann(ann => {
+    pat = sign_up("pat")
+    (first, second) = (publish(pat, blouse_json()), publish(pat, blouse_json()))
     page = ann.get("/patterns?limit=1")
     expect page.text_at("patterns.0.id") == first
     expect ann.get("/patterns?from={page.text_at("next")}").text_at("patterns.0.id") == second
@@ -124,13 +119,13 @@ test "every member can browse the catalog, but only a publisher withdraws a patt
 }
 
 test "a fitting starts in the nearest size, and is its sewist's alone" with scenarios {
-  with_server(() => {
-    (pat, ann) = (sign_up("pat"), sign_up("ann"))
-    blouse = publish_blouse(pat)
+  as_ann(ann => {
+    pat = sign_up("pat")
+    blouse = publish(pat, blouse_json())
     refused = ann.post("/patterns/{blouse}/fittings", `{"body_mm": {"bust": 880, "hip": 930}}`)
-    expect refused.status() == 400 and refused.text_at("field") == "body_mm.waist"
+    expect blamed(refused) == "body_mm.waist"
 
-    fitting = start_fitting(ann, blouse)
+    fitting = path_of(start_fitting(ann, blouse))
     expect ann.get(fitting).text_at("size") == "12"
     expect ann.get(fitting).json_at("measurements.1")
       == `{"name":"waist","body_mm":700,"chart_mm":670}`
@@ -144,10 +139,10 @@ test "a fitting starts in the nearest size, and is its sewist's alone" with scen
 }
 
 test "a fitting outlasts its pattern, its publisher and a crash" with scenarios {
-  with_server(() => {
-    (pat, ann) = (sign_up("pat"), sign_up("ann"))
-    blouse = publish_blouse(pat)
-    fitting = start_fitting(ann, blouse)
+  as_ann(ann => {
+    pat = sign_up("pat")
+    blouse = publish(pat, blouse_json())
+    fitting = path_of(start_fitting(ann, blouse))
     before = ann.get(fitting).body
     expect pat.delete("/patterns/{blouse}").status() == 204 and pat.delete("/me").status() == 204
 
@@ -158,9 +153,8 @@ test "a fitting outlasts its pattern, its publisher and a crash" with scenarios 
 }
 
 test "a try-on is called for when one change could explain another symptom" with scenarios {
-  with_server(() => {
-    ann = sign_up("ann")
-    fitting = start_fitting(ann, publish_blouse(ann))
+  as_ann(ann => {
+    fitting = new_blouse(ann)
     expect ann.get(fitting).text_at("next.symptom") == "wide shoulders"
     expect answer(ann, fitting, "tight back", true).text_at("error") == "out_of_order"
 
@@ -179,9 +173,8 @@ test "a try-on is called for when one change could explain another symptom" with
 }
 
 test "a change beyond the limit prompts another size" with scenarios {
-  with_server(() => {
-    ann = sign_up("ann")
-    fitting = start_fitting(ann, publish_blouse(ann))
+  as_ann(ann => {
+    fitting = new_blouse(ann)
     deny(ann, fitting, ["wide shoulders", "narrow shoulders"])
     prompt = ann.post("{fitting}/answers", `{"symptom":"tight back","present":true,"amount_mm":25}`)
     expect prompt.text_at("next.step") == "change_size" and prompt.json_at("untried_mm") == `{}`
@@ -197,9 +190,8 @@ test "a change beyond the limit prompts another size" with scenarios {
 }
 
 test "when no size would help, the sewist can undo and settle for the limit" with scenarios {
-  with_server(() => {
-    ann = sign_up("ann")
-    fitting = start_fitting(ann, publish_blouse(ann))
+  as_ann(ann => {
+    fitting = new_blouse(ann)
     expect ann.post("{fitting}/size", `{"size":"10"}`).status() == 200
     too_wide = `{"symptom":"wide shoulders","present":true,"amount_mm":20}`
     prompt = ann.post("{fitting}/answers", too_wide)
@@ -217,22 +209,11 @@ test "when no size would help, the sewist can undo and settle for the limit" wit
   })
 }
 
-// Starts a fitting of the blouse in size 10, and returns its path.
-fn size_10_fitting(ann: TestClient) -> Text {
-  body = `{"body_mm": {"bust": 830, "waist": 640, "hip": 880}}`
-  "/fittings/{ann.post("/patterns/{publish_blouse(ann)}/fittings", body).text_at("id")}"
-}
-
-fn report_narrow_shoulders(ann: TestClient, fitting: Str, amount_mm: Int? = none) -> Reply {
-  deny(ann, fitting, ["wide shoulders"])
-  measured = amount_mm else return answer(ann, fitting, "narrow shoulders", true)
-  body = json.object().put("symptom", "narrow shoulders").put("present", true)
-  ann.post("{fitting}/answers", body.put("amount_mm", measured).finish())
-}
+const size_10 = body(830, 640, 880)
 
 // Widens the shoulders by 10 mm, and says that the rest fits.
 fn answer_full_round(ann: TestClient, fitting: Str) {
-  _ = report_narrow_shoulders(ann, fitting)
+  _ = report(ann, fitting, "narrow shoulders")
   deny(ann, fitting, ["tight back", "tight bust", "tight sleeve", "short hem"])
 }
 
@@ -247,83 +228,76 @@ fn advice(prompt: Reply) -> (Int, Text, Int) {
 }
 
 test "a suggested size allows for what fitted at an earlier try-on" with scenarios {
-  with_server(() => {
-    ann = sign_up("ann")
-    fitting = size_10_fitting(ann)
+  as_ann(ann => {
+    fitting = path_of(fit(ann, samples.blouse().design, size_10))
     answer_full_round(ann, fitting)
     try_on(ann, fitting)
     if each(true, false) {
-      expect advice(report_narrow_shoulders(ann, fitting)) == (20, "12", 2)
+      expect advice(report(ann, fitting, "narrow shoulders")) == (20, "12", 2)
     } else {
-      expect advice(report_narrow_shoulders(ann, fitting, 14)) == (24, "12", 6)
+      expect advice(report(ann, fitting, "narrow shoulders", 14)) == (24, "12", 6)
     }
   })
 }
 
 test "a suggested size allows for what fitted two try-ons and a restart ago" with scenarios {
-  with_server(() => {
-    ann = sign_up("ann")
-    fitting = size_10_fitting(ann)
+  as_ann(ann => {
+    fitting = path_of(fit(ann, samples.blouse().design, size_10))
     answer_full_round(ann, fitting)
     for _ in 0..2 { try_on(ann, fitting) }
 
     kill()
     start([])
-    expect advice(report_narrow_shoulders(ann, fitting)) == (20, "12", 2)
+    expect advice(report(ann, fitting, "narrow shoulders")) == (20, "12", 2)
   })
 }
 
 test "a suggested size allows for what was tolerated at an earlier try-on" with scenarios {
-  with_server(() => {
-    ann = sign_up("ann")
-    fitting = size_10_fitting(ann)
-    _ = report_narrow_shoulders(ann, fitting)
+  as_ann(ann => {
+    fitting = path_of(fit(ann, samples.blouse().design, size_10))
+    _ = report(ann, fitting, "narrow shoulders")
     deny(ann, fitting, ["tight back"])
     _ = ann.post("{fitting}/answers", `{"symptom":"tight bust","present":true,"tolerate":true}`)
     try_on(ann, fitting)
-    expect advice(report_narrow_shoulders(ann, fitting)) == (20, "12", 2)
+    expect advice(report(ann, fitting, "narrow shoulders")) == (20, "12", 2)
   })
 }
 
 test "a suggested size ignores answers that were undone" with scenarios {
-  with_server(() => {
-    ann = sign_up("ann")
-    fitting = size_10_fitting(ann)
+  as_ann(ann => {
+    fitting = path_of(fit(ann, samples.blouse().design, size_10))
     answer_full_round(ann, fitting)
     undo(ann, fitting, ["short hem", "tight sleeve", "tight bust"])
     try_on(ann, fitting)
-    expect advice(report_narrow_shoulders(ann, fitting)) == (20, "14", 0)
+    expect advice(report(ann, fitting, "narrow shoulders")) == (20, "14", 0)
   })
 }
 
 test "a suggested size ignores a symptom that only waited" with scenarios {
-  with_server(() => {
-    ann = sign_up("ann")
-    fitting = size_10_fitting(ann)
-    _ = report_narrow_shoulders(ann, fitting)
+  as_ann(ann => {
+    fitting = path_of(fit(ann, samples.blouse().design, size_10))
+    _ = report(ann, fitting, "narrow shoulders")
     expect answer(ann, fitting, "tight back", true).text_at("next.step") == "try_on"
     try_on(ann, fitting)
-    expect advice(report_narrow_shoulders(ann, fitting, 14)) == (24, "16", 0)
+    expect advice(report(ann, fitting, "narrow shoulders", 14)) == (24, "16", 0)
   })
 }
 
 test "a suggested size ignores what was said before a change of size that kept nothing"
     with scenarios {
-  with_server(() => {
-    ann = sign_up("ann")
-    fitting = size_10_fitting(ann)
+  as_ann(ann => {
+    fitting = path_of(fit(ann, samples.blouse().design, size_10))
     answer_full_round(ann, fitting)
     try_on(ann, fitting)
     expect start_afresh_in(ann, fitting, "12").status() == 200
     expect start_afresh_in(ann, fitting, "10").status() == 200
-    expect advice(report_narrow_shoulders(ann, fitting, 20)) == (20, "14", 0)
+    expect advice(report(ann, fitting, "narrow shoulders", 20)) == (20, "14", 0)
   })
 }
 
 test "a suggested size allows for an earlier answer whose repeat was undone" with scenarios {
-  with_server(() => {
-    ann = sign_up("ann")
-    fitting = size_10_fitting(ann)
+  as_ann(ann => {
+    fitting = path_of(fit(ann, samples.blouse().design, size_10))
     answer_full_round(ann, fitting)
     try_on(ann, fitting)
     deny(ann, fitting, ["wide shoulders"])
@@ -335,7 +309,7 @@ test "a suggested size allows for an earlier answer whose repeat was undone" wit
 
 // Fits the blouse with 10 mm more in the back, 20 in the sleeve and 25 in length.
 fn finished_fitting(ann: TestClient) -> Text {
-  fitting = start_fitting(ann, publish_blouse(ann))
+  fitting = new_blouse(ann)
   deny(ann, fitting, ["wide shoulders", "narrow shoulders"])
   _ = answer(ann, fitting, "tight back", true)
   _ = ann.post("{fitting}/try-ons", "")
@@ -346,8 +320,7 @@ fn finished_fitting(ann: TestClient) -> Text {
 }
 
 test "each piece's list combines its own alterations with those carried to it" with scenarios {
-  with_server(() => {
-    ann = sign_up("ann")
+  as_ann(ann => {
     list = ann.get("{finished_fitting(ann)}/alterations")
     expect list.text_at("instructions.back width").starts_with("Slash the back")
     expect list.text_at("pieces.1.piece") == "back"
@@ -367,8 +340,7 @@ test "each piece's list combines its own alterations with those carried to it" w
 
 test "the fabric estimate grows by a whole row when a widened piece no longer fits across"
     with scenarios {
-  with_server(() => {
-    ann = sign_up("ann")
+  as_ann(ann => {
     fabric = "{finished_fitting(ann)}/fabric"
     expect ann.get(fabric).int_at("width_mm") == 1_150
       and ann.get(fabric).int_at("length_mm") == 1_000
@@ -382,9 +354,8 @@ test "the fabric estimate grows by a whole row when a widened piece no longer fi
 }
 
 test "a measured amount is positive, and goes with a symptom that's present" with scenarios {
-  with_server(() => {
-    ann = sign_up("ann")
-    answers = "{start_fitting(ann, publish_blouse(ann))}/answers"
+  as_ann(ann => {
+    answers = "{new_blouse(ann)}/answers"
     measured = `{"symptom": "wide shoulders", "present": true, "amount_mm": 7}`
     for (from, to) in [("true", "false"), ("7", "0"), ("7", "-7"), ("7", "10001")] {
       expect ann.post(answers, measured.replace(from, to)).text_at("field") == "amount_mm"
@@ -396,9 +367,8 @@ test "a measured amount is positive, and goes with a symptom that's present" wit
 
 test "a tolerated symptom takes no amount, and one that's absent can't be tolerated"
     with scenarios {
-  with_server(() => {
-    ann = sign_up("ann")
-    fitting = path_of(fit(ann, tunic(), samples.body(870, 700, 1_002)))
+  as_ann(ann => {
+    fitting = new_tunic(ann)
     measured = `{"symptom": "wide shoulders", "present": true, "tolerate": true, "amount_mm": 5}`
     expect blamed(ann.post("{fitting}/answers", measured)) == "amount_mm"
     expect ann.get(fitting).int_at("answers.size") == 0
@@ -409,9 +379,8 @@ test "a tolerated symptom takes no amount, and one that's absent can't be tolera
 }
 
 test "only this try-on's last answer can be undone" with scenarios {
-  with_server(() => {
-    ann = sign_up("ann")
-    fitting = path_of(fit(ann, tunic(), samples.body(870, 700, 1_002)))
+  as_ann(ann => {
+    fitting = new_tunic(ann)
     deny(ann, fitting, ["wide shoulders"])
     unanswered = ann.post("{fitting}/undo", `{"symptom": "narrow shoulders"}`)
     expect unanswered.status() == 409 and unanswered.text_at("error") == "not_last_answer"
@@ -423,9 +392,8 @@ test "only this try-on's last answer can be undone" with scenarios {
 }
 
 test "when two devices send the same answer at once, it's treated once" with scenarios {
-  with_server(() => {
-    ann = sign_up("ann")
-    fitting = start_fitting(ann, publish_blouse(ann))
+  as_ann(ann => {
+    fitting = new_blouse(ann)
     statuses = simulate(only: [], () => {
       tasks.map_index(2, _ => answer(ann, fitting, "wide shoulders", true).status())
     })
@@ -437,22 +405,21 @@ test "when two devices send the same answer at once, it's treated once" with sce
 
 test "a fitting that starts as the last one is deleted and the pattern is withdrawn still opens"
     with scenarios {
-  with_server(() => {
-    (pat, ann, bo) = (sign_up("pat"), sign_up("ann"), sign_up("bo"))
-    blouse = "/patterns/{publish_blouse(pat)}"
-    body = `{"body_mm": {"bust": 880, "waist": 700, "hip": 930}}`
-    anns = "/fittings/{ann.post("{blouse}/fittings", body).text_at("id")}"
+  as_ann(ann => {
+    (pat, bo) = (sign_up("pat"), sign_up("bo"))
+    blouse = publish(pat, blouse_json())
+    anns = path_of(start_fitting(ann, blouse))
     replies = simulate(only: [], () => {
       tasks.map_index(3, n => match n {
-        0 => bo.post("{blouse}/fittings", body)
+        0 => start_fitting(bo, blouse)
         1 => ann.delete(anns)
-        else => pat.delete(blouse)
+        else => pat.delete("/patterns/{blouse}")
       })
     })
 
     expect replies[1].status() == 204 and replies[2].status() == 204
     if replies[0].status() == 201 {
-      deny(bo, "/fittings/{replies[0].text_at("id")}", ["wide shoulders"])
+      deny(bo, path_of(replies[0]), ["wide shoulders"])
     } else {
       expect replies[0].status() == 404 and scenarios.stored_rows("fitted_patterns").is_empty()
     }
@@ -461,9 +428,8 @@ test "a fitting that starts as the last one is deleted and the pattern is withdr
 
 test "whatever fails, an acknowledged answer is kept and a retry doesn't alter twice"
     with scenarios {
-  with_server(() => {
-    ann = sign_up("ann")
-    fitting = start_fitting(ann, publish_blouse(ann))
+  as_ann(ann => {
+    fitting = new_blouse(ann)
     retrying = ann.with_header("idempotency-key", "first answer")
     reply = simulate(() => answer(retrying, fitting, "wide shoulders", true))
     if reply.end is :status(200) { expect ann.get(fitting).int_at("answers.size") == 1 }
@@ -475,12 +441,11 @@ test "whatever fails, an acknowledged answer is kept and a retry doesn't alter t
 
 test "a try-on that's sent again under its key doesn't count later alterations as tried"
     with scenarios {
-  with_server(() => {
-    ann = sign_up("ann")
-    fitting = start_fitting(ann, publish_blouse(ann))
+  as_ann(ann => {
+    fitting = new_blouse(ann)
     retrying = ann.with_header("idempotency-key", "first try-on")
     try_on(retrying, fitting)
-    _ = report_narrow_shoulders(ann, fitting)
+    _ = report(ann, fitting, "narrow shoulders")
     try_on(retrying, fitting)
     expect answer(ann, fitting, "tight back", true).text_at("next.step") == "try_on"
   })
@@ -492,7 +457,7 @@ fn set_up_customer(name: Str) -> Customer {
   named_blouse = blouse_json()
     .replace("Move the shoulder", "{name} moves the shoulder")
     .replace("Short-sleeved blouse", "{name} blouse")
-  fitting = start_fitting(owner, owner.post("/patterns", named_blouse).text_at("id"))
+  fitting = path_of(start_fitting(owner, publish(owner, named_blouse)))
   expect owner.post("/patterns", samples.sampler_json()).status() == 201
   _ = owner.post("{fitting}/size", `{"size":"16","keep":true}`)
   _ = owner.post("{fitting}/size", `{"size":"14","keep":false}`)
@@ -524,7 +489,7 @@ test "not even the publisher can tell that Ann has a fitting" with scenarios {
   set_time_limit(5m)
   two_worlds.run(with_server, worlds => {
     (pat, ann) = (sign_up("pat"), sign_up("ann"))
-    sash = pat.post("/patterns", samples.sash_json()).text_at("id")
+    sash = publish(pat, samples.sash_json())
     pats = pat.post("/patterns/{sash}/fittings", `{"body_mm": {"waist": 900}}`).text_at("id")
     _ = answer(pat, "/fittings/{pats}", "short", true)
     _ = pat.post("/fittings/{pats}/undo", `{"symptom":"short"}`)
@@ -542,15 +507,16 @@ test "not even the publisher can tell that Ann has a fitting" with scenarios {
 // that Pat is told by every kind of write from then on, without the ids.
 fn what_pat_is_told(ann: TestClient, fitting_count: Int) -> List<(Int, Text)> {
   pat = sign_up("pat")
-  (blouse, spare) = (publish_blouse(pat), publish_blouse(pat))
+  (blouse, spare) = (publish(pat, blouse_json()), publish(pat, blouse_json()))
   for _ in 0..fitting_count {
-    for id in [blouse, spare] { deny(ann, start_fitting(ann, id), ["wide shoulders"]) }
+    for id in [blouse, spare] {
+      deny(ann, path_of(start_fitting(ann, id)), ["wide shoulders"])
+    }
   }
 
   published = pat.post("/patterns", blouse_json())
-  body = `{"body_mm": {"bust": 880, "waist": 700, "hip": 930}}`
-  started = pat.post("/patterns/{blouse}/fittings", body)
-  fitting = "/fittings/{started.text_at("id")}"
+  started = start_fitting(pat, blouse)
+  fitting = path_of(started)
   replies: List<Reply> = [
     published,
     started,
@@ -560,7 +526,7 @@ fn what_pat_is_told(ann: TestClient, fitting_count: Int) -> List<(Int, Text)> {
     pat.post("{fitting}/size", `{"size":"14"}`),
     correct(pat, fitting, `{"hip": 940}`),
     pat.delete("/patterns/{blouse}"),
-    pat.post("/patterns/{blouse}/fittings", body),
+    start_fitting(pat, blouse),
     pat.delete(fitting),
     pat.delete("/me"),
   ]
@@ -576,8 +542,7 @@ fn what_pat_is_told(ann: TestClient, fitting_count: Int) -> List<(Int, Text)> {
 // When a write is refused, `two_worlds` may delete the outsider's own rows until it works, and then
 // misses that the other world wouldn't have refused it. So this compares each write's first try.
 test "no write tells a publisher how many fittings others have" with scenarios {
-  with_server(() => {
-    ann = sign_up("ann")
+  as_ann(ann => {
     unfitted = what_pat_is_told(ann, 0)
     expect unfitted.map(told => told.0) == [201, 201, 200, 200, 200, 200, 200, 204, 404, 204, 204]
     for count in 1..=3 { expect what_pat_is_told(ann, count) == unfitted }
@@ -585,11 +550,11 @@ test "no write tells a publisher how many fittings others have" with scenarios {
 }
 
 test "withdrawing a pattern tells nothing of its fittings, and they go on" with scenarios {
-  with_server(() => {
-    (pat, ann) = (sign_up("pat"), sign_up("ann"))
+  as_ann(ann => {
+    pat = sign_up("pat")
     for count in 0..=3 {
-      blouse = publish_blouse(pat)
-      fittings = List.filled_by(count, _ => start_fitting(ann, blouse))
+      blouse = publish(pat, blouse_json())
+      fittings = List.filled_by(count, _ => path_of(start_fitting(ann, blouse)))
       for fitting in fittings {
         expect answer(ann, fitting, "wide shoulders", true).status() == 200
       }
@@ -628,8 +593,7 @@ fn Holdings.carry_out(edit self, member: Member, deed: Deed) {
   match deed {
     :publish => {
       name = "Sash {@names.size}."
-      id = @members[member].post("/patterns", samples.sash_json().replace("Sash", name))
-        .text_at("id")
+      id = publish(@members[member], samples.sash_json().replace("Sash", name))
       @patterns.push(Held { path: "/patterns/{id}", member, pattern: name })
       @names.push(name)
     }
@@ -641,7 +605,7 @@ fn Holdings.carry_out(edit self, member: Member, deed: Deed) {
     :fit(number) => {
       held = pick(@patterns, number) else return
       started = @members[member].post("{held.path}/fittings", `{"body_mm": {"waist": 700}}`)
-      @fittings.push(Held { ..held, path: "/fittings/{started.text_at("id")}", member })
+      @fittings.push(Held { ..held, path: path_of(started), member })
     }
     :try_on(number) => {
       held = pick(@fittings, number) else return
@@ -693,8 +657,7 @@ test "a pattern is stored once for the catalog and once for all its fittings, an
 }
 
 test "an old session needs the password to delete the account" with scenarios {
-  with_server(() => {
-    ann = sign_up("ann")
+  as_ann(ann => {
     wait(day)
     expect ann.delete("/me").status() == 403
     expect ann.call("DELETE", "/me", `{"password":"ann password"}`).status() == 204
@@ -702,9 +665,8 @@ test "an old session needs the password to delete the account" with scenarios {
 }
 
 test "logging one session out leaves the others" with scenarios {
-  with_server(() => {
-    ann = sign_up("ann")
-    fitting = path_of(fit(ann, tunic(), samples.body(870, 700, 1_002)))
+  as_ann(ann => {
+    fitting = new_tunic(ann)
     second = log_in("ann")
     expect second.post("/logout", "").status() == 204
     expect second.get(fitting).status() == 401 and ann.get(fitting).status() == 200

@@ -2,7 +2,8 @@
 import json
 import server/scenarios { TestClient, kill, start }
 import ./clients {
-  as_ann, blamed, cutting, deny_until, fit, keep_in, path_of, report, start_afresh_in, undo,
+  as_ann, blamed, cutting, deny_until, fit, keep_in, listed, new_blouse, new_tunic, path_of, report,
+  start_afresh_in, undo,
 }
 import ./design { Follows, Measurement }
 import ./progress { Progress }
@@ -66,12 +67,6 @@ test "differences that no alteration follows are listed, unless they're within t
   })
 }
 
-fn hip_total(ann: TestClient, fitting: Str) -> Int {
-  list = ann.get("{fitting}/alterations")
-  expect list.text_at("pieces.0.alterations.0.alteration") == "hip width"
-  list.int_at("pieces.0.alterations.0.amount_mm")
-}
-
 test "the paper is altered before the first try-on, and that reaches the seams and the fabric"
     with scenarios {
   as_ann(ann => {
@@ -99,12 +94,13 @@ test "a paper alteration holds up no symptom, outlasts an undo, and counts towar
   as_ann(ann => {
     fitting = path_of(fit(ann, tunic(), body(870, 700, 1_042)))
     treated = report(ann, fitting, "tight hips", 9)
-    expect treated.text_at("answers.5.outcome") == "treated" and hip_total(ann, fitting) == 40
+    expect treated.text_at("answers.5.outcome") == "treated"
+    expect listed(ann, fitting) == `{"hip width":40}`
     expect treated.json_at("untried_mm") == `{"hip width":9}`
     expect treated.json_at("paper_mm") == `{"hip width":31}`
 
     undo(ann, fitting, ["tight hips"])
-    expect hip_total(ann, fitting) == 31
+    expect listed(ann, fitting) == `{"hip width":31}`
 
     prompt = report(ann, fitting, "tight hips", 10)
     expect prompt.text_at("next.step") == "change_size"
@@ -157,7 +153,7 @@ test "a leftover brings a suggestion, until its symptom is absent" with scenario
 test "what's learned is kept from size to size and through a restart, unless it's let go"
     with scenarios {
   as_ann(ann => {
-    fitting = path_of(fit(ann, samples.blouse().design, body(880, 700, 930)))
+    fitting = new_blouse(ann)
     _ = report(ann, fitting, "wide shoulders", 10)
     expect report(ann, fitting, "tight bust", 38).json_at("next.suggestion")
       == `{"size":"14","still_beyond_limits_mm":0,"unmatched_mm":{"bust":-40,"hip":-40}}`
@@ -197,7 +193,7 @@ test "a change of size keeps what's learned, unless keep is false" with scenario
       (`{"size": "14", "keep": true}`, learned),
       (`{"size": "14", "keep": false}`, `{"bust fullness":-13,"hip width":8}`),
     ] {
-      fitting = path_of(fit(ann, tunic(), body(870, 700, 1_002)))
+      fitting = new_tunic(ann)
       _ = report(ann, fitting, "tight bust", 38)
       expect cutting(ann.post("{fitting}/size", sent)) == ("14", paper, `{}`)
     }
@@ -206,7 +202,7 @@ test "a change of size keeps what's learned, unless keep is false" with scenario
 
 test "a change of size is refused if keep is neither true nor false" with scenarios {
   as_ann(ann => {
-    fitting = path_of(fit(ann, tunic(), body(870, 700, 1_002)))
+    fitting = new_tunic(ann)
     for sent in [`{"size": "14", "keep": null}`, `{"size": "14", "keep": "false"}`] {
       expect blamed(ann.post("{fitting}/size", sent)) == "keep"
       expect ann.get(fitting).text_at("size") == "12"

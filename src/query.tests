@@ -1,11 +1,10 @@
 // The names and values that a query may have, through the real server.
 import server/scenarios
-import ./clients { as_ann, blamed, fit, path_of }
-import ./samples { body, tunic }
+import ./clients { as_ann, blamed, new_tunic }
 
 test "a misspelled query is refused, and names its mistake" with scenarios {
   as_ann(ann => {
-    fabric = "{path_of(fit(ann, tunic(), body(870, 700, 1_002)))}/fabric"
+    fabric = "{new_tunic(ann)}/fabric"
     expect blamed(ann.get("{fabric}?width=900")) == "width"
     expect blamed(ann.get("{fabric}?width_mm=900&nap=1")) == "nap"
     expect blamed(ann.get("/patterns?limt=1")) == "limt"
@@ -21,7 +20,7 @@ test "a query is refused just if it has a name that its route doesn't take, wher
   drawn: QueryName,
 ) with scenarios {
   as_ann(ann => {
-    fabric = "{path_of(fit(ann, tunic(), body(870, 700, 1_002)))}/fabric"
+    fabric = "{new_tunic(ann)}/fabric"
     for (path, taken) in [
       (fabric[..], "width_mm=900"),
       ("/patterns", "from=&limit=1"),
@@ -41,7 +40,7 @@ test "a query is refused just if it has a name that its route doesn't take, wher
 
 test "a name that's taken may be escaped, and empty parts of a query aren't names" with scenarios {
   as_ann(ann => {
-    fabric = "{path_of(fit(ann, tunic(), body(870, 700, 1_002)))}/fabric"
+    fabric = "{new_tunic(ann)}/fabric"
     expect ann.get("{fabric}?&width%5Fmm=900&&").int_at("length_mm") == 1_700
     expect ann.get("{fabric}?").int_at("length_mm") == 1_000
     expect ann.get("{fabric}?=900").status() == 400
@@ -50,13 +49,14 @@ test "a name that's taken may be escaped, and empty parts of a query aren't name
 
 test "fittings are listed a page at a time, and a page has from 1 to 200" with scenarios {
   as_ann(ann => {
-    ids = List.filled_by(3, _ => fit(ann, tunic(), body(870, 700, 1_002)).text_at("id"))
+    paths = List.filled_by(3, _ => new_tunic(ann))
     first = ann.get("/fittings?limit=2")
     expect first.int_at("fittings.size") == 2
-    expect [0, 1].map(at => first.text_at("fittings.{at}.id")) == ids[..2]
+    expect [0, 1].map(at => "/fittings/{first.text_at("fittings.{at}.id")}") == paths[..2]
 
     last = ann.get("/fittings?limit=2&from={first.text_at("next")}")
-    expect last.int_at("fittings.size") == 1 and last.text_at("fittings.0.id") == ids[2]
+    expect last.int_at("fittings.size") == 1
+    expect "/fittings/{last.text_at("fittings.0.id")}" == paths[2]
     expect last.json_at("next") == "null"
 
     for limit in [0, 201] { expect blamed(ann.get("/fittings?limit={limit}")) == "limit" }
@@ -67,7 +67,7 @@ test "fittings are listed a page at a time, and a page has from 1 to 200" with s
 test "a width has to take the widest altered piece, and a bad one is blamed before an unknown name"
     with scenarios {
   as_ann(ann => {
-    fabric = "{path_of(fit(ann, tunic(), body(870, 700, 1_002)))}/fabric"
+    fabric = "{new_tunic(ann)}/fabric"
     narrow = ann.get("{fabric}?width_mm=541")
     expect narrow.status() == 422 and narrow.text_at("error") == "fabric_too_narrow"
 

@@ -1,6 +1,7 @@
 // The sample patterns that the tests share.
 import json
 import ./design { Design, Edge, Follows, Length, Symptom, Zone }
+import ./fitting { Fitting }
 import ./pattern { Pattern }
 import ./sizing { Body }
 
@@ -35,4 +36,9 @@ pub fn sampler_json() -> Text {
 
 pub fn body(bust: Length, waist: Length, hip: Length) -> Body {
   Map.of_pairs([("bust", bust), ("waist", waist), ("hip", hip)])
+}
+
+// A new fitting for a body that's exactly size 12, in the blouse or the tunic.
+pub fn size_12(take pattern: Pattern = blouse()) -> Fitting {
+  Fitting(Frozen.of(pattern), body(870, 670, 920))
 }

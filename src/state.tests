@@ -1,5 +1,5 @@
 // These tests break each rule in `State.rules` on purpose, which the routes never do.
-import ./samples
+import ./samples { size_12 }
 
 // Returns whether the rules let `user_id` make this edit to a State that has Ann's rows.
 fn is_allowed<E>(user_id: Str, make_edit: fn(edit State) fails E) -> Bool {
@@ -18,13 +18,9 @@ fn add_patterns(edit state: State, publisher: Str, count: Int) {
   for number in 0..count { state.catalog.put("{publisher}-{number}", listing) }
 }
 
-fn new_fitting() -> Fitting {
-  Fitting(Frozen.of(samples.blouse()), samples.body(870, 670, 920))
-}
-
 fn add_fittings(edit state: State, sewist: Str, count: Int) {
-  state.fitted_patterns.put("blouse", new_fitting().pattern)
-  row = Private(sewist, new_fitting().to_saved("blouse"))
+  state.fitted_patterns.put("blouse", size_12().pattern)
+  row = Private(sewist, size_12().to_saved("blouse"))
   for number in 0..count { state.fittings.put((sewist, "{number}"), row) }
 }
 
@@ -55,7 +51,7 @@ test "a sewist changes only their own fittings" {
   expect is_allowed("ann", state => remove_anns_fitting(edit state))
   expect not is_allowed("bo", state => remove_anns_fitting(edit state))
   expect not is_allowed("bo", state => add_fittings(edit state, "ann", 2))
-  anns = Private("ann", new_fitting().to_saved("blouse"))
+  anns = Private("ann", size_12().to_saved("blouse"))
   expect not is_allowed("bo", state => state.fittings.insert(("bo", "0"), anns))
 }
 
@@ -70,14 +66,14 @@ test "a pattern's copy is kept unchanged, just while it has fittings" {
   expect not is_allowed("ann", state => state.fitted_patterns.remove("blouse"))
   expect not is_allowed("ann", state => state.fitted_patterns.put("unfitted", longer))
   expect not is_allowed("ann", state => state.fittings.remove(("ann", "0")))
-  stray = Private("ann", new_fitting().to_saved("missing"))
+  stray = Private("ann", size_12().to_saved("missing"))
   expect not is_allowed("ann", state => state.fittings.insert(("ann", "1"), stray))
 }
 
 test "a fitting that was saved with its own pattern still opens, and can be deleted" {
   var state = State {}, tx = saved_state.fake_tx("ann", Moment.epoch())
-  state.fittings.put(("ann", "0"), Private("ann", new_fitting().to_saved(none)))
-  expect access.fitting(state, access.writer_for(tx), "0") == new_fitting()
+  state.fittings.put(("ann", "0"), Private("ann", size_12().to_saved(none)))
+  expect access.fitting(state, access.writer_for(tx), "0") == size_12()
   state.remove_fitting(tx, "0")
   expect state.fittings.size() == 0
 }

@@ -6,7 +6,9 @@ import server/saved_state { Tx }
 import server/scenarios { kill, start }
 import server/store
 import server/verbs { Verbs }
-import ./clients { correct, cutting, deny, keep_in, sign_up, start_afresh_in, start_fitting }
+import ./clients {
+  correct, cutting, deny, keep_in, path_of, sign_up, start_afresh_in, start_fitting,
+}
 import ./design { Design, Name }
 import ./fitting { Fitting, Outcome }
 import ./main
@@ -131,7 +133,7 @@ test "a pattern that was published with a falling row can still be read, fitted 
     deny(pat, "/fittings/old", ["wide shoulders"])
 
     ann = sign_up("ann")
-    anns = start_fitting(ann, "old")
+    anns = path_of(start_fitting(ann, "old"))
     expect pat.post("/patterns", samples.sash_json()).status() == 201
     expect pat.delete("/patterns/old").status() == 204
     deny(ann, anns, ["wide shoulders"])
