@@ -122,35 +122,47 @@ fn check_earlier_answers_count(api: web.Client, id: Str) {
   if prompt.suggestion is not none { panic("the parts that fitted were forgotten") }
 }
 
-// The body is 40 mm over size 20, so each alteration has 30 left over there, and 60 in size 21.
-fn check_paper_alterations(api: web.Client) {
-  pattern = api.post_json<Published>("/patterns", json.encode(most_followed_design()))
-  body = json.object().put("body_mm", numbered(40, _ => 2_140)).finish()
-  started = api.post_json<Progress>("/patterns/{pattern.id}/fittings", body)
+// A request that gives every measurement this figure.
+fn body_of(figure: Length) -> Text {
+  json.object().put("body_mm", numbered(40, _ => figure)).finish()
+}
+
+// This is 40 mm over size 20, so each alteration has 30 left over there, and 60 in size 21.
+const true_figure = 2_140
+
+fn start_followed_fitting(api: web.Client, pattern: Published) -> Progress {
+  api.post_json<Progress>("/patterns/{pattern.id}/fittings", body_of(true_figure))
+}
+
+// Learns 50 of the 100 alterations, and then takes size 0, where every one is at its limit of 10.
+fn keep_half_in_size_0(api: web.Client, id: Str) -> Progress {
+  for symptom in 0..50 { _ = report(api, id, symptom, present: false) }
+  api.post_json<Progress>("/fittings/{id}/size", `{"size": "0", "keep": true}`)
+}
+
+fn check_paper_alterations(api: web.Client, pattern: Published) {
+  started = start_followed_fitting(api, pattern)
   if started.size != "20" or started.paper_mm.values().sum() != 100 * 10 {
     panic("the paper wasn't altered")
   }
 
-  for symptom in 0..50 { _ = report(api, started.id, symptom, present: false) }
-  moved = api.post_json<Progress>("/fittings/{started.id}/size", `{"size": "0", "keep": true}`)
+  moved = keep_half_in_size_0(api, started.id)
   if moved.beyond_limits_mm.values().sum() != 50 * 2_000 + 50 * 2_030 { panic("a need was lost") }
   if moved.suggestion?.still_beyond_limits_mm != 50 * 30 { panic("the best size wasn't suggested") }
-  check_correction(api, started.id)
-  check_putting_back(api, started.id, body)
 }
 
-// In size 0, the 50 that aren't learned go from their limit of 10 to nothing.
-fn check_correction(api: web.Client, id: Str) {
-  figures = json.object().put("body_mm", numbered(40, _ => 100)).finish()
-  corrected = api.post_json<Progress>("/fittings/{id}/measurements", figures)
+fn check_corrections(api: web.Client, pattern: Published) {
+  id = start_followed_fitting(api, pattern).id
+  _ = keep_half_in_size_0(api, id)
+
+  // With size 0's own figures, the 50 that aren't learned go from their limit to nothing.
+  corrected = api.post_json<Progress>("/fittings/{id}/measurements", body_of(100))
   if corrected.untried_mm.values().sum() != 50 * -10 { panic("a correction wasn't followed") }
   if corrected.beyond_limits_mm.values().sum() != 50 * 2_000 { panic("a learned need was changed") }
-}
 
-// The corrected 50 learn nothing from their symptoms, and the last of those stops waiting.
-fn check_putting_back(api: web.Client, id: Str, figures: Str) {
+  // They learn nothing from their symptoms, and the last of those stops waiting once they're back.
   for symptom in 0..200 { _ = report(api, id, symptom, present: symptom == 199) }
-  restored = api.post_json<Progress>("/fittings/{id}/measurements", figures)
+  restored = api.post_json<Progress>("/fittings/{id}/measurements", body_of(true_figure))
   if not restored.untried_mm.is_empty() { panic("an untried correction was learned") }
   if restored.answers.size != 199 { panic("the waiting answer alone should be taken back") }
 }
@@ -192,6 +204,9 @@ fn main() {
   if estimate.rows.sum(row => row.cuts.size) != 2_000 { panic("a piece wasn't laid out") }
 
   check_earlier_answers_count(api, id)
-  check_paper_alterations(api)
+
+  most_followed = api.post_json<Published>("/patterns", json.encode(most_followed_design()))
+  check_paper_alterations(api, most_followed)
+  check_corrections(api, most_followed)
   if exec.stop(server, :term, 10s) is not :exited(0) { panic("the server didn't stop cleanly") }
 }
