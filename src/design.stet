@@ -1,7 +1,7 @@
 // A pattern as its publisher enters it. Every length is in whole millimeters.
-import error
 import json { Json }
 import server/store
+import ./mistakes { mistake }
 
 pub type Name = Text where 1 <= it.size <= 100
 pub type Prose = Text where 1 <= it.size <= 2_000
@@ -96,11 +96,6 @@ pub data Symptom {
 pub type Zone = shoulders | neck | back | bust | arms | waist | hips | crotch | legs | hem
 
 pub type Direction = adding | removing | either
-
-// The 400 for a mistake at this path in a request's body, or this name in its query.
-pub fn mistake(path: Str, take reason: error.Sentence) -> error.Error {
-  error.with_field(error.bad_request(reason), path)
-}
 
 // Fails with the first place where the design's parts don't agree with each other.
 pub fn Design.check(self) {

@@ -8,7 +8,8 @@ part fitting/learning, fitting/suggesting, fitting/saving, fitting/round_trips
 
 import error
 import server/store
-import ./design { Alteration, Change, Design, Direction, Length, Name, Symptom, mistake }
+import ./design { Alteration, Change, Design, Direction, Length, Name, Symptom }
+import ./mistakes { mistake }
 import ./pattern { Amounts, Pattern }
 import ./sizing { BetterSize, Body, Known, Needs }
 

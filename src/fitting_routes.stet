@@ -6,9 +6,10 @@ import server/private_rows { Private }
 import server/verbs { Verbs }
 import ./access
 import ./alteration_list { AlterationList }
-import ./design { Length, Name, mistake }
+import ./design { Length, Name }
 import ./fabric { Estimate }
 import ./fitting { Finding, Fitting }
+import ./mistakes { mistake }
 import ./paging { Paging }
 import ./progress { Progress }
 import ./query

@@ -2,8 +2,9 @@
 import graph
 import server/store
 import ./design {
-  Alteration, Axis, Change, Design, Edge, Length, Name, Percent, Percents, Seam, Symptom, mistake,
+  Alteration, Axis, Change, Design, Edge, Length, Name, Percent, Percents, Seam, Symptom,
 }
+import ./mistakes { mistake }
 
 // Edges that are joined by a seam, or by a chain of seams, form a group. A length only ever changes
 // for a whole group at once, which is why seams keep their ease. `groups` is in the edges' order.

@@ -1,7 +1,7 @@
 // The server library ignores a query's unknown names, so a misspelled one would get the default.
 import url
 import server/http { Request }
-import ./design { mistake }
+import ./mistakes { mistake }
 
 // Fails with a 400 that gives the query's first name that isn't one of these.
 pub fn check_names(request: Request, taken: [Str]) {

@@ -1,5 +1,6 @@
 // What a sewist needs in each size, and which size to start from.
-import ./design { Alteration, Change, Design, Length, Name, mistake }
+import ./design { Alteration, Change, Design, Length, Name }
+import ./mistakes { mistake }
 import ./pattern
 
 // A sewist's measurements, by their names in the size chart.
