@@ -5,9 +5,8 @@ import server/http { Created, Reply, Request, Response, SignedIn }
 import server/verbs { Verbs }
 import ./access
 import ./design { Design }
-import ./paging { Paging }
 import ./pattern { Pattern }
-import ./query
+import ./query { Paging }
 import ./state { database, Listing }
 
 const max_design_bytes = 256 << 10
@@ -43,7 +42,7 @@ data Summaries { patterns: List<Summary>, next: Text? }
 Summaries is Json { writes_null = true }
 
 fn list(_: SignedIn<Text>, request: Request, wanted: Paging) -> Summaries {
-  query.check_names(request, paging.query_names)
+  query.check_names(request, wanted)
   database.read(request, state => {
     page = state.catalog.all().page(wanted.from, wanted.limit, (id, row) => summary(id, row))
     Summaries { patterns: page.items, next: page.next }

@@ -10,9 +10,8 @@ import ./design { Length, Name }
 import ./fabric { Estimate }
 import ./fitting { Finding, Fitting }
 import ./mistakes { mistake }
-import ./paging { Paging }
 import ./progress { Progress }
-import ./query
+import ./query { Bolt, Paging }
 import ./sizing { Body }
 import ./state { database }
 
@@ -50,7 +49,7 @@ data Summaries { fittings: List<Summary>, next: Text? }
 Summaries is Json { writes_null = true }
 
 fn list(caller: SignedIn<Text>, request: Request, wanted: Paging) -> Summaries {
-  query.check_names(request, paging.query_names)
+  query.check_names(request, wanted)
   database.read(request, state => {
     viewer = access.viewer_for(caller)
     rows = state.fittings.all().under(viewer.id())
@@ -139,10 +138,8 @@ fn alterations(caller: SignedIn<Text>, request: Request, id: Str) -> AlterationL
   )
 }
 
-data Bolt is http.Query { width_mm: Length = 1_150 }
-
 fn estimate_fabric(caller: SignedIn<Text>, request: Request, id: Str, bolt: Bolt) -> Estimate {
-  query.check_names(request, ["width_mm"])
+  query.check_names(request, bolt)
   database.read(request, state => {
     fabric.estimate(access.fitting(state, access.viewer_for(caller), id), bolt.width_mm)
   })
