@@ -14,8 +14,8 @@ None.
    alteration as making a piece smaller in a direction in which it makes one of its edges longer.
 6. Nobody else can see or change my measurements and fittings, not even by withdrawing the pattern.
 7. The size I'm told to start from, and how far beyond the limits it leaves me, allow for every part
-   that I've said fits in this size, at whichever try-on I said it. But no answer teaches an amount
-   that came from a correction which I haven't tried on.
+   that I've said fits in this size, at whichever try-on I said it, unless it then had an untried
+   correction. No answer teaches an amount that came from a correction which I haven't tried on.
 8. An answer that I took back has no effect on the suggestion.
 9. In a newly published pattern, no measurement that picks my size falls as the sizes go up. One
    picks my size if its weight isn't 0, or if an alteration follows it.
@@ -41,18 +41,19 @@ None.
 - **Leftovers.** A leftover ends with the next answer that counts for its alteration and is absent,
   tolerated or treated, even if that symptom pulls the other way. It returns if that answer is
   undone. It doesn't stop the questions, and isn't added to the amount needed.
-- **Corrections.** Each alteration that follows a measurement, and isn't learned, is made at its new
-  need as far as its limit allows, and the rest is its leftover. The same happens at once to one
-  that stops being learned, by an undo or by a try-on that ends its being past a limit. Either
-  change is untried, even before my first answer, but one that moves only a leftover leaves nothing
-  untried. A waiting answer that's taken back has its question asked again in the same try-on.
+- **Corrections.** After one, each alteration that follows a measurement, and isn't learned, is made
+  at its new need as far as its limit allows, and the rest is its leftover. The same happens at once
+  to one that stops being learned, by an undo or by a try-on that ends its being past a limit.
+  Either change is untried, even before my first answer, but one that moves only a leftover leaves
+  nothing untried. A waiting answer that's taken back has its question asked again in the same
+  try-on.
 - **Ties between sizes.** Of the starting sizes that leave equally little beyond the limits, I get
   the one with the smallest weighted sum of distances from my body, with no tolerance. Of suggested
   sizes, I get the nearest to my present one. If there's still a tie, I get the larger.
 - **Changing size.** Try-ons and questions start again, and my present size is refused. With `keep`,
   a learned alteration stays learned even if it needs 0 in the new size.
 - A fitting needs every measurement in the size chart, and no others.
-- I may report a try-on or change size at any time. Each try-on starts again from the top.
+- I may report a try-on or change size at any time.
 - A symptom waits for its own remedy if that's untried in either direction. Its limit isn't looked
   at until it's treated.
 - No last try-on is demanded. A finished fitting lists what's untried.

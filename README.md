@@ -1,102 +1,144 @@
 # Fitting a Sewing Pattern
 
-An HTTP service that guides a home sewist through fitting a pattern. It picks a starting size, alters
-the paper for what's known of the sewist, asks about the trial garment from the shoulders down, and
-carries each alteration to every piece that it affects. The sewist ends with an alteration list for
-each piece, and a revised fabric estimate.
+This is an HTTP service that helps a home sewist make a sewing pattern fit. A sewist first sews the
+pattern in cheap cloth, but the wrinkles in that trial garment are hard to read.
 
+Here, a pattern's publisher enters its sizes, pieces and seams, and a remedy for each symptom, such
+as a tight back. The service picks a starting size from your measurements, and asks about your trial
+garment from the shoulders down. It calls for another try-on when one change could explain another
+symptom. You end with a list of alterations for each piece, and a revised fabric estimate.
+
+## Running it
     stet build
-    tmp/main    # listens on 127.0.0.1:8080 and saves in data/. HOST, PORT and DATA change those.
+    tmp/main
 
-**Anyone who can reach the service may join, and fill its memory.** Publishing needs no approval and
-has no quota in bytes. One member's 500 patterns can take about 780 MB, and the replies that are
-kept for a day for retries add to that. So limit who can reach it, if you can't trust everyone.
+It listens on 127.0.0.1:8080 and saves in data/. The settings `HOST`, `PORT` and `DATA` change
+those. Anyone who can reach it may join, so read "Memory" before you open it to others.
 
-Once three quarters of its memory is in use, every member's writes that add data get a 507 and save
-nothing. That includes publishing, starting a fitting and answering, and joining or logging in can
-fail too. Nothing that's saved is lost, and members who are signed in can still read and delete.
-The log warns of it, but `/healthz` may still say `ok`. A restart alone doesn't help: the data's
-owners have to delete some, or you have to give it more memory, as with `STET_MEMORY=2G`. Without
-that setting, its limit is the container's or the machine's memory.
+## One fitting, from start to finish
+Run these in a second shell, from the project's folder. They need curl and Python 3. A comment shows
+what the command above it prints. All lengths are whole millimeters.
 
-## A fitting
+**1. Join, and publish the sample tunic.** `api` calls the service as you, and `field` picks one
+field out of a reply.
 ```sh
 field() { python3 -c "import json, sys; print(json.load(sys.stdin)['$1'])"; }
-TOKEN=$(curl -s 127.0.0.1:8080/join --json '{"name": "ann", "password": "a long password"}' | field token)
 api() { route=$1; shift; curl -s -w '\n' -H "Authorization: Bearer $TOKEN" "127.0.0.1:8080$route" "$@"; }
 
-P=/patterns/$(api /patterns --json @examples/blouse.json | field id)
-F=/fittings/$(api $P/fittings --json '{"body_mm": {"bust": 880, "waist": 700, "hip": 930}}' | field id)
-
-api $F/answers --json '{"symptom": "wide shoulders", "present": false}'
-api $F/answers --json '{"symptom": "narrow shoulders", "present": true, "amount_mm": 8}'
-api $F/answers --json '{"symptom": "tight back", "present": true}'  # Wider shoulders may cure it,
-api $F/alterations                                                  # so make that alteration,
-api $F/try-ons -X POST                                              # and try it on.
-api "$F/fabric?width_mm=1400"
+TOKEN=$(curl -s 127.0.0.1:8080/join --json '{"name": "ann", "password": "a long password"}' | field token)
+P=/patterns/$(api /patterns --json @examples/tunic.json | field id)
 ```
-Each step's reply has the fitting's size, and `next.step` says what to do:
+
+**2. Start a fitting with your measurements.**
+```sh
+F=/fittings/$(api $P/fittings --json '{"body_mm": {"bust": 870, "waist": 700, "hip": 1042}}' | field id)
+api $F | field size
+# 12
+api $F | field paper_mm
+# {'hip width': 31}
+```
+Your hips are larger than size 12's, so add 31 mm of hip width to the paper pattern. Then cut the
+trial garment, and put it on.
+
+**3. Answer the questions.** Each reply's `next` says what to do now. Suppose that the shoulders
+need 8 mm more, and that the back is tight.
+```sh
+api $F/answers --json '{"symptom": "wide shoulders", "present": false}' | field next
+# {'step': 'question', 'symptom': 'narrow shoulders', 'zone': 'shoulders', 'question': 'Is the top of the sleeve pulled up onto your shoulder?'}
+api $F/answers --json '{"symptom": "narrow shoulders", "present": true, "amount_mm": 8}' | field untried_mm
+# {'shoulder width': 8}
+api $F/answers --json '{"symptom": "tight back", "present": true}' | field next
+# {'step': 'try_on', 'symptom': 'tight back', 'could_be_cured_by': ['shoulder width']}
+```
+
+**4. Try it on again.** Wider shoulders may cure the back, so widen them, put the garment on, and
+report that. The questions start again from the top. This time, only the hem is wrong.
+```sh
+api $F/try-ons -X POST | field try_on
+# 2
+for symptom in "wide shoulders" "narrow shoulders" "tight back" "tight bust" "tight sleeve" "tight hips"; do
+  api $F/answers --json "{\"symptom\": \"$symptom\", \"present\": false}" > /dev/null
+done
+api $F/answers --json '{"symptom": "short hem", "present": true, "amount_mm": 30}' | field next
+# {'step': 'done'}
+```
+
+**5. Read the results.** The first has each piece's alterations and new edge lengths. The second is
+how much fabric to buy, if it's 1400 mm wide.
+```sh
+api $F/alterations | python3 -m json.tool
+api "$F/fabric?width_mm=1400" | field length_mm
+# 1000
+```
+
+## How a fitting works
+These words are used in the rest of this page, and NOTES.md has their exact rules.
+- An **alteration** is one way to change the pattern, such as hip width. The publisher gives it a
+  **limit** in each direction, and may have it **follow** one of your measurements.
+- You can **deny** a symptom, **tolerate** it or ask to **treat** it. The alteration that treats it
+  is its **remedy**.
+- A change is **untried** if the garment didn't have it when it was cut or last tried on.
+- An alteration is **learned** when the garment has shown what it needs. That's once you've denied,
+  tolerated or treated a symptom that it remedies, or while it's the one past its limit. An answer
+  teaches nothing while its remedy has an untried correction, as "Correcting a measurement"
+  explains.
+- An alteration's **need** is what you've learned, or else what your measurements call for.
+- A **leftover** is the part of a need that a limit keeps from being made.
+
+Each step's reply has the fitting's size, and `next.step` says what to do.
 
 | `next.step` | What to do |
 |-|-|
-| `question` | Answer it. `amount_mm` is how much you pinched out or let out. Without it, the publisher's usual amount is used. To leave a symptom untreated, send `"tolerate": true` |
-| `try_on` | An untried alteration could cure that symptom. Make the changes in `untried_mm`, and report a try-on |
-| `change_size` | The remedy would pass the publisher's limit. Start over in the size in `next.suggestion`, once you've read its `unmatched_mm`, or undo the answer and settle for less |
-| `done` | Read the alteration list and the fabric estimate |
+| `question` | Answer it. `amount_mm` is how much you pinched out or let out. Without it, the publisher's usual amount is used. To leave a symptom untreated, send `"tolerate": true`. |
+| `try_on` | An untried alteration could cure that symptom. Make the changes in `untried_mm`, and report a try-on. |
+| `change_size` | The remedy would pass the publisher's limit. Start over in the size in `next.suggestion`, once you've read its `unmatched_mm`, or undo the answer and settle for less. |
+| `done` | Read the alteration list and the fabric estimate. |
 
-## Paper alterations
-The tunic's bust and hips follow the sewist's measurements, so its paper is altered before anything
-is cut. What its try-ons teach is kept in another size, unless you send `"keep": false`.
+The reply also has these maps, by name and without zeros.
+
+| Field | What it holds |
+|-|-|
+| `untried_mm` | It has the changes that are untried. |
+| `paper_mm` | It has what was made on the paper before this garment was cut. Each alteration's running total starts from it, and it counts as tried. A correction doesn't change it. |
+| `beyond_limits_mm` | It has the leftovers, each with its sign. |
+| `unmatched_mm` | It has your body's difference from this size, in each measurement that no alteration follows and that's outside its tolerance. Nothing on the paper allows for these. |
+
+### Changing size
+What you've learned is kept in another size, unless you send `"keep": false`. Here the shoulders are
+learned, so they keep their fit in size 14. The other two alterations go by the measurements.
 ```sh
-P=/patterns/$(api /patterns --json @examples/tunic.json | field id)
 F=/fittings/$(api $P/fittings --json '{"body_mm": {"bust": 870, "waist": 700, "hip": 1042}}' | field id)
-
-api $F | field paper_mm  # {'hip width': 31}, in size 12
-api $F/alterations       # Make these, and then cut the trial garment.
-
-api $F/answers --json '{"symptom": "wide shoulders", "present": true, "amount_mm": 10}'
+api $F/answers --json '{"symptom": "wide shoulders", "present": true, "amount_mm": 10}' > /dev/null
 api $F/size --json '{"size": "14"}' | field paper_mm
 # {'shoulder width': -13, 'bust fullness': -13, 'hip width': 18}
 ```
-The shoulders were learned, so they keep their fit in size 14. The other two go by the measurements.
-NOTES.md has the exact rules. Every reply that has `next` also has these maps, by name and without
-zeros:
-
-| Field | |
-|-|-|
-| `paper_mm` | What was made before this garment was cut. The running totals start from it, and it counts as tried. A correction doesn't change it |
-| `beyond_limits_mm` | The leftovers: what's needed beyond each limit, with its sign. One ends when a symptom that its alteration remedies is absent, tolerated or treated, with no correction to it untried |
-| `unmatched_mm` | The body's difference from this size, in each measurement that no alteration follows and that's outside its tolerance. Nothing on the paper allows for these |
-
-While there's a leftover, the reply also has a top-level `suggestion` if another size would leave
-less. Its `still_beyond_limits_mm` is what that size would leave, unless `keep` is false.
+While there's a leftover, the reply has a top-level `suggestion` if another size would leave less.
+Its `still_beyond_limits_mm` is what that size would leave, unless `keep` is false.
 
 Every suggestion, there or in `next`, also has the `unmatched_mm` that you'd have in its size.
 **The choice of a suggested size ignores those measurements, so read them before you take it.** If
-you're exactly size 16 in the blouse, wide shoulders of 22 suggest size 10 with 0 beyond, and only
-its `unmatched_mm` says that the bust and hip would be 140 too small.
+you're exactly size 16 in the sample blouse, wide shoulders of 22 suggest size 10 with 0 beyond, and
+only its `unmatched_mm` says that the bust and hip would be 140 too small.
 
-## Correcting a measurement
-A figure can be corrected at any step. The size and the try-on number stay, and so does every answer
-but one that's left waiting for nothing.
+### Correcting a measurement
+You can correct a figure at any step. The size and the try-on number stay, and so does every answer
+but one that's left waiting for nothing. Here the hip was entered as 1002, and should be 1042.
 ```sh
 F=/fittings/$(api $P/fittings --json '{"body_mm": {"bust": 870, "waist": 700, "hip": 1002}}' | field id)
-api $F/answers --json '{"symptom": "wide shoulders", "present": true, "amount_mm": 10}'
-
 api $F/measurements --json '{"body_mm": {"hip": 1042}}' | field untried_mm
-# {'hip width': 10, 'shoulder width': -10}
-api $F/alterations  # Hip width was 21, and is now 31.
+# {'hip width': 10}
 ```
-The trial garment was cut with 21, so the other 10 are untried, and tight hips would wait for a
-try-on. If you hadn't cut it yet, cut it from the new list and report a try-on. An alteration that's
-already learned stays as it is, since the garment knows better than the tape.
+Hip width was 21, and is now 31. The trial garment was cut with 21, so the other 10 are untried, and
+tight hips would wait for a try-on. If you hadn't cut it yet, cut it from the new list and report a
+try-on. An alteration that's already learned stays as it is, since the garment knows better than the
+tape.
 
 If you deny or tolerate tight hips while those 10 are untried, the questions go on, but that answer
 never teaches anything. Hip width still goes by your latest figure, so a slip can be put right. If
 tight hips are waiting when you put 1002 back, there's nothing left to try, so you're asked again.
 
 ## Routes
-All lengths are whole millimeters. All routes but `/join`, `/login` and `/healthz` need a token.
+All routes but `/join`, `/login` and `/healthz` need a token.
 Send an `idempotency-key` header with a write that you may retry. Without one, a repeated try-on
 counts as another, and so whatever was altered in between counts as tried.
 The fabric estimate and the lists of patterns and fittings refuse a query name that they don't take,
@@ -129,11 +171,12 @@ names its field. Every list of millimeters has one value for each size.
   and grading may run in any order. A body within a row's `tolerance_mm` of a value, or 25 if that's
   left out, counts as not differing from it.
 - `pieces` have a width and a length with seam allowances, a number to `cut`, and `on_fold`.
-- `edges` are stretches of stitching line between corners or notches. Each `runs` `across` or `down`.
+- `edges` are stretches of stitching line between corners or notches. Each `runs` `across` or
+  `down`.
 - `seams` each join two edges. `edge` is longer than the one it `joins` by `ease_mm`.
 - `alterations` have `instructions` and limits. `edge_percent`, `width_percent` and `length_percent`
-  say how much of the amount an edge or a piece gains. Name one side of a seam, and every edge joined
-  to it follows. `graded_mm` is how much of the alteration each size already has. With
+  say how much of the amount an edge or a piece gains. Name one side of a seam, and every edge
+  joined to it follows. `graded_mm` is how much of the alteration each size already has. With
   `"follows": {"measurement": "hip", "percent": 25}`, it needs that much of the body's difference
   from the chart, until a try-on shows better.
 - `symptoms` have a `question`, a `remedy`, and a `usual_mm` that's negative to take away.
@@ -146,15 +189,42 @@ of its edges in that direction, the fabric estimate sets it aside, and the piece
 those edges do. **Every other percentage is trusted, even one that's 0 or less than an edge's,** so
 one that's too small can still have a sewist buy too little fabric.
 
-## What's proved, and what's tested
-The numbers are those of the rules in NOTES.md. An alteration is *learned* once you've denied,
-tolerated or treated a symptom that it remedies, with no correction to it untried, or while it's the
-one past its limit. Its *need* is what you've learned, or else what your measurements call for. A
-*leftover* is the part of a need that a limit keeps from being made.
+## Limits to know about
+- **A try-on at a limit forgets the amount needed,** and can't be undone. So when you're prompted to
+  change size, do that before you report a try-on.
+- **The alteration list doesn't give a piece's own change in width or length.** It gives each
+  alteration's amount and each edge's change, and leaves the rest to the publisher's instructions.
+- **The fabric estimate is generous, and can refuse fabric that's wide enough.** Where the publisher
+  gives no `width_percent`, it adds up what all of a piece's edges gain across. So a skirt whose
+  waist and hem are both let out by 30 counts as 60 wider.
+- **Names can look alike.** A publisher is shown only by name, and an "ann" with a Cyrillic first
+  letter is a different member.
+- **A password can't be changed or reset.** If you forget yours, you lose your fittings when your
+  session ends, 30 days after you logged in.
 
-Everything below is proved, unless it's marked *only tested*. These gaps apply to all of it:
+### Memory
+**Anyone who can reach the service may join, and fill its memory.** Publishing needs no approval and
+has no quota in bytes. One member's 500 large patterns were measured at 1.0 GB, and at 1.3 GB with
+200 fittings. That isn't an upper bound, and the replies that are kept for a day for retries add to
+it. So limit who can reach the service, if you can't trust everyone.
+
+Once three quarters of its memory is in use, every member's writes that add data get a 507 and save
+nothing. That includes publishing, starting a fitting and answering, and joining or logging in can
+fail too. Nothing that's saved is lost. Members who are signed in can still delete, and most reads
+still work, but a very large alteration list can get a 503.
+
+The log warns of it, but `/healthz` may still say `ok`. A restart alone doesn't help. The data's
+owners have to delete some, or you have to give the service more memory, as with `STET_MEMORY=2G`.
+Without that setting, its limit is the container's or the machine's memory.
+
+## What's proved, and what's only tested
+A proof covers every input, and a test covers only the cases that it tries. The numbers below are
+those of the rules in NOTES.md.
+
+Everything below is proved, unless it's marked otherwise. These gaps apply to all of it:
 - The proofs cover calls that return, and stop at the record that a reply is made from. It's only
-  tested that a route passes on what you sent, uses the right pattern, saves the result and sends it.
+  tested that a route passes on what you sent, uses the right pattern, saves the result and sends
+  it.
 - It's only tested that a valid pattern, starting body or change of size is accepted. Apart from
   rule 9, it's also only tested that a pattern or a starting body with a mistake in it is refused.
 - Some parts of the replies are only tested: `answers`, `try_on`, `measurements`, each piece's
@@ -227,8 +297,8 @@ Everything below is proved, unless it's marked *only tested*. These gaps apply t
   one size to the next. That check refuses no other chart.
 
 ### 10. A change of size keeps what you've learned
-- With `keep`, just the same alterations are learned afterward, and each one's need shifts by exactly
-  the grading between the two sizes.
+- With `keep`, just the same alterations are learned afterward, and each one's need shifts by
+  exactly the grading between the two sizes.
 - With `"keep": false`, none is learned.
 - *Only tested:* leaving `keep` out means true.
 
@@ -245,7 +315,7 @@ Everything below is proved, unless it's marked *only tested*. These gaps apply t
 - `paper_mm` shows what was made until the size changes, and `unmatched_mm` shows just the
   differences that no alteration follows.
 
-### 13. A correction is safe to make
+### 13. A correction keeps what you've learned
 - A correction replaces just the figures that it names. It's refused, and changes nothing, if it
   names none, or one that isn't in the chart.
 - Your size and try-on number stay, and so does every alteration that's learned or follows no
@@ -273,5 +343,5 @@ Everything below is proved, unless it's marked *only tested*. These gaps apply t
 ### The tests
 The tests compare whole fittings of generated patterns with a slow model: the starting size, the
 paper, corrections, each next step, the alteration list and the fabric. They also simulate crashes
-and races, and put patterns of the largest size through the built server, with a member's whole quota
-of fittings.
+and races, and put patterns of the largest size through the built server, with a member's whole
+quota of fittings.
